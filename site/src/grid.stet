@@ -1,0 +1,46 @@
+// The squares of a room, and the four ways to go between them.
+
+// On the screen x grows to the right, and y grows downward.
+pub table Direction | dx: Int | dy: Int | letter: Char {
+  up                | 0       | -1      | 'U'
+  right             | 1       | 0       | 'R'
+  down              | 0       | 1       | 'D'
+  left              | -1      | 0       | 'L'
+}
+
+pub data Cell { x: Int, y: Int }
+
+pub fn Cell.next(self, direction: Direction) -> Cell {
+  Cell { x: @x + direction.dx, y: @y + direction.dy }
+}
+
+// The squares that can be stood on. Everything else is wall, however far away it is.
+pub type Floor { pub readonly width: Size, pub readonly height: Size, open: List<Bool> }
+  claim @open.size == @width * @height
+
+// Makes a floor that is solid wall.
+pub fn Floor.new(width: Size, height: Size) -> Floor {
+  Floor { width, height, open: List.filled(width * height, false) }
+}
+
+pub fn Floor.contains(self, cell: Cell) -> Bool { 0 <= cell.x < @width and 0 <= cell.y < @height }
+
+// Numbers the squares in reading order, from 0.
+pub fn Floor.index(self, cell: Cell) -> Int { cell.y * @width + cell.x }
+
+pub fn Floor.is_open(self, cell: Cell) -> Bool { @contains(cell) and @open[@index(cell)] }
+
+pub fn Floor.is_wall(self, cell: Cell) -> Bool { not @is_open(cell) }
+
+pub fn Floor.set_open(edit self, cell: Cell, is_open: Bool) {
+  require @contains(cell)
+
+  @open[@index(cell)] = is_open
+}
+
+// Every square, wall or not, in reading order.
+pub fn Floor.cells(self) -> List<Cell> {
+  List.filled_by(@width * @height, i => Cell { x: i % @width, y: i / @width })
+}
+
+pub fn Floor.open_cells(self) -> List<Cell> { @cells().filter(cell => @is_open(cell)) }
