@@ -44,3 +44,10 @@ pub fn Floor.cells(self) -> List<Cell> {
 }
 
 pub fn Floor.open_cells(self) -> List<Cell> { @cells().filter(cell => @is_open(cell)) }
+
+// Reads moves that are written as letters, such as "UURD".
+pub fn parse_moves(letters: Str) -> List<Direction> {
+  letters.chars.map(letter => {
+    Direction.all.first_where(it => it.letter == letter) else panic("that isn't a move")
+  })
+}

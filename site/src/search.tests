@@ -1,0 +1,43 @@
+import ./attempts { replay }
+import ./crates { Crate, Spin }
+import ./grid { parse_moves }
+import ./helpers { sketch }
+
+fn answer(rows: Str, limit: Int = 1000) -> Answer {
+  room = sketch(rows)
+  solve(room.floor, room.pads, room.layout, limit)
+}
+
+test "the search walks round to the side that a wheel needs" {
+  expect answer("@.. .l_ ...") == :solved(parse_moves("RD"))
+  expect answer("@.. .r_ ...") == :solved(parse_moves("DDRU"))
+}
+
+test "the search tells a hopeless room from one that it gave up on" {
+  expect answer("o.@ .._") == :impossible
+  expect answer("@...o._", limit: 3) == :too_far
+  expect answer("@O") == :solved([])
+}
+
+// Tries every run of up to `moves` moves, and remembers nothing.
+fn can_clear(floor: Floor, pads: [Cell], layout: Layout, moves: Int) -> Bool {
+  if is_clear(layout, pads) { return true }
+  moves > 0 and Direction.all.any(direction => {
+    var next = layout
+    next.push(floor, direction).moves() and can_clear(floor, pads, next, moves - 1)
+  })
+}
+
+type Square = Int where 0 <= it < 16
+
+test "no shorter way exists" (crates: [(Square, Spin?); 5], moves: [Direction; 7]) {
+  var room = sketch(".... .@.. .... ....")
+  for (square, spin) in crates {
+    room.layout.add(Crate { at: room.floor.cells()[square], spin })
+  }
+
+  pads = replay(room.floor, room.layout, moves).layout.crates.map(crate => crate.at)
+  :solved(way) = solve(room.floor, pads, room.layout, 100000) else panic("there is a way")
+  expect is_clear(replay(room.floor, room.layout, way).layout, pads)
+  expect way.is_empty() or not can_clear(room.floor, pads, room.layout, way.size - 1)
+}
