@@ -4,7 +4,13 @@ import ./grid { Cell, Direction, Floor }
 import ./layouts { Layout }
 
 // What a run of moves has done with the crates.
-pub data Tally { pushes: Int = 0, bends: Int = 0, rubs: Int = 0, longest_chain: Int = 0 }
+pub data Tally {
+  pushes: Int = 0,
+  bends: Int = 0,
+  rubs: Int = 0,
+  longest_chain: Int = 0,
+  last_chain: Int = 0,
+}
 
 pub fn Tally.plus(self, chain: Chain) -> Tally {
   claim result.bends == @bends + chain.bends()
@@ -15,6 +21,7 @@ pub fn Tally.plus(self, chain: Chain) -> Tally {
     bends: @bends + chain.bends(),
     rubs: @rubs + chain.links.count(link => link.rubs),
     longest_chain: max(@longest_chain, chain.links.size),
+    last_chain: chain.links.size,
   }
 }
 

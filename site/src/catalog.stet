@@ -1,0 +1,67 @@
+// Gives the room that goes with each name.
+import ./generator { Recipe, generate }
+import ./lessons
+import ./rooms { Room }
+import ./zones { RoomId, Zone }
+
+// Changing a recipe changes its zone's rooms, and so makes nonsense of people's scores and links.
+const dock = Recipe {
+  width: 5,
+  height: 5,
+  blocks: 4,
+  crates: 3,
+  strays: 2,
+  effort: 3000,
+  min_pushes: 3,
+  max_pushes: 4,
+  min_finale: 2,
+}
+
+const stockroom = Recipe {
+  width: 6,
+  height: 5,
+  blocks: 6,
+  crates: 4,
+  strays: 2,
+  effort: 10000,
+  min_pushes: 5,
+  max_pushes: 6,
+  min_finale: 3,
+  min_rubs: 2,
+}
+
+const snakepit = Recipe {
+  width: 8,
+  height: 6,
+  blocks: 7,
+  crates: 10,
+  strays: 2,
+  effort: 8000,
+  min_pushes: 3,
+  max_pushes: 5,
+  min_finale: 9,
+}
+
+const vault = Recipe {
+  width: 7,
+  height: 6,
+  blocks: 10,
+  crates: 6,
+  strays: 3,
+  effort: 30000,
+  min_pushes: 7,
+  max_pushes: 11,
+  min_finale: 4,
+  min_rubs: 2,
+}
+
+pub fn room_for(id: RoomId) -> Room {
+  seed = Int(id.zone) * 1000000 + id.number
+  match id.zone {
+    :training => lessons.all[id.number - 1].room()
+    :dock => generate(dock, seed)
+    :stockroom => generate(stockroom, seed)
+    :snakepit => generate(snakepit, seed)
+    :vault => generate(vault, seed)
+  }
+}

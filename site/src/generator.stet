@@ -1,0 +1,70 @@
+// Turns a room's name into a room. The same name always gives the same one.
+//
+// It drafts a start, surveys what can be done from there, and puts the pads under the layout whose
+// way there is the most fun. The survey finds the shortest ways, so that's also the best solution.
+import random { Rng }
+import ./drafts { draft_floor, draft_layout }
+import ./grid { Cell, Floor }
+import ./layouts { Layout }
+import ./rooms { Room }
+import ./search { Survey, Visit, survey }
+
+pub data Recipe {
+  width: Size,
+  height: Size,
+  blocks: Int,
+  crates: Int,
+  // How many crates are knocked out of the snake.
+  strays: Int,
+  // How many layouts to look at for each draft.
+  effort: Int,
+  // The limits on the solution. Its finale is the number of crates that its last push moves.
+  min_pushes: Int,
+  max_pushes: Int,
+  min_finale: Int,
+  min_rubs: Int = 0,
+}
+
+pub fn generate(recipe: Recipe, seed: Int) -> Room {
+  var rng = random.new(seed)
+  loop {
+    if try_draft(edit rng, recipe) is some(room) { return room }
+  }
+}
+
+fn try_draft(edit rng: Rng, recipe: Recipe) -> Room? {
+  floor = draft_floor(edit rng, recipe.width, recipe.height, recipe.blocks)
+  start = try draft_layout(edit rng, floor, recipe.crates, recipe.strays)
+  found = survey(floor, start, recipe.effort, _ => false)
+  goals = first_arrivals(found).filter(i => suits(recipe, found.visits[i]))
+  best = try goals.max_by(i => flair(start, found.visits[i]))
+  Room.checked(floor, footprint(found.visits[best].layout), start, found.way_to(best))
+}
+
+// Pads take any crate, so only the first visit to cover a set of squares is a shortest solution.
+fn first_arrivals(found: Survey) -> List<Int> {
+  var seen = Set<List<Cell>>(), firsts = List<Int>()
+  for i, visit in found.visits {
+    if seen.add(footprint(visit.layout)) { firsts.push(i) }
+  }
+
+  firsts
+}
+
+fn footprint(layout: Layout) -> List<Cell> {
+  layout.crates.map(crate => crate.at).sorted_by(cell => (cell.y, cell.x))
+}
+
+fn suits(recipe: Recipe, visit: Visit) -> Bool {
+  tally = visit.tally
+  tally.bends > 0
+    and recipe.min_pushes <= tally.pushes <= recipe.max_pushes
+    and tally.last_chain >= recipe.min_finale
+    and tally.rubs >= recipe.min_rubs
+}
+
+// Favors a grand last push, bends along the way and crates that start off their pads.
+fn flair(start: Layout, visit: Visit) -> Int {
+  empty_pads = visit.layout.crates.count(crate => not start.has_crate(crate.at))
+  8 * visit.tally.last_chain + 6 * empty_pads + 2 * visit.tally.bends - visit.moves
+}
