@@ -1,0 +1,26 @@
+// The keyboard's commands.
+import widgets/shortcuts { Command }
+import ./game
+import ./grid { Direction }
+
+pub type Order = step(Direction)
+
+pub const all: List<Command<Order>> = [
+  Command { id: :step(:up), label: "Move up", keys: "up" },
+  Command { id: :step(:left), label: "Move left", keys: "left" },
+  Command { id: :step(:down), label: "Move down", keys: "down" },
+  Command { id: :step(:right), label: "Move right", keys: "right" },
+  Command { id: :step(:up), label: "Move up", keys: "w" },
+  Command { id: :step(:left), label: "Move left", keys: "a" },
+  Command { id: :step(:down), label: "Move down", keys: "s" },
+  Command { id: :step(:right), label: "Move right", keys: "d" },
+]
+
+var listener = shortcuts.Listener()
+
+pub fn press(event: KeyEvent) {
+  order = @listener.press(event, all) else return
+  match order {
+    :step(direction) => game.step(direction)
+  }
+}

@@ -1,0 +1,43 @@
+// Draws the parts of a room that never move.
+import ./geometry { center }
+import ./grid { Cell, Direction, Floor }
+
+pub view Ground(floor: Floor) {
+  <rect
+    class="masonry"
+    width={floor.width * geometry.square}
+    height={floor.height * geometry.square}
+  />
+  for cell in floor.open_cells() key (cell.x, cell.y) { <Tile floor={floor} cell={cell}/> }
+}
+
+// A square of floor, with the edges of the walls around it. The wall above shows its face.
+view Tile(floor: Floor, cell: Cell) {
+  at = center(cell)
+
+  <g class="tile" class.shaded={(cell.x + cell.y) % 2 == 0} transform="translate({at.x} {at.y})">
+    <rect class="concrete" x="-50" y="-50" width="100" height="100"/>
+    if floor.is_wall(cell.next(:left)) {
+      <rect class="shadow" x="-50" y="-50" width="9" height="100"/>
+    }
+    if floor.is_wall(cell.next(:up)) {
+      <rect class="shadow" x="-50" y="-50" width="100" height="12"/>
+      <rect class="wall-face" x="-50" y="-72" width="100" height="22"/>
+      <path
+        class="wall-stripes"
+        d="M-50-50l10-9h13l-10 9zm25 0l10-9h13l-10 9zm25 0l10-9h13l-10 9zm25 0l10-9h13l-10 9z"
+      />
+      <path class="wall-edge" d="M-50-72h100"/>
+    }
+    if floor.is_wall(cell.next(:down)) { <path class="wall-edge" d="M-50 51h100"/> }
+  </g>
+}
+
+pub view Pad(cell: Cell, is_filled: Bool) {
+  at = center(cell)
+
+  <g class="pad" class.filled={is_filled} transform="translate({at.x} {at.y})">
+    <rect x="-45" y="-45" width="90" height="90" rx="12"/>
+    <path d="M0-17l17 17L0 17l-17-17z"/>
+  </g>
+}
