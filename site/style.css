@@ -16,6 +16,9 @@
   --counterclockwise: #45c4ff;
   --good: #5fe3a1;
   --bad: #ff5d6c;
+
+  /* How long a push takes to pass from one crate to the next. */
+  --ripple: 30ms;
 }
 
 body {

@@ -3,6 +3,7 @@ import site
 import ./board { Board }
 import ./commands
 import ./game
+import ./wording
 
 const config = site.Config { base: "./" }
 
@@ -11,9 +12,14 @@ view Page() {
     <header><h1>"The Gyroscope Warehouse"</h1></header>
     <main>
       <div class="stage">
-        <Board room={game.room} layout={game.attempt.layout} facing={game.facing}/>
+        <Board room={game.room} layout={game.attempt.layout}/>
       </div>
-      <aside><p>"Moves: " <span id="moves">"{game.attempt.moves.size}"</span></p></aside>
+      <aside>
+        <p>"Moves: " <span id="moves">"{game.attempt.moves.size}"</span></p>
+        <p role="status">
+          if game.shove is some(shove) { {wording.describe(shove.chain)} }
+        </p>
+      </aside>
     </main>
   </div>
 }

@@ -26,3 +26,13 @@ test "walking into a wall isn't a move" {
   play(tab, "LU")
   expect is_drawn(tab, ".keeper", 1, 3) and text_of(tab, "#moves") == "1"
 }
+
+test "the forecast follows the snake to its pad, and goes when the keeper steps away" {
+  tab = open_tab("/")
+  expect tab.attribute(css(".forecast .tip"), "transform") == "translate(750 280) rotate(0)"
+  play(tab, "U")
+  expect tab.count(css(".forecast")) == 0
+  play(tab, "DR")
+  expect text_of(tab, "[role=status]") == "11 crates moved round 5 bends."
+  expect tab.count(css(".flash")) == 1
+}

@@ -7,3 +7,4 @@
 }
 
 .crate, .keeper { transition: transform 0.16s ease-out }
+.crate { transition-delay: calc(var(--order) * var(--ripple)) }

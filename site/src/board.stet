@@ -1,13 +1,16 @@
 // Draws a room, with everything in it.
+import ./crates { Crate }
+import ./game
 import ./geometry { center }
-import ./grid { Direction }
 import ./layouts { Layout }
 import ./pieces { CrateArt, KeeperArt }
 import ./rooms { Room }
 import ./scenery { Ground, Pad }
+import ./trails { Flash, Forecast }
 
-pub view Board(room: Room, layout: Layout, facing: Direction) {
+pub view Board(room: Room, layout: Layout) {
   frame = geometry.frame(room.floor)
+  keeper = center(layout.keeper)
 
   <svg
     class="board"
@@ -18,15 +21,32 @@ pub view Board(room: Room, layout: Layout, facing: Direction) {
   >
     <Ground floor={room.floor}/>
     for i, pad in room.pads key i { <Pad cell={pad} is_filled={layout.has_crate(pad)}/> }
-    for i, crate in layout.crates key i {
-      at = center(crate.at)
-      <g class="crate" style.transform="translate({at.x}px, {at.y}px)">
-        <CrateArt spin={crate.spin}/>
-      </g>
-    }
-    keeper = center(layout.keeper)
+    for i, crate in layout.crates key i { <PlacedCrate crate={crate} order={place_in_chain(i)}/> }
     <g class="keeper" style.transform="translate({keeper.x}px, {keeper.y}px)">
-      <KeeperArt facing={facing}/>
+      <KeeperArt facing={game.facing}/>
     </g>
+    if not game.is_cleared {
+      for chain in layout.pushes_in_reach(room.floor)
+          key (chain.from.x, chain.from.y, chain.direction) {
+        <Forecast chain={chain}/>
+      }
+    }
+    if game.shove is some(shove) {
+      <Flash key={shove.serial} chain={shove.chain}/>
+    }
   </svg>
+}
+
+// Each crate sets off a moment after the one that hits it, so that the eye can follow the push.
+view PlacedCrate(crate: Crate, order: Int) {
+  at = center(crate.at)
+
+  <g class="crate" style.--order={order} style.transform="translate({at.x}px, {at.y}px)">
+    <CrateArt spin={crate.spin}/>
+  </g>
+}
+
+fn place_in_chain(crate: Int) -> Int {
+  shove = game.shove else return 0
+  shove.chain.links.find_where(link => link.crate == crate) else 0
 }

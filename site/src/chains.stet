@@ -20,6 +20,8 @@ pub fn Chain.moves(self) -> Bool { @ending is :open | :ring }
 // The square that the last crate heads for, or the keeper if there's no crate.
 pub fn Chain.front(self) -> Cell { square_after(@from, @direction, @links, @links.size) }
 
+pub fn Chain.last_heading(self) -> Direction { @links.last()?.heading else @direction }
+
 // Counts the wheels that pass their turned push on to another crate.
 pub fn Chain.bends(self) -> Int {
   if @links.is_empty() { 0 } else { @links[..@links.size - 1].count(link => link.turns()) }

@@ -1,5 +1,6 @@
 // Where things are in the picture of a room. A square is 100 units wide.
-import ./grid { Cell, Floor }
+import ./chains { Chain, Link }
+import ./grid { Cell, Direction, Floor }
 
 pub const square = 100
 
@@ -23,3 +24,35 @@ pub fn frame(floor: Floor) -> Frame {
     height: floor.height * square - 2 * hidden,
   }
 }
+
+pub fn Point.toward(self, direction: Direction, distance: Int) -> Point {
+  Point { x: @x + direction.dx * distance, y: @y + direction.dy * distance }
+}
+
+pub fn Point.text(self) -> Text { "{@x} {@y}" }
+
+// The transform that puts a shape at `at`, and turns it from pointing up to point this way.
+pub fn placement(at: Point, direction: Direction) -> Text {
+  "translate({at.text()}) rotate({Int(direction) * 90})"
+}
+
+// Where a chain's line stops: inside the square that it moves into, or at the edge that blocks it.
+pub fn tip(chain: Chain) -> Point {
+  center(chain.front()).toward(chain.last_heading(), if chain.moves() { -30 } else { -50 })
+}
+
+// An SVG path from the keeper's hands through each crate of a chain, with its corners rounded.
+pub fn trail(chain: Chain) -> Text {
+  var path = "M{center(chain.from).toward(chain.direction, 42).text()}"
+  for link in chain.links {
+    if not link.turns() { continue }
+    corner = center(link.from)
+    (before, after) = (corner.toward(link.shove, -24), corner.toward(link.heading, 24))
+    path.add("L{before.text()}Q{corner.text()} {after.text()}")
+  }
+
+  path + "L{tip(chain).text()}"
+}
+
+// The middle of the wall that a link rubs past.
+pub fn rub_point(link: Link) -> Point { center(link.from).toward(link.shove, square / 2) }

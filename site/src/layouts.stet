@@ -36,6 +36,11 @@ pub fn Layout.preview(self, floor: Floor, direction: Direction) -> Chain {
   follow(floor, @crates, @keeper, direction)
 }
 
+// The pushes that the keeper could try without taking a step, blocked or not.
+pub fn Layout.pushes_in_reach(self, floor: Floor) -> List<Chain> {
+  Direction.all.map(direction => @preview(floor, direction)).filter(it => not it.links.is_empty())
+}
+
 // Moves the keeper one square, along with every crate in the chain, or else moves nothing.
 pub fn Layout.push(edit self, floor: Floor, direction: Direction) -> Chain {
   spec before = old @crates

@@ -14,7 +14,7 @@
 .well { fill: #121724 }
 .arc { fill: none; stroke: currentColor; stroke-width: 5; stroke-linecap: round }
 .barb { fill: currentColor }
-.rotor { fill: none; stroke: #eef2fa; stroke-width: 3; animation: spin 1.3s linear infinite }
+.rotor { fill: none; stroke: currentColor; stroke-width: 3; animation: spin 1.3s linear infinite }
 
 @keyframes spin { to { transform: rotate(360deg) } }
 
