@@ -12,3 +12,6 @@
 main { display: grid; grid-template-columns: minmax(0, 1fr) 320px; gap: 28px }
 
 .stage { container-type: size; display: grid; place-items: center }
+.floor { display: grid; grid-template-rows: 1fr auto; gap: 12px }
+
+aside { display: flex; flex-direction: column; gap: 16px }

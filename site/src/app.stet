@@ -1,9 +1,11 @@
 // The Gyroscope Warehouse, a crate puzzle in which spinning wheels bend every push.
 import site
+import widgets/tooltips { Tooltips }
 import ./board { Board }
 import ./commands
 import ./game
-import ./wording
+import ./panel { Briefing, Commentary, Scoreboard, Tools }
+import ./result { Result }
 
 const config = site.Config { base: "./" }
 
@@ -11,15 +13,17 @@ view Page() {
   <div class="warehouse dark" on.keydown={commands.press(event)}>
     <header><h1>"The Gyroscope Warehouse"</h1></header>
     <main>
-      <div class="stage">
-        <Board room={game.room} layout={game.attempt.layout}/>
+      <div class="floor">
+        <div class="stage"><Board room={game.room} layout={game.attempt.layout}/></div>
+        <Commentary/>
       </div>
       <aside>
-        <p>"Moves: " <span id="moves">"{game.attempt.moves.size}"</span></p>
-        <p role="status">
-          if game.shove is some(shove) { {wording.describe(shove.chain)} }
-        </p>
+        <Briefing/>
+        <Scoreboard/>
+        <Tools/>
+        if game.is_cleared { <Result/> }
       </aside>
     </main>
+    <Tooltips/>
   </div>
 }

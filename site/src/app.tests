@@ -33,6 +33,6 @@ test "the forecast follows the snake to its pad, and goes when the keeper steps 
   play(tab, "U")
   expect tab.count(css(".forecast")) == 0
   play(tab, "DR")
-  expect text_of(tab, "[role=status]") == "11 crates moved round 5 bends."
+  expect text_of(tab, ".commentary") == "11 crates moved round 5 bends."
   expect tab.count(css(".flash")) == 1
 }

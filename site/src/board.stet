@@ -14,6 +14,7 @@ pub view Board(room: Room, layout: Layout) {
 
   <svg
     class="board"
+    class.cleared={game.is_cleared}
     viewBox="{frame.left} {frame.top} {frame.width} {frame.height}"
     style.--aspect={F64(frame.width) / F64(frame.height)}
     role="img"
@@ -42,7 +43,7 @@ view PlacedCrate(crate: Crate, order: Int) {
   at = center(crate.at)
 
   <g class="crate" style.--order={order} style.transform="translate({at.x}px, {at.y}px)">
-    <CrateArt spin={crate.spin}/>
+    <g class="hop" style.--column={crate.at.x}><CrateArt spin={crate.spin}/></g>
   </g>
 }
 

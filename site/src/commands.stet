@@ -3,7 +3,7 @@ import widgets/shortcuts { Command }
 import ./game
 import ./grid { Direction }
 
-pub type Order = step(Direction)
+pub type Order = step(Direction) | undo | redo | restart
 
 pub const all: List<Command<Order>> = [
   Command { id: :step(:up), label: "Move up", keys: "up" },
@@ -14,6 +14,11 @@ pub const all: List<Command<Order>> = [
   Command { id: :step(:left), label: "Move left", keys: "a" },
   Command { id: :step(:down), label: "Move down", keys: "s" },
   Command { id: :step(:right), label: "Move right", keys: "d" },
+  Command { id: :undo, label: "Undo", keys: "z" },
+  Command { id: :undo, label: "Undo", keys: "mod+z" },
+  Command { id: :redo, label: "Redo", keys: "y" },
+  Command { id: :redo, label: "Redo", keys: "mod+shift+z" },
+  Command { id: :restart, label: "Restart the room", keys: "r" },
 ]
 
 var listener = shortcuts.Listener()
@@ -22,5 +27,8 @@ pub fn press(event: KeyEvent) {
   order = @listener.press(event, all) else return
   match order {
     :step(direction) => game.step(direction)
+    :undo => game.undo()
+    :redo => game.redo()
+    :restart => game.restart()
   }
 }

@@ -1,5 +1,7 @@
 // The sentences that the page says about a game.
+import ./attempts { Tally }
 import ./chains { Chain }
+import ./rooms { Room }
 
 // Says what a push did, or why it did nothing. A plain step needs no comment.
 pub fn describe(chain: Chain) -> Text {
@@ -26,4 +28,20 @@ fn describe_rubs(chain: Chain) -> Text {
   } else {
     " {rubs.with_noun("wheel", "wheels")} rubbed a wall and reversed."
   }
+}
+
+pub fn verdict(room: Room, moves: Int) -> Text {
+  stars = room.stars(moves)
+  if stars == 3 { return "{moves} moves. It can't be done in fewer." }
+  if stars == 2 {
+    return "{moves} moves beats {room.target()}. Can you find the way in {room.solution.size}?"
+  }
+
+  "{moves} moves. Do it in fewer than {room.target()} for a second star."
+}
+
+pub fn feats(tally: Tally) -> Text {
+  (pushes, bends) =
+    (tally.pushes.with_noun("push", "pushes"), tally.bends.with_noun("bend", "bends"))
+  "{pushes}, {bends}, and a longest chain of {tally.longest_chain}."
 }

@@ -1,0 +1,62 @@
+// The panel beside the board, with the room's name, its scores and the buttons.
+import icons { Icon }
+import ./game
+import ./lessons
+import ./wording
+
+pub view Briefing() {
+  <section class="briefing">
+    if game.id.zone == :training {
+      lesson = lessons.all[game.id.number - 1]
+      <p class="kicker">"Training {game.id.number} of {lessons.all.size}"</p>
+      <h2>{lesson.title}</h2>
+      <p class="advice">{lesson.advice}</p>
+    } else {
+      <p class="kicker">{game.id.zone.title}</p>
+      <h2>"Room {game.id.number}"</h2>
+      <p class="advice">{game.id.zone.blurb}</p>
+    }
+  </section>
+}
+
+pub view Scoreboard() {
+  moves = game.attempt.moves.size
+  filled = game.room.pads.count(pad => game.attempt.layout.has_crate(pad))
+
+  <dl class="scoreboard">
+    <div class="count" class.over={moves >= game.room.target()}>
+      <dt>"Moves"</dt>
+      <dd id="moves">"{moves}"</dd>
+    </div>
+    <div><dt>"To beat"</dt><dd id="target">"{game.room.target()}"</dd></div>
+    <div><dt>"Perfect"</dt><dd id="perfect">"{game.room.solution.size}"</dd></div>
+    <div>
+      <dt>"On pads"</dt><dd id="filled">"{filled}" <small>"/{game.room.pads.size}"</small></dd>
+    </div>
+  </dl>
+}
+
+pub view Commentary() {
+  <p class="commentary" role="status">
+    if game.shove is some(shove) { {wording.describe(shove.chain)} }
+  </p>
+}
+
+pub view Tools() {
+  <div class="tools">
+    <button disabled={not game.can_undo} data-tip="Undo" data-tip-keys="Z" on.click={game.undo()}>
+      <Icon name={icons.undo_2}/>"Undo"
+    </button>
+    <button disabled={not game.can_redo} data-tip="Redo" data-tip-keys="Y" on.click={game.redo()}>
+      <Icon name={icons.redo_2}/>"Redo"
+    </button>
+    <button
+      disabled={not game.can_restart}
+      data-tip="Restart"
+      data-tip-keys="R"
+      on.click={game.restart()}
+    >
+      <Icon name={icons.rotate_ccw}/>"Restart"
+    </button>
+  </div>
+}

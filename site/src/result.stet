@@ -1,0 +1,25 @@
+// The card that says how a clearance went.
+import icons { Icon }
+import ./game
+import ./wording
+
+pub view Result() {
+  moves = game.attempt.moves.size
+
+  <section class="result" aria-label="Result">
+    <header>
+      <h3>"Room cleared"</h3>
+      <StarRow count={game.room.stars(moves)}/>
+    </header>
+    <p id="verdict" role="status">{wording.verdict(game.room, moves)}</p>
+    <p id="feats" class="muted">{wording.feats(game.attempt.tally)}</p>
+  </section>
+}
+
+pub view StarRow(count: Int) {
+  <span class="stars" role="img" aria-label="{count} of 3 stars">
+    for star in 1..=3 {
+      <span class.earned={star <= count} style.--order={star}><Icon name={icons.star}/></span>
+    }
+  </span>
+}
