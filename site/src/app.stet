@@ -4,24 +4,35 @@ import widgets/tooltips { Tooltips }
 import ./board { Board }
 import ./commands
 import ./game
+import ./navigation
 import ./panel { Briefing, Commentary, Scoreboard, Tools }
 import ./result { Result }
+import ./topbar { TopBar }
 
 const config = site.Config { base: "./" }
 
 view Page() {
   <div class="warehouse dark" on.keydown={commands.press(event)}>
-    <header><h1>"The Gyroscope Warehouse"</h1></header>
-    <main>
+    <title>"{navigation.wanted.title()} · The Gyroscope Warehouse"</title>
+    <TopBar/>
+    <main aria-busy={navigation.is_loading}>
       <div class="floor">
-        <div class="stage"><Board room={game.room} layout={game.attempt.layout}/></div>
-        <Commentary/>
+        <div class="stage">
+          if navigation.is_loading {
+            <p class="loading"><span class="spinner"></span> "Stacking crates…"</p>
+          } else {
+            <Board key={game.id} room={game.room} layout={game.attempt.layout}/>
+          }
+        </div>
+        if not navigation.is_loading { <Commentary/> }
       </div>
       <aside>
-        <Briefing/>
-        <Scoreboard/>
-        <Tools/>
-        if game.is_cleared { <Result/> }
+        <Briefing id={navigation.wanted}/>
+        if not navigation.is_loading {
+          <Scoreboard/>
+          <Tools/>
+          if game.is_cleared { <Result/> }
+        }
       </aside>
     </main>
     <Tooltips/>

@@ -2,8 +2,9 @@
 import widgets/shortcuts { Command }
 import ./game
 import ./grid { Direction }
+import ./navigation
 
-pub type Order = step(Direction) | undo | redo | restart
+pub type Order = step(Direction) | undo | redo | restart | next_room | previous_room
 
 pub const all: List<Command<Order>> = [
   Command { id: :step(:up), label: "Move up", keys: "up" },
@@ -19,6 +20,8 @@ pub const all: List<Command<Order>> = [
   Command { id: :redo, label: "Redo", keys: "y" },
   Command { id: :redo, label: "Redo", keys: "mod+shift+z" },
   Command { id: :restart, label: "Restart the room", keys: "r" },
+  Command { id: :next_room, label: "Next room", keys: "n" },
+  Command { id: :previous_room, label: "Previous room", keys: "p" },
 ]
 
 var listener = shortcuts.Listener()
@@ -26,6 +29,11 @@ var listener = shortcuts.Listener()
 pub fn press(event: KeyEvent) {
   order = @listener.press(event, all) else return
   match order {
+    :next_room => navigation.go_on()
+    :previous_room => navigation.go_back()
+
+    // The room that's being left is out of sight, so it mustn't be played.
+    _ if navigation.is_loading => return
     :step(direction) => game.step(direction)
     :undo => game.undo()
     :redo => game.redo()

@@ -4,7 +4,8 @@ import ./attempts { Attempt, is_clear }
 import ./catalog
 import ./chains { Chain }
 import ./grid { Direction }
-import ./zones
+import ./rooms { Room }
+import ./zones { RoomId }
 
 // A push that was tried, for its animation. Each has a new `serial`.
 pub data Shove { serial: Int, chain: Chain }
@@ -23,6 +24,14 @@ pub live is_cleared = is_clear(@attempt.layout, @room.pads)
 pub live can_undo = @history.can_undo()
 pub live can_redo = @history.can_redo()
 pub live can_restart = not @attempt.moves.is_empty()
+
+pub fn enter(new_id: RoomId, new_room: Room) {
+  @id = new_id
+  @room = new_room
+  @attempt = Attempt(new_room.start)
+  @shove = none
+  @history.clear()
+}
 
 pub fn step(direction: Direction) {
   if @is_cleared { return }

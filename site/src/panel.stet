@@ -3,18 +3,19 @@ import icons { Icon }
 import ./game
 import ./lessons
 import ./wording
+import ./zones { RoomId }
 
-pub view Briefing() {
+pub view Briefing(id: RoomId) {
   <section class="briefing">
-    if game.id.zone == :training {
-      lesson = lessons.all[game.id.number - 1]
-      <p class="kicker">"Training {game.id.number} of {lessons.all.size}"</p>
+    if id.zone == :training {
+      lesson = lessons.all[id.number - 1]
+      <p class="kicker">"Training {id.number} of {lessons.all.size}"</p>
       <h2>{lesson.title}</h2>
       <p class="advice">{lesson.advice}</p>
     } else {
-      <p class="kicker">{game.id.zone.title}</p>
-      <h2>"Room {game.id.number}"</h2>
-      <p class="advice">{game.id.zone.blurb}</p>
+      <p class="kicker">{id.zone.title}</p>
+      <h2>"Room {id.number}"</h2>
+      <p class="advice">{id.zone.blurb}</p>
     }
   </section>
 }

@@ -1,5 +1,5 @@
 // What the page tests share.
-import test_tabs { BrowserTab, css }
+import test_tabs { BrowserTab, becomes_true, css, open_tab }
 import ./grid { parse_moves }
 
 // Presses an arrow key for each letter, as in "UURD".
@@ -12,4 +12,15 @@ pub fn text_of(tab: BrowserTab, selector: Str) -> Text { tab.texts(css(selector)
 // Whether the picture has this piece in the middle of that square.
 pub fn is_drawn(tab: BrowserTab, piece: Str, x: Int, y: Int) -> Bool {
   tab.count(css("{piece}[style*='translate({x * 100 + 50}px, {y * 100 + 50}px)']")) == 1
+}
+
+// Opens a room by its address, and waits for it to be made.
+pub fn open_room(slug: Str) -> BrowserTab {
+  tab = open_tab("/?room={slug}")
+  wait_for_room(tab)
+  tab
+}
+
+pub fn wait_for_room(tab: BrowserTab) {
+  expect becomes_true(30s, () => tab.count(css(".board")) == 1)
 }

@@ -1,6 +1,7 @@
 // The card that says how a clearance went.
 import icons { Icon }
 import ./game
+import ./navigation
 import ./wording
 
 pub view Result() {
@@ -13,6 +14,9 @@ pub view Result() {
     </header>
     <p id="verdict" role="status">{wording.verdict(game.room, moves)}</p>
     <p id="feats" class="muted">{wording.feats(game.attempt.tally)}</p>
+    <button class="primary" autofocus on.click={navigation.go_on()}>
+      "On to {game.id.next().title()}" <Icon name={icons.arrow_right}/>
+    </button>
   </section>
 }
 

@@ -31,6 +31,10 @@ pub fn parse_slug(slug: Str) -> RoomId? {
   if 1 <= number <= zone.room_count() { RoomId { zone, number } } else { none }
 }
 
+pub fn RoomId.previous(self) -> RoomId? {
+  if @number > 1 { RoomId { zone: @zone, number: @number - 1 } } else { none }
+}
+
 pub fn RoomId.next(self) -> RoomId {
   if @number < @zone.room_count() { return RoomId { zone: @zone, number: @number + 1 } }
   RoomId { zone: Zone.all.get(Int(@zone) + 1) else :dock, number: 1 }

@@ -1,0 +1,31 @@
+// Keeps the room that's being played in step with the page's address.
+import router
+import worker
+import ./catalog
+import ./game
+import ./zones { RoomId, parse_slug }
+
+// The room that the address asks for. An address that names no room gets the first.
+pub live wanted = parse_slug(router.query("room") else "") else zones.first_room
+
+pub live is_loading = @wanted != game.id
+
+pub fn link_to(id: RoomId) -> Href { "?room={id.slug()}" }
+
+pub fn go_to(id: RoomId) { router.push(link_to(id)) }
+
+pub fn go_on() { go_to(@wanted.next()) }
+
+pub fn go_back() {
+  if @wanted.previous() is some(id) { go_to(id) }
+}
+
+// A hard room takes a moment to generate, so that's done off the page's own thread if it can be.
+task open_wanted_room {
+  restart on @wanted
+
+  id = @wanted
+  if id == game.id { return }
+  room = (await worker.run(() => catalog.room_for(id))) else catalog.room_for(id)
+  game.enter(id, room)
+}

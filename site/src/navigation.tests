@@ -1,0 +1,50 @@
+import test_tabs { css, open_tab }
+import ./playing { open_room, play, text_of, wait_for_room }
+import ./zones { Zone }
+
+with test_tabs
+
+test "Enter leads from a cleared room to the next, which starts afresh" {
+  tab = open_tab("/")
+  play(tab, "RDRDR")
+  tab.press("enter")
+  wait_for_room(tab)
+  expect tab.address() == "/?room=training-2" and text_of(tab, "h2") == "Left and right"
+  expect text_of(tab, ".scoreboard dd") == "0 | 11 | 7 | 1/3" and tab.is_disabled("Undo")
+  tab.back()
+  wait_for_room(tab)
+  expect text_of(tab, "h2") == "One good shove"
+}
+
+test "a generated room is cleared on the page by its recorded solution" {
+  set_time_limit(120s)
+  id = RoomId { zone: each(Zone.all), number: 3 }
+  solution = catalog.room_for(id).solution
+  tab = open_room(id.slug())
+  for direction in solution { tab.press(direction.name) }
+  expect text_of(tab, "#verdict") == "{solution.size} moves. It can't be done in fewer."
+  expect tab.count(css(".pad:not(.filled)")) == 0
+}
+
+test "an address that names no room opens the first" {
+  tab = open_room(each("attic-1", "training-7", "dock-0", ""))
+  expect text_of(tab, "h2") == "One good shove" and tab.is_disabled("Go back a room")
+}
+
+test "skipping rooms faster than they're made ends in the last one" {
+  tab = open_room("training-5")
+  for key in ["n", "n", "n", "p"] { tab.press(key) }
+  wait_for_room(tab)
+  expect tab.title() == "Loading Dock 1 · The Gyroscope Warehouse"
+  expect tab.count(css(".crate")) == 3
+}
+
+test "keys that are pressed while a room is being made don't play the last one" {
+  tab = open_tab("/")
+  tab.press("n")
+  expect tab.has_text(css(".stage"), "Stacking crates…")
+  play(tab, "R")
+  tab.press("p")
+  wait_for_room(tab)
+  expect text_of(tab, "#moves") == "0"
+}

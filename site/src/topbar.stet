@@ -1,0 +1,32 @@
+// The bar across the top of the page.
+import icons { Icon }
+import ./navigation
+import ./pieces { CrateArt }
+
+pub view TopBar() {
+  <header>
+    <svg class="logo" viewBox="-42 -42 84 84" aria-hidden="true"><CrateArt spin={:clockwise}/></svg>
+    <h1>"The Gyroscope Warehouse"</h1>
+    <nav aria-label="Rooms">
+      <button
+        class="icon"
+        aria-label="Go back a room"
+        data-tip="Previous room"
+        data-tip-keys="P"
+        disabled={navigation.wanted.previous() is none}
+        on.click={navigation.go_back()}
+      >
+        <Icon name={icons.chevron_left}/>
+      </button>
+      <button
+        class="icon"
+        aria-label="Skip to the next room"
+        data-tip="Next room"
+        data-tip-keys="N"
+        on.click={navigation.go_on()}
+      >
+        <Icon name={icons.chevron_right}/>
+      </button>
+    </nav>
+  </header>
+}
