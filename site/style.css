@@ -8,6 +8,14 @@
   --font-heading: "Avenir Next Condensed", Bahnschrift, "Roboto Condensed", "Arial Narrow",
     "Liberation Sans Narrow", sans-serif;
 
+  --background: var(--night);
+  --popover: var(--panel);
+  --card: var(--panel);
+  --secondary: #283146;
+  --muted: #283146;
+  --accent: #323c55;
+  --border: var(--line);
+
   --night: #11151f;
   --panel: #1a2030;
   --line: #2d364b;

@@ -3,6 +3,7 @@ import site
 import widgets/tooltips { Tooltips }
 import ./board { Board }
 import ./commands
+import ./dialogs { OpenDialog }
 import ./game
 import ./navigation
 import ./panel { Briefing, Commentary, Scoreboard, Tools }
@@ -35,6 +36,7 @@ view Page() {
         }
       </aside>
     </main>
+    <OpenDialog/>
     <Tooltips/>
   </div>
 }

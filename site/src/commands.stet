@@ -1,10 +1,18 @@
 // The keyboard's commands.
 import widgets/shortcuts { Command }
+import ./dialogs
 import ./game
 import ./grid { Direction }
 import ./navigation
 
-pub type Order = step(Direction) | undo | redo | restart | next_room | previous_room
+pub type Order =
+  | step(Direction)
+  | undo
+  | redo
+  | restart
+  | next_room
+  | previous_room
+  | open(dialogs.Kind)
 
 pub const all: List<Command<Order>> = [
   Command { id: :step(:up), label: "Move up", keys: "up" },
@@ -22,6 +30,7 @@ pub const all: List<Command<Order>> = [
   Command { id: :restart, label: "Restart the room", keys: "r" },
   Command { id: :next_room, label: "Next room", keys: "n" },
   Command { id: :previous_room, label: "Previous room", keys: "p" },
+  Command { id: :open(:picker), label: "List the rooms", keys: "l" },
 ]
 
 var listener = shortcuts.Listener()
@@ -31,6 +40,7 @@ pub fn press(event: KeyEvent) {
   match order {
     :next_room => navigation.go_on()
     :previous_room => navigation.go_back()
+    :open(dialog) => dialogs.open(dialog)
 
     // The room that's being left is out of sight, so it mustn't be played.
     _ if navigation.is_loading => return

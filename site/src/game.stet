@@ -4,6 +4,7 @@ import ./attempts { Attempt, is_clear }
 import ./catalog
 import ./chains { Chain }
 import ./grid { Direction }
+import ./progress
 import ./rooms { Room }
 import ./zones { RoomId }
 
@@ -39,6 +40,8 @@ pub fn step(direction: Direction) {
   chain = @attempt.step(@room.floor, direction)
   if chain.moves() { @history.record(before) }
   show(chain)
+  moves = @attempt.moves.size
+  if @is_cleared { progress.record(@id, moves, @room.stars(moves)) }
 }
 
 fn show(chain: Chain) {

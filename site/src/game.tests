@@ -1,4 +1,4 @@
-import test_tabs { css, open_tab, role }
+import test_tabs { css, open_tab }
 import ./playing { is_drawn, play, text_of }
 
 with test_tabs
@@ -52,7 +52,7 @@ test "a count below the target earns two stars, and one that only equals it earn
   tab = open_tab("/")
   play(tab, "UDRDRDR")
   expect text_of(tab, "#verdict") == "7 moves beats 9. Can you find the way in 5?"
-  expect tab.count(role(:img, "2 of 3 stars")) == 1 and tab.count(css(".count.over")) == 0
+  expect tab.name_of(css(".result .stars")) == "2 of 3 stars" and tab.count(css(".count.over")) == 0
   tab.click("Restart")
   play(tab, "UDUDRDRDR")
   expect text_of(tab, "#verdict") == "9 moves. Do it in fewer than 9 for a second star."

@@ -3,16 +3,21 @@ import router
 import worker
 import ./catalog
 import ./game
+import ./progress
 import ./zones { RoomId, parse_slug }
 
-// The room that the address asks for. An address that names no room gets the first.
-pub live wanted = parse_slug(router.query("room") else "") else zones.first_room
+// An address that names no room goes on from where the last visit ended.
+var resumed = progress.last_room()
+live named = parse_slug(router.query("room") else "")
+pub live wanted = @named else @resumed
 
 pub live is_loading = @wanted != game.id
 
-pub fn link_to(id: RoomId) -> Href { "?room={id.slug()}" }
+fn link_to(id: RoomId) -> Href { "?room={id.slug()}" }
 
-pub fn go_to(id: RoomId) { router.push(link_to(id)) }
+pub fn go_to(id: RoomId) {
+  if id != @wanted { router.push(link_to(id)) }
+}
 
 pub fn go_on() { go_to(@wanted.next()) }
 
@@ -25,6 +30,8 @@ task open_wanted_room {
   restart on @wanted
 
   id = @wanted
+  if @named is none { router.replace(link_to(id)) }
+  progress.remember_room(id)
   if id == game.id { return }
   room = (await worker.run(() => catalog.room_for(id))) else catalog.room_for(id)
   game.enter(id, room)

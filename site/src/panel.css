@@ -1,8 +1,10 @@
 .briefing { display: grid; gap: 4px }
 .briefing > * { margin: 0 }
 .kicker { color: var(--safety); font-size: 0.78rem; font-weight: 700; letter-spacing: 0.12em; text-transform: uppercase }
-h2 { font-size: 2.1rem; line-height: 1.1 }
+h2 { font: 700 2.3rem/1.1 var(--font-heading) }
 .advice { padding-top: 4px; color: #c3cbdc; font-size: 0.98rem; line-height: 1.45 }
+
+.best { display: flex; align-items: center; gap: 8px; padding-top: 4px; color: #9aa5bd }
 
 .scoreboard {
   display: grid;

@@ -2,6 +2,8 @@
 import icons { Icon }
 import ./game
 import ./lessons
+import ./progress
+import ./result { StarRow }
 import ./wording
 import ./zones { RoomId }
 
@@ -16,6 +18,11 @@ pub view Briefing(id: RoomId) {
       <p class="kicker">{id.zone.title}</p>
       <h2>"Room {id.number}"</h2>
       <p class="advice">{id.zone.blurb}</p>
+    }
+    if progress.scores.best(id) is some(best) {
+      <p class="best">
+        <StarRow count={best.stars}/> <span id="best">"Your best is {best.moves} moves"</span>
+      </p>
     }
   </section>
 }

@@ -1,7 +1,9 @@
 // The bar across the top of the page.
 import icons { Icon }
+import ./dialogs
 import ./navigation
 import ./pieces { CrateArt }
+import ./progress
 
 pub view TopBar() {
   <header>
@@ -17,6 +19,17 @@ pub view TopBar() {
         on.click={navigation.go_back()}
       >
         <Icon name={icons.chevron_left}/>
+      </button>
+      <button
+        aria-label="Choose a room"
+        data-tip="Choose a room"
+        data-tip-keys="L"
+        on.click={dialogs.open(:picker)}
+      >
+        "Rooms"
+        <span class="total">
+          <Icon name={icons.star}/><span id="total-stars">"{progress.scores.total_stars()}"</span>
+        </span>
       </button>
       <button
         class="icon"

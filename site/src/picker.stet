@@ -1,0 +1,91 @@
+// The dialog in which a room is chosen.
+import icons { Icon }
+import widgets/dialog { Dialog }
+import widgets/tabs
+import ./navigation
+import ./progress
+import ./result { StarRow }
+import ./zones { RoomId, Zone }
+
+const rooms_per_page = 24
+
+pub view Picker(on.close) {
+  var zone = navigation.wanted.zone
+
+  <Dialog class="picker" aria-label="Choose a room" on.close={on.close()}>
+    <header>
+      <h2>"Choose a room"</h2>
+      <button class="icon ghost" aria-label="Close" on.click={on.close()}>
+        <Icon name={icons.x}/>
+      </button>
+    </header>
+    <tabs.Tabs
+      id="zones"
+      aria-label="Zones"
+      items={Zone.all}
+      selected={@zone}
+      on.select={@zone = value}
+    >
+      view label(tab) { {tab.title} }
+    </tabs.Tabs>
+    <tabs.Panel id="zones">
+      <Shelf
+        key={@zone}
+        zone={@zone}
+        on.pick={
+          navigation.go_to(value)
+          on.close()
+        }
+      />
+    </tabs.Panel>
+  </Dialog>
+}
+
+// A zone's rooms, a page at a time.
+view Shelf(zone: Zone, on.pick: RoomId) {
+  var first =
+    first_on_page(if navigation.wanted.zone == zone { navigation.wanted.number } else { 1 })
+  live last = min(@first + rooms_per_page - 1, zone.room_count())
+
+  <div class="shelf">
+    <p>
+      {zone.blurb}
+      <span class="badge" id="zone-stars">
+        {progress.scores.stars_in(zone).with_noun("star", "stars")}
+      </span>
+    </p>
+    <div class="doors">
+      for number in @first..=@last {
+        <Door id={RoomId { zone, number }} on.pick={on.pick(value)}/>
+      }
+    </div>
+    if zone.room_count() > rooms_per_page {
+      <footer>
+        <button disabled={@first == 1} on.click={@first -= rooms_per_page}>"Earlier"</button>
+        <button disabled={@last == zone.room_count()} on.click={@first += rooms_per_page}>
+          "Later"
+        </button>
+        <button on.click={on.pick(RoomId { zone, number: 1 + Random.below(zone.room_count()) })}>
+          <Icon name={icons.dices}/>"Surprise me"
+        </button>
+      </footer>
+    }
+  </div>
+}
+
+fn first_on_page(number: Int) -> Int { number - (number - 1) % rooms_per_page }
+
+view Door(id: RoomId, on.pick: RoomId) {
+  stars = progress.scores.best(id)?.stars else 0
+
+  <button
+    class="door plain"
+    class.done={stars > 0}
+    aria-label="{id.title()}, {stars.with_noun("star", "stars")}"
+    aria-current={if id == navigation.wanted { "true" }}
+    on.click={on.pick(id)}
+  >
+    <strong>"{id.number}"</strong>
+    <StarRow count={stars}/>
+  </button>
+}

@@ -1,0 +1,71 @@
+import test_tabs { css, open_tab, role }
+import ./playing { open_room, play, text_of, wait_for_room }
+
+with test_tabs
+
+test "the best clearance is kept through a worse one and a reload" {
+  tab = open_tab("/")
+  expect text_of(tab, "#best") == "" and text_of(tab, "#total-stars") == "0"
+  play(tab, "UDUDRDRDR")
+  expect text_of(tab, "#best") == "Your best is 9 moves" and text_of(tab, "#total-stars") == "1"
+  tab.press("r")
+  play(tab, "RDRDR")
+  tab.press("r")
+  play(tab, "UDRDRDR")
+  tab.reload()
+  expect text_of(tab, "#best") == "Your best is 5 moves" and text_of(tab, "#total-stars") == "3"
+}
+
+test "two tabs add to the same scores" {
+  (first, second) = (open_room("training-1"), open_room("training-4"))
+  play(first, "UDRDRDR")
+  play(second, "UURR")
+  expect text_of(first, "#total-stars") == "5" and text_of(second, "#total-stars") == "5"
+  expect text_of(first, "h2") == "One good shove"
+}
+
+test "a new visit goes on from the last room, and its address says which" {
+  open_room("training-3").close()
+  tab = open_tab("/")
+  wait_for_room(tab)
+  expect text_of(tab, "h2") == "The rub" and tab.address() == "/?room=training-3"
+}
+
+test "scores that can't be read don't stop the game" {
+  tab = open_tab("/")
+  tab.store(:local, "gyroscope-scores", `{"bests": {"dock-1": {"moves": 3, "stars": 9}}}`)
+  tab.reload()
+  play(tab, "RDRDR")
+  expect text_of(tab, "#total-stars") == "3"
+}
+
+test "the picker shows each room's stars, and opens the one that's chosen" {
+  tab = open_tab("/")
+  play(tab, "UDRDRDR")
+  tab.click("Choose a room")
+  expect tab.count(css(".door")) == 6 and tab.count(css(".door .earned")) == 2
+  expect tab.is_visible("Training 1, 2 stars") and text_of(tab, "#zone-stars") == "2 stars"
+  tab.click(role(:tab, "Loading Dock"))
+  expect tab.is_disabled("Earlier") and text_of(tab, "#zone-stars") == "0 stars"
+  tab.click("Later")
+  tab.click("Loading Dock 48, 0 stars")
+  wait_for_room(tab)
+  expect tab.count(role(:dialog)) == 0 and tab.address() == "/?room=dock-48"
+}
+
+test "the picker opens at the current room, and stops at the last" {
+  tab = open_room("dock-99999")
+  tab.press("l")
+  expect text_of(tab, ".door[aria-current] strong") == "99999" and tab.is_disabled("Later")
+  expect tab.count(css(".door")) == 15
+}
+
+test "keys don't move the keeper behind a dialog, and do again once it's closed" {
+  tab = open_tab("/")
+  tab.press("l")
+  tab.press("d")
+  tab.press("escape")
+  expect text_of(tab, "#moves") == "0"
+  tab.press("d")
+  expect text_of(tab, "#moves") == "1"
+}

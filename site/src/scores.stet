@@ -1,0 +1,36 @@
+// The best clearance of each room.
+import json { Json }
+import ./rooms { Stars }
+import ./zones { RoomId, Zone, parse_slug }
+
+// The stars are kept too, since working them out would mean generating the room.
+pub data Best { moves: Int, stars: Stars }
+Best is Json
+
+// The keys are the rooms' slugs.
+pub data Scores { bests: Map<Text, Best> = Map() }
+Scores is Json
+
+pub fn Scores.best(self, id: RoomId) -> Best? { @bests.get(id.slug()) }
+
+pub fn Scores.record(edit self, slug: Str, clearance: Best) {
+  claim @bests.get(slug) is some(best) and best.moves <= clearance.moves
+  claim @bests.get(slug) == clearance or @bests.get(slug) == (old @bests).get(slug)
+
+  // No score is ever lost or made worse.
+  claim every room, was in old @bests { @bests.get(room) is some(now) and now.moves <= was.moves }
+
+  if @bests.get(slug) is some(best) and best.moves <= clearance.moves { return }
+  @bests[slug] = clearance
+}
+
+pub fn Scores.stars_in(self, zone: Zone) -> Int {
+  var total = 0
+  for slug, best in @bests {
+    if parse_slug(slug)?.zone == zone { total += best.stars }
+  }
+
+  total
+}
+
+pub fn Scores.total_stars(self) -> Int { Zone.all.sum(zone => @stars_in(zone)) }
