@@ -3,6 +3,10 @@
   display: block;
   width: min(100cqw, 100cqh * var(--aspect), 720px * var(--aspect));
   border-radius: 16px;
+  cursor: pointer;
+  touch-action: none;
+  user-select: none;
+  -webkit-tap-highlight-color: transparent;
   box-shadow: 0 24px 60px #0009, 0 0 0 1px #ffffff14;
 }
 

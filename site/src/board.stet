@@ -4,6 +4,7 @@ import ./game
 import ./geometry { center }
 import ./layouts { Layout }
 import ./pieces { CrateArt, KeeperArt }
+import ./pointing
 import ./rooms { Room }
 import ./scenery { Ground, Pad }
 import ./trails { Flash, Forecast }
@@ -19,6 +20,11 @@ pub view Board(room: Room, layout: Layout) {
     style.--aspect={F64(frame.width) / F64(frame.height)}
     role="img"
     aria-label="The room. The keeper is in column {layout.keeper.x}, row {layout.keeper.y}."
+    on.mount={pointing.forget()}
+    on.pointerdown={pointing.press(event)}
+    on.pointermove={pointing.move(event)}
+    on.pointerup={pointing.lift(event)}
+    on.pointercancel={pointing.cancel(event)}
   >
     <Ground floor={room.floor}/>
     for i, pad in room.pads key i { <Pad cell={pad} is_filled={layout.has_crate(pad)}/> }

@@ -12,6 +12,7 @@ import ./zones { RoomId }
 pub data Shove { serial: Int, chain: Chain }
 
 const undo_limit = 10000
+const stride_time = 90ms
 
 pub var id = zones.first_room
 pub var room = catalog.room_for(@id)
@@ -27,21 +28,34 @@ pub live can_redo = @history.can_redo()
 pub live can_restart = not @attempt.moves.is_empty()
 
 pub fn enter(new_id: RoomId, new_room: Room) {
+  settle()
   @id = new_id
   @room = new_room
   @attempt = Attempt(new_room.start)
-  @shove = none
   @history.clear()
 }
 
-pub fn step(direction: Direction) {
-  if @is_cleared { return }
-  before = copy @attempt
+pub fn step(direction: Direction) { walk([direction]) }
+
+// Makes the first move at once, and the rest at a walking pace. One undo takes them all back.
+pub action walk(moves: List<Direction>) {
+  restart if running
+
+  for i, direction in moves {
+    if i > 0 { await sleep(stride_time) }
+    if @is_cleared { return }
+    before = copy @attempt
+    if advance(direction) and i == 0 { @history.record(before) }
+  }
+}
+
+// Returns false if the move was blocked.
+fn advance(direction: Direction) -> Bool {
   chain = @attempt.step(@room.floor, direction)
-  if chain.moves() { @history.record(before) }
   show(chain)
   moves = @attempt.moves.size
   if @is_cleared { progress.record(@id, moves, @room.stars(moves)) }
+  chain.moves()
 }
 
 fn show(chain: Chain) {
@@ -51,19 +65,25 @@ fn show(chain: Chain) {
   @shove = Shove { serial: @shove_count, chain }
 }
 
-pub fn undo() {
+// Ends whatever is under way, before the layout is replaced.
+fn settle() {
+  walk.stop()
   @shove = none
+}
+
+pub fn undo() {
+  settle()
   @history.undo(edit @attempt)
 }
 
 pub fn redo() {
-  @shove = none
+  settle()
   @history.redo(edit @attempt)
 }
 
 // A restart can be undone too, since its key is easy to hit by mistake.
 pub fn restart() {
-  @shove = none
+  settle()
   if not @can_restart { return }
   @history.record(@attempt)
   @attempt = Attempt(@room.start)

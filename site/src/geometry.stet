@@ -56,3 +56,11 @@ pub fn trail(chain: Chain) -> Text {
 
 // The middle of the wall that a link rubs past.
 pub fn rub_point(link: Link) -> Point { center(link.from).toward(link.shove, square / 2) }
+
+// The square under a point that's given as fractions of the picture's width and height.
+pub fn cell_under(floor: Floor, across: F64, down: F64) -> Cell {
+  shown = frame(floor)
+  x = shown.left + (across * F64(shown.width)).to_int_clamped(0, shown.width)
+  y = shown.top + (down * F64(shown.height)).to_int_clamped(0, shown.height)
+  Cell { x: x / square, y: y / square }
+}

@@ -1,6 +1,7 @@
 .masonry { fill: #59657f }
 .concrete { fill: #272e3f; stroke: #1e2433; stroke-width: 2 }
 .shaded .concrete { fill: #2b3345 }
+@media (hover: hover) { .tile:hover .concrete { fill: #364057 } }
 .shadow { fill: #0a0d16; opacity: 0.32 }
 .wall-face { fill: #3a4359 }
 .wall-stripes { fill: #c9a233; opacity: 0.75 }

@@ -17,3 +17,12 @@ pub fn reach(floor: Floor, layout: Layout) -> Map<Cell, List<Direction>> {
 
   walks
 }
+
+// Returns the moves that a tap on this square asks for. A crate within reach is pushed, and one
+// that's further off is only walked up to, since it matters so much which side it's pushed from.
+pub fn moves_for_tap(floor: Floor, layout: Layout, cell: Cell) -> List<Direction> {
+  if Direction.all.first_where(it => layout.keeper.next(it) == cell) is some(way) { return [way] }
+  walks = reach(floor, layout)
+  if not layout.has_crate(cell) { return walks.get(cell) else [] }
+  Direction.all.filter_map(side => walks.get(cell.next(side))).min_by(walk => walk.size) else []
+}

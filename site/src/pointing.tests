@@ -1,0 +1,70 @@
+import test_tabs { BrowserTab, css, open_blank_tab, open_tab, wait }
+import ./playing { is_drawn, text_of }
+
+with test_tabs
+
+// Clicks near a square's corner, where a slip in the scaling would hit its neighbor.
+fn click_square(tab: BrowserTab, x: Int, y: Int) {
+  tab.point_at(css(".board"), F64(x * 100 + 90), F64(y * 100 + 10))
+  tab.pointer_down()
+  tab.pointer_up()
+}
+
+fn open_on_touch_screen() -> BrowserTab {
+  tab = open_blank_tab()
+  tab.add_touch_screen()
+  tab.visit("/")
+  tab
+}
+
+test "a room can be cleared by clicks alone" {
+  tab = open_tab("/")
+  click_square(tab, 2, 4)
+  click_square(tab, 3, 6)
+  wait(1s)
+  click_square(tab, 4, 6)
+  expect text_of(tab, "#verdict") == "5 moves. It can't be done in fewer."
+}
+
+test "a walk counts each of its steps, and one undo takes it back" {
+  tab = open_tab("/")
+  click_square(tab, 9, 5)
+  wait(2s)
+  expect is_drawn(tab, ".keeper", 9, 5) and text_of(tab, "#moves") == "9"
+  tab.press("z")
+  expect is_drawn(tab, ".keeper", 1, 4) and tab.is_disabled("Undo")
+}
+
+test "a key takes over from a walk" {
+  (key, moves) = each(("z", "0"), ("r", "0"), ("up", "2"), ("n", "0"))
+  tab = open_tab("/")
+  click_square(tab, 9, 5)
+  tab.press(key)
+  wait(2s)
+  expect text_of(tab, "#moves") == moves
+}
+
+test "a swipe takes one step, unless it's canceled or a second finger joins in" {
+  tab = open_on_touch_screen()
+  board = css(".board")
+  tab.finger_down(board, 300.0, 300.0)
+  tab.finger_move(board, 320.0, 200.0)
+  tab.finger_up()
+  expect is_drawn(tab, ".keeper", 1, 3)
+
+  tab.finger_down(board, 300.0, 300.0)
+  tab.finger_move(board, 400.0, 300.0)
+  tab.cancel_touch()
+  tab.finger_down(board, 300.0, 300.0)
+  tab.finger_down(board, 200.0, 300.0, finger: 2)
+  tab.finger_move(board, 400.0, 300.0)
+  tab.finger_up()
+  tab.finger_up(finger: 2)
+  wait(1s)
+  expect text_of(tab, "#moves") == "1"
+
+  tab.finger_down(board, 300.0, 300.0)
+  tab.finger_move(board, 400.0, 280.0)
+  tab.finger_up()
+  expect is_drawn(tab, ".keeper", 2, 3)
+}
