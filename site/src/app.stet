@@ -22,7 +22,7 @@ view Page() {
           if navigation.is_loading {
             <p class="loading"><span class="spinner"></span> "Stacking crates…"</p>
           } else {
-            <Board key={game.id} room={game.room} layout={game.attempt.layout}/>
+            <Board key={game.id} room={game.room} layout={game.shown.layout}/>
           }
         </div>
         if not navigation.is_loading { <Commentary/> }
@@ -32,7 +32,7 @@ view Page() {
         if not navigation.is_loading {
           <Scoreboard/>
           <Tools/>
-          if game.is_cleared { <Result/> }
+          if game.is_cleared and not game.is_watching { <Result/> }
         }
       </aside>
     </main>

@@ -1,4 +1,6 @@
 // Draws a room, with everything in it.
+import ./attempts { is_clear }
+import ./coach
 import ./crates { Crate }
 import ./game
 import ./geometry { center }
@@ -7,15 +9,16 @@ import ./pieces { CrateArt, KeeperArt }
 import ./pointing
 import ./rooms { Room }
 import ./scenery { Ground, Pad }
-import ./trails { Flash, Forecast }
+import ./trails { Flash, Forecast, Signposts }
 
 pub view Board(room: Room, layout: Layout) {
   frame = geometry.frame(room.floor)
   keeper = center(layout.keeper)
+  is_done = is_clear(layout, room.pads)
 
   <svg
     class="board"
-    class.cleared={game.is_cleared}
+    class.cleared={is_done}
     viewBox="{frame.left} {frame.top} {frame.width} {frame.height}"
     style.--aspect={F64(frame.width) / F64(frame.height)}
     role="img"
@@ -32,12 +35,13 @@ pub view Board(room: Room, layout: Layout) {
     <g class="keeper" style.transform="translate({keeper.x}px, {keeper.y}px)">
       <KeeperArt facing={game.facing}/>
     </g>
-    if not game.is_cleared {
+    if not is_done {
       for chain in layout.pushes_in_reach(room.floor)
           key (chain.from.x, chain.from.y, chain.direction) {
         <Forecast chain={chain}/>
       }
     }
+    if coach.advice is some(:solved(moves)) { <Signposts start={layout.keeper} moves={moves}/> }
     if game.shove is some(shove) {
       <Flash key={shove.serial} chain={shove.chain}/>
     }

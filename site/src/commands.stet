@@ -1,5 +1,6 @@
 // The keyboard's commands.
 import widgets/shortcuts { Command }
+import ./coach
 import ./dialogs
 import ./game
 import ./grid { Direction }
@@ -10,6 +11,8 @@ pub type Order =
   | undo
   | redo
   | restart
+  | hint
+  | watch
   | next_room
   | previous_room
   | open(dialogs.Kind)
@@ -28,6 +31,8 @@ pub const all: List<Command<Order>> = [
   Command { id: :redo, label: "Redo", keys: "y" },
   Command { id: :redo, label: "Redo", keys: "mod+shift+z" },
   Command { id: :restart, label: "Restart the room", keys: "r" },
+  Command { id: :hint, label: "Show the next push", keys: "h" },
+  Command { id: :watch, label: "Watch the solution", keys: "v" },
   Command { id: :next_room, label: "Next room", keys: "n" },
   Command { id: :previous_room, label: "Previous room", keys: "p" },
   Command { id: :open(:picker), label: "List the rooms", keys: "l" },
@@ -48,5 +53,7 @@ pub fn press(event: KeyEvent) {
     :undo => game.undo()
     :redo => game.redo()
     :restart => game.restart()
+    :hint => coach.ask()
+    :watch => game.toggle_demo()
   }
 }

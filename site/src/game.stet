@@ -13,6 +13,8 @@ pub data Shove { serial: Int, chain: Chain }
 
 const undo_limit = 10000
 const stride_time = 90ms
+const demo_step_time = 280ms
+const demo_pause = 900ms
 
 pub var id = zones.first_room
 pub var room = catalog.room_for(@id)
@@ -22,13 +24,18 @@ pub var shove: Shove? = none
 var shove_count = 0
 var history = History<Attempt>.new(max_steps: undo_limit)
 
+// The recorded solution, as far as it has been shown. The player's own attempt waits meanwhile.
+var demo: Attempt? = none
+
+pub live shown = @demo else @attempt
+pub live is_watching = @demo is not none
 pub live is_cleared = is_clear(@attempt.layout, @room.pads)
 pub live can_undo = @history.can_undo()
 pub live can_redo = @history.can_redo()
 pub live can_restart = not @attempt.moves.is_empty()
 
 pub fn enter(new_id: RoomId, new_room: Room) {
-  settle()
+  stand_still()
   @id = new_id
   @room = new_room
   @attempt = Attempt(new_room.start)
@@ -41,6 +48,8 @@ pub fn step(direction: Direction) { walk([direction]) }
 pub action walk(moves: List<Direction>) {
   restart if running
 
+  // The player can't see their own position during a demo, so the first key only brings it back.
+  if @is_watching { return end_demo() }
   for i, direction in moves {
     if i > 0 { await sleep(stride_time) }
     if @is_cleared { return }
@@ -65,25 +74,56 @@ fn show(chain: Chain) {
   @shove = Shove { serial: @shove_count, chain }
 }
 
-// Ends whatever is under way, before the layout is replaced.
-fn settle() {
-  walk.stop()
+action run_demo() {
+  restart if running
+
+  var played = Attempt(@room.start)
+  @demo = played
+  await sleep(demo_pause)
+  for direction in copy @room.solution {
+    chain = played.step(@room.floor, direction)
+    @demo = played
+    show(chain)
+    await sleep(if chain.links.is_empty() { demo_step_time } else { demo_pause })
+  }
+
+  await sleep(demo_pause)
+  end_demo()
+}
+
+fn end_demo() {
+  @demo = none
   @shove = none
+  run_demo.stop()
+}
+
+pub fn toggle_demo() {
+  was_watching = @is_watching
+  stand_still()
+  if not was_watching { run_demo() }
+}
+
+// Ends any walk or demo that's under way.
+pub fn stand_still() {
+  walk.stop()
+  end_demo()
 }
 
 pub fn undo() {
-  settle()
+  if @is_watching { return end_demo() }
+  stand_still()
   @history.undo(edit @attempt)
 }
 
 pub fn redo() {
-  settle()
+  if @is_watching { return end_demo() }
+  stand_still()
   @history.redo(edit @attempt)
 }
 
 // A restart can be undone too, since its key is easy to hit by mistake.
 pub fn restart() {
-  settle()
+  stand_still()
   if not @can_restart { return }
   @history.record(@attempt)
   @attempt = Attempt(@room.start)

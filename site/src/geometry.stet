@@ -64,3 +64,14 @@ pub fn cell_under(floor: Floor, across: F64, down: F64) -> Cell {
   y = shown.top + (down * F64(shown.height)).to_int_clamped(0, shown.height)
   Cell { x: x / square, y: y / square }
 }
+
+// The placement of an arrow for each move of a walk, on the edge that the move crosses.
+pub fn footprints(start: Cell, moves: [Direction]) -> List<Text> {
+  var at = start, placements = List<Text>()
+  for direction in moves {
+    placements.push(placement(center(at).toward(direction, square / 2), direction))
+    at = at.next(direction)
+  }
+
+  placements
+}

@@ -26,6 +26,8 @@ dd small { color: #9aa5bd; font-size: 1rem }
 
 /* It keeps its height when it's empty, so that nothing jumps as it comes and goes. */
 .commentary { min-height: 1.5em; margin: 0; color: #c3cbdc; font-size: 0.98rem; text-align: center }
+.aside { color: var(--good) }
 
 .tools { display: grid; grid-template-columns: repeat(6, 1fr); gap: 8px }
 .tools button { grid-column: span 2; min-height: 42px; padding-inline: 6px }
+.tools .help { grid-column: span 3 }

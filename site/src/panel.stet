@@ -1,5 +1,6 @@
 // The panel beside the board, with the room's name, its scores and the buttons.
 import icons { Icon }
+import ./coach
 import ./game
 import ./lessons
 import ./progress
@@ -28,8 +29,8 @@ pub view Briefing(id: RoomId) {
 }
 
 pub view Scoreboard() {
-  moves = game.attempt.moves.size
-  filled = game.room.pads.count(pad => game.attempt.layout.has_crate(pad))
+  moves = game.shown.moves.size
+  filled = game.room.pads.count(pad => game.shown.layout.has_crate(pad))
 
   <dl class="scoreboard">
     <div class="count" class.over={moves >= game.room.target()}>
@@ -46,7 +47,15 @@ pub view Scoreboard() {
 
 pub view Commentary() {
   <p class="commentary" role="status">
-    if game.shove is some(shove) { {wording.describe(shove.chain)} }
+    if game.is_watching {
+      <span class="aside">"This is the recorded solution. Your own moves are kept."</span>
+    } else if coach.ask.running {
+      <span class="aside">"Thinking…"</span>
+    } else if coach.advice is some(advice) {
+      <span class="aside">{wording.advise(advice)}</span>
+    } else if game.shove is some(shove) {
+      {wording.describe(shove.chain)}
+    }
   </p>
 }
 
@@ -65,6 +74,27 @@ pub view Tools() {
       on.click={game.restart()}
     >
       <Icon name={icons.rotate_ccw}/>"Restart"
+    </button>
+    <button
+      class="help"
+      disabled={game.is_cleared}
+      data-tip="Show the next push"
+      data-tip-keys="H"
+      on.click={coach.ask()}
+    >
+      <Icon name={icons.lightbulb}/>"Hint"
+    </button>
+    <button
+      class="help"
+      data-tip="Watch the recorded solution"
+      data-tip-keys="V"
+      on.click={game.toggle_demo()}
+    >
+      if game.is_watching {
+        <Icon name={icons.square}/> "Stop"
+      } else {
+        <Icon name={icons.play}/> "Solution"
+      }
     </button>
   </div>
 }

@@ -28,6 +28,16 @@ path { fill: none; stroke-linecap: round; stroke-linejoin: round }
   animation: fly 0.45s calc(0.05s + var(--order) * var(--ripple)) ease-out;
 }
 
+.signpost path {
+  fill: var(--good);
+  stroke: #0b0e16;
+  stroke-width: 5;
+  paint-order: stroke;
+  animation: nudge 1s calc(var(--order) * 0.1s) ease-in-out infinite;
+}
+.signpost.push path { scale: 1.45 }
+
+@keyframes nudge { 50% { translate: 0 -6px } }
 @keyframes appear { from { opacity: 0 } }
 @keyframes march { to { stroke-dashoffset: -16 } }
 @keyframes run { from { stroke-dashoffset: 1 } }

@@ -1,6 +1,7 @@
 // Draws the line that a push takes, both as a forecast and as it happens.
 import ./chains { Chain }
-import ./geometry { placement, rub_point, tip, trail }
+import ./geometry { footprints, placement, rub_point, tip, trail }
+import ./grid { Cell, Direction }
 
 // What would happen if the keeper made this push.
 pub view Forecast(chain: Chain) {
@@ -41,4 +42,13 @@ pub view Flash(chain: Chain) {
       </g>
     }
   </g>
+}
+
+// The arrows of a hint. The last one is its push.
+pub view Signposts(start: Cell, moves: [Direction]) {
+  for i, spot in footprints(start, moves) key i {
+    <g class="signpost" class.push={i == moves.size - 1} style.--order={i} transform={spot}>
+      <path d="M0-18L18 2H7v14H-7V2h-11z"/>
+    </g>
+  }
 }

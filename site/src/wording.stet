@@ -2,6 +2,7 @@
 import ./attempts { Tally }
 import ./chains { Chain }
 import ./rooms { Room }
+import ./search { Answer }
 
 // Says what a push did, or why it did nothing. A plain step needs no comment.
 pub fn describe(chain: Chain) -> Text {
@@ -44,4 +45,13 @@ pub fn feats(tally: Tally) -> Text {
   (pushes, bends) =
     (tally.pushes.with_noun("push", "pushes"), tally.bends.with_noun("bend", "bends"))
   "{pushes}, {bends}, and a longest chain of {tally.longest_chain}."
+}
+
+pub fn advise(answer: Answer) -> Text {
+  match answer {
+    :solved([.., last]) => "Follow the green arrows, and push {last.name}."
+    :solved(_) => ""
+    :impossible => "The room can't be cleared from here. Undo a few moves, or restart."
+    :too_far => "There's no short way out from here. Undo a few moves, or restart."
+  }
 }

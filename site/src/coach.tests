@@ -1,0 +1,70 @@
+import test_tabs { BrowserTab, becomes_true, css, open_tab, wait }
+import ./playing { is_drawn, open_room, play, text_of, wait_for_room }
+
+with test_tabs
+
+fn ask_for_hint(tab: BrowserTab) -> Text {
+  tab.click("Hint")
+  expect becomes_true(30s, () => text_of(tab, ".commentary") != "Thinking…")
+  text_of(tab, ".commentary")
+}
+
+test "a hint shows the walk to the next push, and shortens as it's followed" {
+  tab = open_room("training-4")
+  expect ask_for_hint(tab) == "Follow the green arrows, and push right."
+  expect tab.count(css(".signpost")) == 4
+  expect tab.attribute(css(".signpost.push"), "transform") == "translate(300 250) rotate(90)"
+  play(tab, "UU")
+  expect tab.count(css(".signpost")) == 2 and text_of(tab, "#moves") == "2"
+  play(tab, "U")
+  expect tab.count(css(".signpost")) == 0
+}
+
+test "a hint says when a crate is stuck for good" {
+  tab = open_room("training-3")
+  play(tab, "RRUU")
+  expect ask_for_hint(tab) == "The room can't be cleared from here. Undo a few moves, or restart."
+  tab.press("z")
+  expect ask_for_hint(tab).starts_with("Follow the green arrows")
+}
+
+test "a hint that comes late isn't shown for another position or room" {
+  tab = open_tab("/")
+  tab.press("h")
+  tab.press(each("up", "n"))
+  wait(2s)
+  wait_for_room(tab)
+  expect tab.count(css(".signpost")) == 0 and text_of(tab, ".commentary") == ""
+}
+
+test "the solution plays through, earns nothing, and leaves the player's moves as they were" {
+  tab = open_tab("/")
+  play(tab, "U")
+  tab.click("Solution")
+  expect text_of(tab, "#moves") == "0"
+  expect becomes_true(10s, () => text_of(tab, "#filled") == "13/13")
+  expect text_of(tab, "#moves") == "5" and tab.count(css(".result")) == 0
+  wait(3s)
+  expect text_of(tab, "#moves") == "1" and is_drawn(tab, ".keeper", 1, 3)
+  expect text_of(tab, "#total-stars") == "0" and tab.is_visible("Solution")
+}
+
+test "a key during the solution only stops it" {
+  tab = open_tab("/")
+  play(tab, "U")
+  tab.press("v")
+  wait(1s)
+  expect tab.is_visible("Stop")
+  tab.press(each("up", "z", "y", "v"))
+  expect tab.is_visible("Solution")
+  wait(1s)
+  expect text_of(tab, ".scoreboard dd") == "1 | 9 | 5 | 11/13"
+}
+
+test "the solution doesn't follow the player into the next room" {
+  tab = open_tab("/")
+  tab.press("v")
+  tab.press("n")
+  wait(2s)
+  expect text_of(tab, ".scoreboard dd") == "0 | 11 | 7 | 1/3" and tab.is_visible("Solution")
+}

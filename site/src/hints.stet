@@ -1,0 +1,35 @@
+// Works out what to do next, from wherever the player has got to.
+import ./attempts { replay }
+import ./grid { Direction, Floor }
+import ./layouts { Layout }
+import ./rooms { Room }
+import ./search { Answer, solve, survey }
+
+// Looks for a way to clear the room. If the goal is too far off to search for, it looks for a way
+// back onto the recorded solution, which is often only a short walk.
+pub fn find_way(room: Room, layout: Layout, limit: Int) -> Answer {
+  waypoints = layouts_along(room.floor, room.start, room.solution)
+  if waypoints.find(layout) is some(done) { return :solved(room.solution[done..]) }
+  direct = solve(room.floor, room.pads, layout, limit)
+  if direct != :too_far { return direct }
+
+  found = survey(room.floor, layout, limit, reached => waypoints.has(reached))
+  last = found.visits.size - 1
+  done = waypoints.find(found.visits[last].layout) else return :too_far
+  :solved(found.way_to(last) + room.solution[done..])
+}
+
+// The layout before each of these moves.
+pub fn layouts_along(floor: Floor, start: Layout, moves: [Direction]) -> List<Layout> {
+  List.filled_by(moves.size, done => replay(floor, start, moves[..done]).layout)
+}
+
+// A hint gives away only the walk to the next push, and that push.
+pub fn through_first_push(floor: Floor, start: Layout, moves: [Direction]) -> List<Direction> {
+  var layout = start
+  for i, direction in moves {
+    if not layout.push(floor, direction).links.is_empty() { return moves[..=i] }
+  }
+
+  moves
+}

@@ -1,0 +1,29 @@
+import ./attempts { is_clear }
+import ./catalog { room_for }
+import ./grid { parse_moves }
+import ./zones { RoomId }
+
+fn lesson(number: Int) -> Room { room_for(RoomId { zone: :training, number }) }
+
+fn after(room: Room, letters: Str) -> Layout {
+  replay(room.floor, room.start, parse_moves(letters)).layout
+}
+
+test "on the recorded route, the way is the rest of it" {
+  room = lesson(1)
+  expect find_way(room, after(room, "RD"), 1) == :solved(parse_moves("RDR"))
+  expect through_first_push(room.floor, after(room, "U"), parse_moves("DRDR")) == parse_moves("DR")
+}
+
+test "when the goal is too far, the way rejoins the recorded route" {
+  room = lesson(1)
+  expect find_way(room, after(room, "UU"), 20) == :solved(parse_moves("DDRDRDR"))
+  expect find_way(room, after(room, "UU"), 2) == :too_far
+}
+
+test "a way that's found clears the room" (wandering: [Direction; 12]) {
+  room = lesson(2)
+  layout = replay(room.floor, room.start, wandering).layout
+  :solved(way) = find_way(room, layout, 200) else return
+  expect is_clear(replay(room.floor, layout, way).layout, room.pads)
+}
