@@ -5,6 +5,7 @@ import ./board { Board }
 import ./commands
 import ./dialogs { OpenDialog }
 import ./game
+import ./help { Legend }
 import ./navigation
 import ./panel { Briefing, Commentary, Scoreboard, Tools }
 import ./result { Result }
@@ -32,7 +33,7 @@ view Page() {
         if not navigation.is_loading {
           <Scoreboard/>
           <Tools/>
-          if game.is_cleared and not game.is_watching { <Result/> }
+          if game.is_cleared and not game.is_watching { <Result/> } else { <Legend/> }
         }
       </aside>
     </main>

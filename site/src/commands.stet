@@ -17,19 +17,10 @@ pub type Order =
   | previous_room
   | open(dialogs.Kind)
 
-pub const all: List<Command<Order>> = [
-  Command { id: :step(:up), label: "Move up", keys: "up" },
-  Command { id: :step(:left), label: "Move left", keys: "left" },
-  Command { id: :step(:down), label: "Move down", keys: "down" },
-  Command { id: :step(:right), label: "Move right", keys: "right" },
-  Command { id: :step(:up), label: "Move up", keys: "w" },
-  Command { id: :step(:left), label: "Move left", keys: "a" },
-  Command { id: :step(:down), label: "Move down", keys: "s" },
-  Command { id: :step(:right), label: "Move right", keys: "d" },
+// The commands that the help sheet lists.
+pub const listed: List<Command<Order>> = [
   Command { id: :undo, label: "Undo", keys: "z" },
-  Command { id: :undo, label: "Undo", keys: "mod+z" },
   Command { id: :redo, label: "Redo", keys: "y" },
-  Command { id: :redo, label: "Redo", keys: "mod+shift+z" },
   Command { id: :restart, label: "Restart the room", keys: "r" },
   Command { id: :hint, label: "Show the next push", keys: "h" },
   Command { id: :watch, label: "Watch the solution", keys: "v" },
@@ -38,10 +29,24 @@ pub const all: List<Command<Order>> = [
   Command { id: :open(:picker), label: "List the rooms", keys: "l" },
 ]
 
+const unlisted: List<Command<Order>> = [
+  Command { id: :step(:up), label: "Move up", keys: "up" },
+  Command { id: :step(:left), label: "Move left", keys: "left" },
+  Command { id: :step(:down), label: "Move down", keys: "down" },
+  Command { id: :step(:right), label: "Move right", keys: "right" },
+  Command { id: :step(:up), label: "Move up", keys: "w" },
+  Command { id: :step(:left), label: "Move left", keys: "a" },
+  Command { id: :step(:down), label: "Move down", keys: "s" },
+  Command { id: :step(:right), label: "Move right", keys: "d" },
+  Command { id: :undo, label: "Undo", keys: "mod+z" },
+  Command { id: :redo, label: "Redo", keys: "mod+shift+z" },
+  Command { id: :open(:help), label: "How to play", keys: "?" },
+]
+
 var listener = shortcuts.Listener()
 
 pub fn press(event: KeyEvent) {
-  order = @listener.press(event, all) else return
+  order = @listener.press(event, listed + unlisted) else return
   match order {
     :next_room => navigation.go_on()
     :previous_room => navigation.go_back()

@@ -1,7 +1,8 @@
 // Which dialog is open, if any.
+import ./help { Help }
 import ./picker { Picker }
 
-pub type Kind = picker
+pub type Kind = picker | help
 
 var current: Kind? = none
 
@@ -10,6 +11,7 @@ pub fn open(kind: Kind) { @current = kind }
 pub view OpenDialog() {
   match @current {
     some(:picker) => <Picker on.close={@current = none}/>
+    some(:help) => <Help on.close={@current = none}/>
     none => {}
   }
 }
