@@ -33,22 +33,24 @@ const stockroom = Recipe {
 const snakepit = Recipe {
   width: 8,
   height: 6,
-  blocks: 7,
-  crates: 10,
+  blocks: 9,
+  crates: 12,
   strays: 2,
-  effort: 8000,
+  min_span: 11,
+  effort: 6000,
   min_pushes: 3,
   max_pushes: 5,
-  min_finale: 9,
+  min_finale: 10,
 }
 
 const vault = Recipe {
   width: 7,
   height: 6,
-  blocks: 10,
+  blocks: 11,
   crates: 6,
   strays: 3,
-  effort: 30000,
+  min_span: 8,
+  effort: 25000,
   min_pushes: 7,
   max_pushes: 11,
   min_finale: 4,

@@ -1,3 +1,4 @@
+import ./attempts { replay }
 import ./helpers { draw }
 import ./search { solve }
 
@@ -33,5 +34,11 @@ test "the last room of each zone can be made" {
 // Saved scores and shared links rely on this.
 test "a name always gives the same room" {
   room = room_for(RoomId { zone: :dock, number: 1 })
-  expect draw(room.floor, room.start) == "####### ##....# #..l..# #ol...# #..@..# #.....# #######"
+  expect draw(room.floor, room.start) == "####### ##l...# #..l..# #..o..# #..@..# #.....# #######"
+}
+
+test "a room in the Snake Pit ends with a push of at least ten crates" {
+  set_time_limit(120s)
+  room = room_for(RoomId { zone: :snakepit, number: each(1..=4) })
+  expect replay(room.floor, room.start, room.solution).tally.last_chain >= 10
 }

@@ -41,15 +41,23 @@ pub fn draft_layout(edit rng: Rng, floor: Floor, length: Int, strays: Int) -> La
   var crates = try lay_snake(edit rng, floor, length)
   rng.shuffle(edit crates)
   for i in 0..strays {
-    aside = crates[i].at.next(pick(edit rng, Direction.all))
-    if floor.is_wall(aside) or crates.any(crate => crate.at == aside) { return none }
-    crates[i].at = aside
+    crates[i].at = try rng.choice(places_to_stray(floor, crates, crates[i]))
   }
 
   free = floor.open_cells().filter(cell => crates.all(crate => crate.at != cell))
   var layout = Layout(pick(edit rng, free))
   for crate in crates { layout.add(crate) }
   layout
+}
+
+// The squares from which one push would bring this crate back to where it stands.
+fn places_to_stray(floor: Floor, crates: [Crate], crate: Crate) -> List<Cell> {
+  Direction.all.filter_map(shove => {
+    aside = crate.at.next(swerve(shove, crate.spin).opposite())
+    needed = [aside, aside.next(shove.opposite())]
+    has_room = needed.all(cell => floor.is_open(cell) and crates.all(other => other.at != cell))
+    if has_room { aside } else { none }
+  })
 }
 
 fn lay_snake(edit rng: Rng, floor: Floor, length: Int) -> List<Crate>? {

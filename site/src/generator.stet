@@ -16,6 +16,8 @@ pub data Recipe {
   crates: Int,
   // How many crates are knocked out of the snake.
   strays: Int,
+  // The least that the width and height of the crates' bounding box may add up to.
+  min_span: Int = 0,
   // How many layouts to look at for each draft.
   effort: Int,
   // The limits on the solution. Its finale is the number of crates that its last push moves.
@@ -35,10 +37,17 @@ pub fn generate(recipe: Recipe, seed: Int) -> Room {
 fn try_draft(edit rng: Rng, recipe: Recipe) -> Room? {
   floor = draft_floor(edit rng, recipe.width, recipe.height, recipe.blocks)
   start = try draft_layout(edit rng, floor, recipe.crates, recipe.strays)
+  if span(start) < recipe.min_span { return none }
   found = survey(floor, start, recipe.effort, _ => false)
   goals = first_arrivals(found).filter(i => suits(recipe, found.visits[i]))
   best = try goals.max_by(i => flair(start, found.visits[i]))
   Room.checked(floor, footprint(found.visits[best].layout), start, found.way_to(best))
+}
+
+fn span(layout: Layout) -> Int {
+  (xs, ys) = (layout.crates.map(it => it.at.x).sorted(), layout.crates.map(it => it.at.y).sorted())
+  last = layout.crates.size - 1
+  (xs[last] - xs[0] + 1) + (ys[last] - ys[0] + 1)
 }
 
 // Pads take any crate, so only the first visit to cover a set of squares is a shortest solution.

@@ -8,6 +8,8 @@ pub table Direction | dx: Int | dy: Int | letter: Char {
   left              | -1      | 0       | 'L'
 }
 
+pub fn Direction.opposite(self) -> Direction { Direction.all[(Int(self) + 2) % 4] }
+
 pub data Cell { x: Int, y: Int }
 
 pub fn Cell.next(self, direction: Direction) -> Cell {

@@ -41,7 +41,13 @@ pub view TopBar() {
         <Icon name={icons.chevron_right}/>
       </button>
     </nav>
-    <button class="icon ghost" aria-label="How to play" data-tip="How to play" data-tip-keys="?" on.click={dialogs.open(:help)}>
+    <button
+      class="icon ghost"
+      aria-label="How to play"
+      data-tip="How to play"
+      data-tip-keys="?"
+      on.click={dialogs.open(:help)}
+    >
       <Icon name={icons.circle_question_mark}/>
     </button>
   </header>
