@@ -11,14 +11,17 @@
   --background: var(--night);
   --popover: var(--panel);
   --card: var(--panel);
-  --secondary: #283146;
-  --muted: #283146;
-  --accent: #323c55;
+  --secondary: var(--raised);
+  --muted: var(--raised);
+  --accent: var(--line);
   --border: var(--line);
 
   --night: #11151f;
   --panel: #1a2030;
+  --raised: #283146;
   --line: #2d364b;
+  --prose: #c3cbdc;
+  --faint: #9aa5bd;
   --safety: #ffc933;
   --clockwise: #ff8a3d;
   --counterclockwise: #45c4ff;
@@ -31,4 +34,8 @@
 
 body {
   background: radial-gradient(ellipse at 38% 40%, #1f2739, var(--night) 70%) fixed var(--night);
+}
+
+@media (prefers-reduced-motion: reduce) {
+  *, ::before, ::after { animation: none !important; transition: none !important }
 }

@@ -1,18 +1,37 @@
 .warehouse {
   display: grid;
-  grid-template-rows: auto 1fr;
+  align-content: start;
   gap: 20px;
-  min-height: 100dvh;
   max-width: 1400px;
   margin: 0 auto;
-  padding: 18px 28px 24px;
+  padding: 18px 28px 20px;
   background: none;
 }
 
 main { display: grid; grid-template-columns: minmax(0, 1fr) 320px; gap: 28px }
 
-.stage { container-type: size; display: grid; place-items: center }
-.loading { display: flex; align-items: center; gap: 10px; color: #c3cbdc; font-size: 1.1rem }
-.floor { display: grid; grid-template-rows: 1fr auto; gap: 12px }
+/* The floor fits the window, and stays in sight if the panel beside it has to scroll. */
+.floor {
+  position: sticky;
+  top: 8px;
+  display: grid;
+  grid-template-rows: 1fr auto;
+  gap: 12px;
+  height: clamp(260px, 100dvh - 100px, 860px);
+}
+
+.stage { --tallest: 100cqh; container-type: size; display: grid; place-items: center }
+.loading { display: flex; align-items: center; gap: 10px; color: var(--prose); font-size: 1.1rem }
 
 aside { display: flex; flex-direction: column; gap: 16px }
+
+/* In an upright, narrow window the board goes between the scores and the buttons. */
+@media (max-width: 640px), (max-width: 900px) and (orientation: portrait) {
+  .warehouse { gap: 12px; padding: 10px 12px 20px }
+  main { display: flex; flex-direction: column; gap: 10px }
+  aside { display: contents }
+  aside > :global(.briefing), aside > :global(.scoreboard) { order: -1 }
+  .floor { position: static; gap: 8px; height: auto }
+  .stage { --tallest: 52svh; container-type: inline-size }
+  .loading { min-height: 40svh }
+}

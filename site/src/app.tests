@@ -1,5 +1,5 @@
 import test_tabs { css, open_tab }
-import ./playing { is_drawn, play, text_of }
+import ./playing { is_drawn, open_room, play, text_of }
 
 with test_tabs
 
@@ -35,4 +35,17 @@ test "the forecast follows the snake to its pad, and goes when the keeper steps 
   play(tab, "DR")
   expect text_of(tab, ".commentary") == "11 crates moved round 5 bends."
   expect tab.count(css(".flash")) == 1
+}
+
+test "the whole board and the Undo button fit in the window" {
+  set_time_limit(120s)
+  (width, height) = each((360, 740), (820, 1100), (1280, 640))
+  tab = open_room(each("training-1", "dock-1"))
+  tab.resize(width, height)
+  expect not tab.overflows_horizontally(css("html"))
+  for box in [tab.bounding_box(css(".board")), tab.bounding_box("Undo")] {
+    expect box.y + box.height <= F64(height)
+  }
+
+  expect tab.bounding_box(css(".board")).width >= 330.0
 }

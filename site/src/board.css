@@ -1,7 +1,7 @@
 /* The board is as large as will fit its container, and keeps its shape. */
 .board {
   display: block;
-  width: min(100cqw, 100cqh * var(--aspect), 720px * var(--aspect));
+  width: min(100cqw, var(--tallest) * var(--aspect), 820px * var(--aspect));
   border-radius: 16px;
   cursor: pointer;
   touch-action: none;

@@ -8,10 +8,11 @@ test "undo puts back a whole chain, and redo makes it again" {
   expect tab.is_disabled("Undo") and tab.is_disabled("Redo") and tab.is_disabled("Restart")
   play(tab, "R")
   expect text_of(tab, ".scoreboard dd") == "1 | 9 | 5 | 12/13"
+  expect tab.has_text(css(".commentary"), "moved")
   tab.click("Undo")
   expect text_of(tab, ".scoreboard dd") == "0 | 9 | 5 | 11/13"
   expect is_drawn(tab, ".keeper", 1, 4) and is_drawn(tab, ".crate:has(.counterclockwise)", 3, 4)
-  expect text_of(tab, ".commentary") == ""
+  expect not tab.has_text(css(".commentary"), "moved")
   tab.press("y")
   expect text_of(tab, "#moves") == "1" and is_drawn(tab, ".crate", 7, 2)
 }

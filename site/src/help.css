@@ -1,16 +1,16 @@
 .help { width: min(780px, 100vw - 20px); max-width: none }
-.help p { color: #c3cbdc }
+.help p { color: var(--prose) }
 .help :global(dl.shortcuts) { display: grid; grid-template-columns: repeat(auto-fill, minmax(210px, 1fr)); gap: 0 24px }
 
 .rules { display: grid; grid-template-columns: repeat(3, 1fr); gap: 18px }
 figure { display: grid; align-content: start; gap: 8px; margin: 0 }
 figure svg { width: 100%; border-radius: 10px }
-figcaption { color: #c3cbdc; font-size: 0.85rem }
+figcaption { color: var(--prose); font-size: 0.85rem }
 figcaption strong { display: block; color: var(--foreground); font-size: 0.95rem }
 
 .legend { display: grid; gap: 8px }
 .legend p { margin: 0 }
-.kind { display: flex; align-items: center; gap: 12px; color: #c3cbdc; font-size: 0.95rem }
+.kind { display: flex; align-items: center; gap: 12px; color: var(--prose); font-size: 0.95rem }
 .kind svg { width: 40px; height: 40px }
 .right { color: var(--clockwise) }
 .left { color: var(--counterclockwise) }

@@ -1,10 +1,12 @@
-.briefing { display: grid; gap: 4px }
+.briefing { position: relative; display: grid; gap: 4px }
 .briefing > * { margin: 0 }
 .kicker { color: var(--safety); font-size: 0.78rem; font-weight: 700; letter-spacing: 0.12em; text-transform: uppercase }
 h2 { font: 700 2.3rem/1.1 var(--font-heading) }
-.advice { padding-top: 4px; color: #c3cbdc; font-size: 0.98rem; line-height: 1.45 }
+.advice { padding-top: 4px; color: var(--prose); font-size: 0.98rem; line-height: 1.45 }
 
-.best { display: flex; align-items: center; gap: 8px; padding-top: 4px; color: #9aa5bd }
+
+/* It shares the kicker's line, so that nothing moves when a room is first cleared. */
+.best { position: absolute; top: 0; right: 0; display: flex; align-items: center; gap: 6px; color: var(--faint); font-size: 0.8rem }
 
 .scoreboard {
   display: grid;
@@ -18,16 +20,33 @@ h2 { font: 700 2.3rem/1.1 var(--font-heading) }
   text-align: center;
 }
 .scoreboard div + div { border-left: 1px solid var(--line) }
-dt { color: #9aa5bd; font-size: 0.75rem }
+dt { color: var(--faint); font-size: 0.75rem }
 dd { margin: 0; font: 700 1.8rem/1.2 var(--font-heading); font-variant-numeric: tabular-nums }
-dd small { color: #9aa5bd; font-size: 1rem }
+dd small { color: var(--faint); font-size: 1rem }
 .count dd { color: var(--safety) }
 .count.over dd { color: var(--bad) }
 
 /* It keeps its height when it's empty, so that nothing jumps as it comes and goes. */
-.commentary { min-height: 1.5em; margin: 0; color: #c3cbdc; font-size: 0.98rem; text-align: center }
+.commentary { min-height: 1.5em; margin: 0; color: var(--prose); font-size: 0.98rem; text-align: center }
+.for-touch { display: none }
+@media (hover: none) {
+  .for-touch { display: inline }
+  .for-keys { display: none }
+}
+
 .aside { color: var(--good) }
 
 .tools { display: grid; grid-template-columns: repeat(6, 1fr); gap: 8px }
 .tools button { grid-column: span 2; min-height: 42px; padding-inline: 6px }
 .tools .help { grid-column: span 3 }
+
+@media (max-width: 640px) {
+  .briefing { gap: 2px }
+  h2 { font-size: 1.6rem }
+  .advice { padding: 0; font-size: 0.9rem; line-height: 1.35 }
+  .scoreboard { padding: 6px 2px }
+  dd { font-size: 1.4rem }
+  .commentary { min-height: 2.6em; font-size: 0.9rem; line-height: 1.3 }
+  .tools { grid-template-columns: repeat(5, 1fr); gap: 6px }
+  .tools button, .tools .help { grid-column: auto; flex-direction: column; gap: 2px; min-height: 54px; font-size: 0.78rem }
+}

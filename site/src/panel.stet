@@ -22,7 +22,7 @@ pub view Briefing(id: RoomId) {
     }
     if progress.scores.best(id) is some(best) {
       <p class="best">
-        <StarRow count={best.stars}/> <span id="best">"Your best is {best.moves} moves"</span>
+        <StarRow count={best.stars}/> <span id="best">"Best: {best.moves} moves"</span>
       </p>
     }
   </section>
@@ -55,6 +55,9 @@ pub view Commentary() {
       <span class="aside">{wording.advise(advice)}</span>
     } else if game.shove is some(shove) {
       {wording.describe(shove.chain)}
+    } else if game.id == zones.first_room and not game.can_undo {
+      <span class="for-keys">"Use the arrow keys, or click where you want to go."</span>
+      <span class="for-touch">"Swipe to step, or tap where you want to go."</span>
     }
   </p>
 }

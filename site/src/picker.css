@@ -1,6 +1,6 @@
-.picker { width: min(620px, 100vw - 20px); max-width: none; margin-top: min(9vh, 80px) }
+.picker { width: min(620px, 100vw - 20px); max-width: none; margin-top: min(6vh, 80px) }
 .shelf { display: grid; gap: 14px }
-p { display: flex; justify-content: space-between; align-items: start; gap: 12px; margin: 0; color: #c3cbdc }
+p { display: flex; justify-content: space-between; align-items: start; gap: 12px; margin: 0; color: var(--prose) }
 .badge { flex: none }
 
 .doors { display: grid; grid-template-columns: repeat(6, minmax(0, 1fr)); gap: 8px }
@@ -21,7 +21,8 @@ strong { font: 700 1.4rem var(--font-heading) }
 footer { display: flex; gap: 8px }
 footer :last-child { margin-left: auto }
 
-@media (max-width: 480px) {
+@media (max-width: 520px) {
+  .picker :global([role="tablist"]) { flex-wrap: wrap; row-gap: 0 }
   .doors { grid-template-columns: repeat(4, minmax(0, 1fr)) }
   .door { padding: 5px 0 8px }
 }

@@ -7,13 +7,13 @@ test "the best clearance is kept through a worse one and a reload" {
   tab = open_tab("/")
   expect text_of(tab, "#best") == "" and text_of(tab, "#total-stars") == "0"
   play(tab, "UDUDRDRDR")
-  expect text_of(tab, "#best") == "Your best is 9 moves" and text_of(tab, "#total-stars") == "1"
+  expect text_of(tab, "#best") == "Best: 9 moves" and text_of(tab, "#total-stars") == "1"
   tab.press("r")
   play(tab, "RDRDR")
   tab.press("r")
   play(tab, "UDRDRDR")
   tab.reload()
-  expect text_of(tab, "#best") == "Your best is 5 moves" and text_of(tab, "#total-stars") == "3"
+  expect text_of(tab, "#best") == "Best: 5 moves" and text_of(tab, "#total-stars") == "3"
 }
 
 test "two tabs add to the same scores" {

@@ -4,3 +4,12 @@ h1 { margin: 0 auto 0 0; font-size: 1.7rem; letter-spacing: 0.03em; text-transfo
 .total { display: inline-flex; align-items: center; gap: 3px; color: var(--safety) }
 .total :global(svg) { fill: currentColor }
 nav { display: flex; gap: 6px }
+
+@media (max-width: 720px) {
+  header { gap: 6px }
+  .logo { width: 32px; height: 32px }
+  h1 { width: min-content; min-width: 8.8em; font-size: 0.9rem; line-height: 1.05 }
+}
+
+/* The picker does their job where there's no room for the arrows. */
+@media (max-width: 480px) { nav .icon { display: none } }
