@@ -5,6 +5,7 @@ import ./dialogs
 import ./game
 import ./grid { Direction }
 import ./navigation
+import ./sounds
 
 pub type Order =
   | step(Direction)
@@ -13,6 +14,7 @@ pub type Order =
   | restart
   | hint
   | watch
+  | mute
   | next_room
   | previous_room
   | open(dialogs.Kind)
@@ -27,6 +29,7 @@ pub const listed: List<Command<Order>> = [
   Command { id: :next_room, label: "Next room", keys: "n" },
   Command { id: :previous_room, label: "Previous room", keys: "p" },
   Command { id: :open(:picker), label: "List the rooms", keys: "l" },
+  Command { id: :mute, label: "Sound on or off", keys: "m" },
 ]
 
 const unlisted: List<Command<Order>> = [
@@ -51,6 +54,7 @@ pub fn press(event: KeyEvent) {
     :next_room => navigation.go_on()
     :previous_room => navigation.go_back()
     :open(dialog) => dialogs.open(dialog)
+    :mute => sounds.toggle()
 
     // The room that's being left is out of sight, so it mustn't be played.
     _ if navigation.is_loading => return

@@ -6,6 +6,7 @@ import ./chains { Chain }
 import ./grid { Direction }
 import ./progress
 import ./rooms { Room }
+import ./sounds
 import ./zones { RoomId }
 
 // A push that was tried, for its animation. Each has a new `serial`.
@@ -62,12 +63,19 @@ pub action walk(moves: List<Direction>) {
 fn advance(direction: Direction) -> Bool {
   chain = @attempt.step(@room.floor, direction)
   show(chain)
-  moves = @attempt.moves.size
-  if @is_cleared { progress.record(@id, moves, @room.stars(moves)) }
+  if @is_cleared { celebrate() }
   chain.moves()
 }
 
+fn celebrate() {
+  moves = @attempt.moves.size
+  stars = @room.stars(moves)
+  progress.record(@id, moves, stars)
+  sounds.play_fanfare(stars)
+}
+
 fn show(chain: Chain) {
+  sounds.play_move(chain)
   @facing = chain.direction
   if chain.links.is_empty() { return }
   @shove_count += 1

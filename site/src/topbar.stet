@@ -4,51 +4,57 @@ import ./dialogs
 import ./navigation
 import ./pieces { CrateArt }
 import ./progress
+import ./sounds
 
 pub view TopBar() {
   <header>
-    <svg class="logo" viewBox="-42 -42 84 84" aria-hidden="true"><CrateArt spin={:clockwise}/></svg>
+    <svg class="logo" viewBox="-42 -42 84 84" aria-hidden="true">
+      <CrateArt spin={:clockwise}/>
+    </svg>
     <h1>"The Gyroscope Warehouse"</h1>
-    <nav aria-label="Rooms">
-      <button
-        class="icon"
-        aria-label="Go back a room"
-        data-tip="Previous room"
-        data-tip-keys="P"
-        disabled={navigation.wanted.previous() is none}
-        on.click={navigation.go_back()}
-      >
-        <Icon name={icons.chevron_left}/>
-      </button>
-      <button
-        aria-label="Choose a room"
-        data-tip="Choose a room"
-        data-tip-keys="L"
-        on.click={dialogs.open(:picker)}
-      >
-        "Rooms"
-        <span class="total">
-          <Icon name={icons.star}/><span id="total-stars">"{progress.scores.total_stars()}"</span>
-        </span>
-      </button>
-      <button
-        class="icon"
-        aria-label="Skip to the next room"
-        data-tip="Next room"
-        data-tip-keys="N"
-        on.click={navigation.go_on()}
-      >
-        <Icon name={icons.chevron_right}/>
-      </button>
-    </nav>
-    <button
-      class="icon ghost"
-      aria-label="How to play"
-      data-tip="How to play"
-      data-tip-keys="?"
-      on.click={dialogs.open(:help)}
+    <RoomButtons/>
+    <IconButton
+      label={if sounds.is_muted { "Turn the sound on" } else { "Turn the sound off" }}
+      keys="M"
+      on.click={sounds.toggle()}
     >
+      <Icon name={if sounds.is_muted { icons.volume_x } else { icons.volume_2 }}/>
+    </IconButton>
+    <IconButton label="How to play" keys="?" on.click={dialogs.open(:help)}>
       <Icon name={icons.circle_question_mark}/>
-    </button>
+    </IconButton>
   </header>
+}
+
+view RoomButtons() {
+  <nav aria-label="Rooms">
+    <IconButton
+      label="Go back a room"
+      keys="P"
+      disabled={navigation.wanted.previous() is none}
+      on.click={navigation.go_back()}
+    >
+      <Icon name={icons.chevron_left}/>
+    </IconButton>
+    <button
+      aria-label="Choose a room"
+      data-tip="Choose a room"
+      data-tip-keys="L"
+      on.click={dialogs.open(:picker)}
+    >
+      "Rooms"
+      <span class="total">
+        <Icon name={icons.star}/><span id="total-stars">"{progress.scores.total_stars()}"</span>
+      </span>
+    </button>
+    <IconButton label="Skip to the next room" keys="N" on.click={navigation.go_on()}>
+      <Icon name={icons.chevron_right}/>
+    </IconButton>
+  </nav>
+}
+
+view IconButton(label: Str, keys: Str, children: view(), ...button) {
+  <button class="icon" aria-label={label} data-tip={label} data-tip-keys={keys} ...>
+    children()
+  </button>
 }

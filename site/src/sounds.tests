@@ -1,0 +1,10 @@
+import test_tabs { open_tab }
+
+test "the sound stays off after a reload, and M brings it back" with test_tabs {
+  tab = open_tab("/")
+  tab.click("Turn the sound off")
+  tab.reload()
+  expect tab.is_visible("Turn the sound on")
+  tab.press("m")
+  expect tab.is_visible("Turn the sound off")
+}
