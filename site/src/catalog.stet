@@ -12,6 +12,7 @@ const dock = Recipe {
   crates: 3,
   strays: 2,
   effort: 3000,
+  min_moves: 7,
   min_pushes: 3,
   max_pushes: 4,
   min_finale: 2,
@@ -24,6 +25,7 @@ const stockroom = Recipe {
   crates: 4,
   strays: 2,
   effort: 10000,
+  min_moves: 11,
   min_pushes: 5,
   max_pushes: 6,
   min_finale: 3,
@@ -38,6 +40,7 @@ const snakepit = Recipe {
   strays: 2,
   min_span: 11,
   effort: 6000,
+  min_moves: 9,
   min_pushes: 3,
   max_pushes: 5,
   min_finale: 10,
@@ -51,6 +54,7 @@ const vault = Recipe {
   strays: 3,
   min_span: 8,
   effort: 25000,
+  min_moves: 15,
   min_pushes: 7,
   max_pushes: 11,
   min_finale: 4,

@@ -21,6 +21,7 @@ pub data Recipe {
   // How many layouts to look at for each draft.
   effort: Int,
   // The limits on the solution. Its finale is the number of crates that its last push moves.
+  min_moves: Int,
   min_pushes: Int,
   max_pushes: Int,
   min_finale: Int,
@@ -67,6 +68,7 @@ fn footprint(layout: Layout) -> List<Cell> {
 fn suits(recipe: Recipe, visit: Visit) -> Bool {
   tally = visit.tally
   tally.bends > 0
+    and visit.moves >= recipe.min_moves
     and recipe.min_pushes <= tally.pushes <= recipe.max_pushes
     and tally.last_chain >= recipe.min_finale
     and tally.rubs >= recipe.min_rubs

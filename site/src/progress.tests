@@ -1,4 +1,5 @@
 import test_tabs { css, open_tab, role }
+import ./catalog { room_for }
 import ./playing { open_room, play, text_of, wait_for_room }
 
 with test_tabs
@@ -68,4 +69,16 @@ test "keys don't move the keeper behind a dialog, and do again once it's closed"
   expect text_of(tab, "#moves") == "0"
   tab.press("d")
   expect text_of(tab, "#moves") == "1"
+}
+
+test "a cleared room offers the first uncleared one of the next zone" {
+  tab = open_room("dock-1")
+  tab.store(:local, "gyroscope-scores", `{"bests": {"stockroom-1": {"moves": 30, "stars": 1}}}`)
+  for direction in room_for(RoomId { zone: :dock, number: 1 }).solution {
+    tab.press(direction.name)
+  }
+
+  expect tab.is_visible("On to Loading Dock 2")
+  tab.click("Something harder: Stockroom")
+  expect tab.address() == "/?room=stockroom-2"
 }

@@ -10,7 +10,7 @@
 .result header { display: flex; align-items: center; justify-content: space-between; font-size: 1.6rem }
 h3 { margin: 0; color: var(--good); font: 700 1.6rem/1.1 var(--font-heading) }
 p { margin: 0 }
-button { min-height: 44px; margin-top: 4px; font-weight: 700 }
+button.primary { min-height: 44px; margin-top: 4px; font-weight: 700 }
 
 .stars { display: inline-flex; gap: 0.08em; color: #465069 }
 .stars span { display: flex }

@@ -2,6 +2,7 @@
 import icons { Icon }
 import ./game
 import ./navigation
+import ./progress
 import ./wording
 
 pub view Result() {
@@ -17,6 +18,11 @@ pub view Result() {
     <button class="primary" autofocus on.click={navigation.go_on()}>
       "On to {game.id.next().title()}" <Icon name={icons.arrow_right}/>
     </button>
+    if game.id.zone != :training and game.id.zone.harder() is some(zone) {
+      <button class="ghost" on.click={navigation.go_to(progress.scores.first_uncleared(zone))}>
+        "Something harder: {zone.title}"
+      </button>
+    }
   </section>
 }
 

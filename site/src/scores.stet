@@ -24,6 +24,14 @@ pub fn Scores.record(edit self, slug: Str, clearance: Best) {
   @bests[slug] = clearance
 }
 
+pub fn Scores.first_uncleared(self, zone: Zone) -> RoomId {
+  for number in 1..=zone.room_count() {
+    if @best(RoomId { zone, number }) is none { return RoomId { zone, number } }
+  }
+
+  RoomId { zone, number: 1 }
+}
+
 pub fn Scores.stars_in(self, zone: Zone) -> Int {
   var total = 0
   for slug, best in @bests {

@@ -15,6 +15,8 @@ pub fn Zone.room_count(self) -> Int {
   if self == :training { lesson_count } else { 99999 }
 }
 
+pub fn Zone.harder(self) -> Zone? { Zone.all.get(Int(self) + 1) }
+
 pub data RoomId { zone: Zone, number: Int } where 1 <= number <= zone.room_count()
 
 pub const first_room = RoomId { zone: :training, number: 1 }
@@ -37,5 +39,5 @@ pub fn RoomId.previous(self) -> RoomId? {
 
 pub fn RoomId.next(self) -> RoomId {
   if @number < @zone.room_count() { return RoomId { zone: @zone, number: @number + 1 } }
-  RoomId { zone: Zone.all.get(Int(@zone) + 1) else :dock, number: 1 }
+  RoomId { zone: @zone.harder() else :dock, number: 1 }
 }
