@@ -49,3 +49,32 @@ test "the whole board and the Undo button fit in the window" {
 
   expect tab.bounding_box(css(".board")).width >= 330.0
 }
+
+test "each crate within reach has a forecast, and the one that's faced stands out" {
+  tab = open_room("training-4")
+  play(tab, "UUR")
+  expect tab.count(css(".forecast")) == 2
+  expect tab.attribute(css(".faint .tip"), "transform") == "translate(180 450) rotate(270)"
+}
+
+test "a knot is forecast as blocked, and trying it moves nothing" {
+  tab = open_room("training-5")
+  expect tab.attribute(css(".blocked .tip"), "transform") == "translate(350 300) rotate(0)"
+  play(tab, "R")
+  expect text_of(tab, ".commentary") == "That chain runs into itself, so none of it moves."
+  expect text_of(tab, "#moves") == "0" and is_drawn(tab, ".keeper", 1, 2)
+}
+
+test "a rub is forecast, and then the wheel is drawn reversed" {
+  tab = open_room("training-3")
+  play(tab, "UUR")
+  expect tab.attribute(css(".rub"), "transform") == "translate(250 100) rotate(0)"
+  expect is_drawn(tab, ".crate:has(.clockwise)", 2, 1)
+  play(tab, "U")
+  expect is_drawn(tab, ".crate:has(.counterclockwise)", 3, 1) and tab.count(css(".sparks")) == 1
+}
+
+test "random clicks and reloads don't break the page" {
+  set_time_limit(120s)
+  open_tab("/").run_random_steps(40)
+}

@@ -1,5 +1,6 @@
 // Draws a room, with everything in it.
 import ./attempts { is_clear }
+import ./chains { Chain }
 import ./coach
 import ./crates { Crate }
 import ./game
@@ -32,20 +33,23 @@ pub view Board(room: Room, layout: Layout) {
     <Ground floor={room.floor}/>
     for i, pad in room.pads key i { <Pad cell={pad} is_filled={layout.has_crate(pad)}/> }
     for i, crate in layout.crates key i { <PlacedCrate crate={crate} order={place_in_chain(i)}/> }
-    <g class="keeper" style.transform="translate({keeper.x}px, {keeper.y}px)">
-      <KeeperArt facing={game.facing}/>
-    </g>
-    if not is_done {
-      for chain in layout.pushes_in_reach(room.floor)
-          key (chain.from.x, chain.from.y, chain.direction) {
-        <Forecast chain={chain}/>
-      }
-    }
-    if coach.advice is some(:solved(moves)) { <Signposts start={layout.keeper} moves={moves}/> }
     if game.shove is some(shove) {
       <Flash key={shove.serial} chain={shove.chain}/>
     }
+    <g class="keeper" style.transform="translate({keeper.x}px, {keeper.y}px)">
+      <KeeperArt facing={game.facing}/>
+    </g>
+    if not is_done { <Forecasts pushes={layout.pushes_in_reach(room.floor)}/> }
+    if coach.advice is some(:solved(moves)) { <Signposts start={layout.keeper} moves={moves}/> }
   </svg>
+}
+
+// Where lines might cross, the one that the keeper faces stands out.
+view Forecasts(pushes: [Chain]) {
+  faces_one = pushes.any(chain => chain.direction == game.facing)
+  for chain in pushes key (chain.from.x, chain.from.y, chain.direction) {
+    <Forecast chain={chain} is_faint={faces_one and chain.direction != game.facing}/>
+  }
 }
 
 // Each crate sets off a moment after the one that hits it, so that the eye can follow the push.

@@ -1,4 +1,5 @@
 .masonry { fill: #59657f }
+.mortar { stroke: #4d5871; stroke-width: 2 }
 .concrete { fill: #272e3f; stroke: #1e2433; stroke-width: 2 }
 .shaded .concrete { fill: #2b3345 }
 @media (hover: hover) { .tile:hover .concrete { fill: #364057 } }

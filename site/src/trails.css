@@ -2,8 +2,9 @@ path { fill: none; stroke-linecap: round; stroke-linejoin: round }
 
 /* A forecast waits for the crates to settle before it appears. */
 .forecast { color: #fff; animation: appear 0.15s 0.2s backwards }
+.forecast.faint { opacity: 0.55 }
 .forecast.blocked { color: var(--bad) }
-.outline, .dots { stroke-dasharray: 0.1 15.9; animation: march 0.55s linear infinite }
+.outline, .dots { stroke-dasharray: 0.1 15.9; animation: march 0.55s linear 30 }
 .outline { stroke: #0b0e16; stroke-width: 12 }
 .dots { stroke: currentColor; stroke-width: 7.5 }
 .blocked .outline, .blocked .dots { animation: none }

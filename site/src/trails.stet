@@ -4,8 +4,8 @@ import ./geometry { footprints, placement, rub_point, tip, trail }
 import ./grid { Cell, Direction }
 
 // What would happen if the keeper made this push.
-pub view Forecast(chain: Chain) {
-  <g class="forecast" class.blocked={not chain.moves()}>
+pub view Forecast(chain: Chain, is_faint: Bool = false) {
+  <g class="forecast" class.faint={is_faint} class.blocked={not chain.moves()}>
     <path class="outline" d={trail(chain)}/>
     <path class="dots" d={trail(chain)}/>
     <path
