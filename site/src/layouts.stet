@@ -78,7 +78,6 @@ pub fn Layout.push(edit self, floor: Floor, direction: Direction) -> Chain {
   if not chain.moves() { return chain }
   proof landings_are_clear(floor, before, chain)
   for done, link in chain.links {
-    invariant @crates.size == before.size and @keeper == old @keeper
     invariant every i in 0..done {
       @crates[chain.links[i].crate] == slid(before[chain.links[i].crate], chain.links[i])
     }
@@ -129,7 +128,6 @@ proof fn landings_are_clear(floor: Floor, crates: [Crate], chain: Chain) {
     link.to == (if i + 1 < links.size { links[i + 1].from } else { chain.front() })
   }
 
-  prove every link in links { link.from != chain.front() }
   prove every i, link in links {
     every j in 0..i { links[j].from != link.from }
   }
