@@ -47,6 +47,7 @@ pub view Board(room: Room, layout: Layout) {
 // Where lines might cross, the one that the keeper faces stands out.
 view Forecasts(pushes: [Chain]) {
   faces_one = pushes.any(chain => chain.direction == game.facing)
+
   for chain in pushes key (chain.from.x, chain.from.y, chain.direction) {
     <Forecast chain={chain} is_faint={faces_one and chain.direction != game.facing}/>
   }

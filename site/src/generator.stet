@@ -1,4 +1,4 @@
-// Turns a room's name into a room. The same name always gives the same one.
+// Turns a recipe and a seed into a room. The same two always give the same one.
 //
 // It drafts a start, surveys what can be done from there, and puts the pads under the layout whose
 // way there is the most fun. The survey finds the shortest ways, so that's also the best solution.

@@ -1,6 +1,10 @@
 .help { width: min(780px, 100vw - 20px); max-width: none }
 .help p { color: var(--prose) }
-.help :global(dl.shortcuts) { display: grid; grid-template-columns: repeat(auto-fill, minmax(210px, 1fr)); gap: 0 24px }
+.help :global(dl.shortcuts) {
+  display: grid;
+  grid-template-columns: repeat(auto-fill, minmax(210px, 1fr));
+  gap: 0 24px;
+}
 
 .rules { display: grid; grid-template-columns: repeat(3, 1fr); gap: 18px }
 figure { display: grid; align-content: start; gap: 8px; margin: 0 }

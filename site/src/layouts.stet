@@ -18,11 +18,9 @@ pub fn Layout.new(keeper: Cell) -> Layout { Layout { keeper, crates: [] } }
 
 pub fn Layout.has_crate(self, cell: Cell) -> Bool { @crates.any(crate => crate.at == cell) }
 
-pub fn Layout.is_free(self, cell: Cell) -> Bool { cell != @keeper and not @has_crate(cell) }
-
 // Returns false, and adds nothing, if the square is taken.
 pub fn Layout.add(edit self, crate: Crate) -> ignorable Bool {
-  if not @is_free(crate.at) { return false }
+  if crate.at == @keeper or @has_crate(crate.at) { return false }
   @crates.push(crate)
   true
 }

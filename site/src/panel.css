@@ -1,12 +1,27 @@
 .briefing { position: relative; display: grid; gap: 4px }
 .briefing > * { margin: 0 }
-.kicker { color: var(--safety); font-size: 0.78rem; font-weight: 700; letter-spacing: 0.12em; text-transform: uppercase }
+.kicker {
+  color: var(--safety);
+  font-size: 0.78rem;
+  font-weight: 700;
+  letter-spacing: 0.12em;
+  text-transform: uppercase;
+}
 h2 { font: 700 2.3rem/1.1 var(--font-heading) }
 .advice { padding-top: 4px; color: var(--prose); font-size: 0.98rem; line-height: 1.45 }
 
 
 /* It shares the kicker's line, so that nothing moves when a room is first cleared. */
-.best { position: absolute; top: 0; right: 0; display: flex; align-items: center; gap: 6px; color: var(--faint); font-size: 0.8rem }
+.best {
+  position: absolute;
+  top: 0;
+  right: 0;
+  display: flex;
+  align-items: center;
+  gap: 6px;
+  color: var(--faint);
+  font-size: 0.8rem;
+}
 
 .scoreboard {
   display: grid;
@@ -27,7 +42,13 @@ dd small { color: var(--faint); font-size: 1rem }
 .count.over dd { color: var(--bad) }
 
 /* It keeps its height when it's empty, so that nothing jumps as it comes and goes. */
-.commentary { min-height: 1.5em; margin: 0; color: var(--prose); font-size: 0.98rem; text-align: center }
+.commentary {
+  min-height: 1.5em;
+  margin: 0;
+  color: var(--prose);
+  font-size: 0.98rem;
+  text-align: center;
+}
 .for-touch { display: none }
 @media (hover: none) {
   .for-touch { display: inline }
@@ -48,5 +69,11 @@ dd small { color: var(--faint); font-size: 1rem }
   dd { font-size: 1.4rem }
   .commentary { min-height: 2.6em; font-size: 0.9rem; line-height: 1.3 }
   .tools { grid-template-columns: repeat(5, 1fr); gap: 6px }
-  .tools button, .tools .help { grid-column: auto; flex-direction: column; gap: 2px; min-height: 54px; font-size: 0.78rem }
+  .tools button, .tools .help {
+    grid-column: auto;
+    flex-direction: column;
+    gap: 2px;
+    min-height: 54px;
+    font-size: 0.78rem;
+  }
 }

@@ -1,6 +1,13 @@
 .picker { width: min(620px, 100vw - 20px); max-width: none; margin-top: min(6vh, 80px) }
 .shelf { display: grid; gap: 14px }
-p { display: flex; justify-content: space-between; align-items: start; gap: 12px; margin: 0; color: var(--prose) }
+p {
+  display: flex;
+  justify-content: space-between;
+  align-items: start;
+  gap: 12px;
+  margin: 0;
+  color: var(--prose);
+}
 .badge { flex: none }
 
 .doors { display: grid; grid-template-columns: repeat(6, minmax(0, 1fr)); gap: 8px }

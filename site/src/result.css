@@ -7,7 +7,12 @@
   background: color-mix(in srgb, var(--good) 9%, var(--panel));
   animation: rise 0.35s 0.25s backwards;
 }
-.result header { display: flex; align-items: center; justify-content: space-between; font-size: 1.6rem }
+.result header {
+  display: flex;
+  align-items: center;
+  justify-content: space-between;
+  font-size: 1.6rem;
+}
 h3 { margin: 0; color: var(--good); font: 700 1.6rem/1.1 var(--font-heading) }
 p { margin: 0 }
 button.primary { min-height: 44px; margin-top: 4px; font-weight: 700 }

@@ -2,6 +2,10 @@
 import ./geometry { center }
 import ./grid { Cell, Direction, Floor }
 
+// The lines between the bricks of one square of wall.
+const courses = "M-50-50h100M-50-25h100M-50 0h100M-50 25h100"
+const joints = "M-50-50v25M0-50v25M-25-25v25M25-25v25M-50 0v25M0 0v25M-25 25v25M25 25v25"
+
 pub view Ground(floor: Floor) {
   <rect
     class="masonry"
@@ -9,11 +13,7 @@ pub view Ground(floor: Floor) {
     height={floor.height * geometry.square}
   />
   for cell in floor.cells() if floor.is_wall(cell) key (cell.x, cell.y) {
-    <path
-      class="mortar"
-      transform="translate({center(cell).text()})"
-      d="M-50-50h100M-50-25h100M-50 0h100M-50 25h100M-50-50v25M0-50v25M-25-25v25M25-25v25M-50 0v25M0 0v25M-25 25v25M25 25v25"
-    />
+    <path class="mortar" transform="translate({center(cell).text()})" d="{courses}{joints}"/>
   }
   for cell in floor.open_cells() key (cell.x, cell.y) { <Tile floor={floor} cell={cell}/> }
 }
