@@ -68,3 +68,12 @@ test "the solution doesn't follow the player into the next room" {
   wait(2s)
   expect text_of(tab, ".scoreboard dd") == "0 | 11 | 7 | 1/3" and tab.is_visible("Solution")
 }
+
+test "a hint's arrows are put away while the solution plays" {
+  tab = open_tab("/")
+  expect ask_for_hint(tab) == "Follow the green arrows, and push right."
+  tab.click("Solution")
+  expect tab.count(css(".signpost")) == 0
+  tab.click("Stop")
+  expect tab.count(css(".signpost")) == 1
+}

@@ -41,3 +41,9 @@ test "no shorter way exists" (crates: [(Square, Spin?); 5], moves: [Direction; 7
   expect is_clear(replay(room.floor, room.layout, way).layout, pads)
   expect way.is_empty() or not can_clear(room.floor, pads, room.layout, way.size - 1)
 }
+
+test "the search tells layouts apart by a single spin" {
+  prints =
+    ["@o", "@r", "@l", "l@"].map(rows => fingerprint(sketch(rows).floor, sketch(rows).layout))
+  expect Set.of(prints).size == 4
+}
