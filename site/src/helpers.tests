@@ -1,5 +1,6 @@
 import ./grid { Cell, Floor }
 import ./layouts { Layout }
+import ./rooms { Room }
 import ./sketches { Sketch }
 
 // Reads a sketch whose rows are separated by spaces.
@@ -7,10 +8,24 @@ pub fn sketch(rows: Str) -> Sketch { sketches.parse(rows.replace(" ", "\n")) }
 
 // Draws a layout as `sketch` reads it, without the pads.
 pub fn draw(floor: Floor, layout: Layout) -> Text {
-  floor.cells()
-    .chunks(floor.width)
-    .map(row => row.map(cell => mark(floor, layout, cell)).join(""))
-    .join(" ")
+  draw_squares(floor, cell => mark(floor, layout, cell))
+}
+
+// Draws a room's start with its pads. A keeper who stands on a pad is a "+".
+pub fn draw_room(room: Room) -> Text {
+  draw_squares(room.floor, cell => {
+    plain = mark(room.floor, room.start, cell)
+    if not room.pads.has(cell) { return plain }
+    match plain {
+      "." => "_"
+      "@" => "+"
+      else => plain.upper_ascii()
+    }
+  })
+}
+
+fn draw_squares(floor: Floor, mark_of: fn(Cell) -> Text) -> Text {
+  floor.cells().chunks(floor.width).map(row => row.map(mark_of).join("")).join(" ")
 }
 
 fn mark(floor: Floor, layout: Layout, cell: Cell) -> Text {

@@ -1,5 +1,6 @@
-import test_tabs { css, open_tab }
-import ./playing { open_room, play, text_of, wait_for_room }
+import test_tabs { BrowserTab, css, open_tab }
+import ./grid { Cell }
+import ./playing { open_room, play, shows, text_of, wait_for_room }
 import ./zones { Zone }
 
 with test_tabs
@@ -24,6 +25,24 @@ test "a generated room is cleared on the page by its recorded solution" {
   for direction in solution { tab.press(direction.name) }
   expect text_of(tab, "#verdict") == "{solution.size} moves. It can't be done in fewer."
   expect tab.count(css(".pad:not(.filled)")) == 0
+}
+
+// Whether there's one of these for each square, and no other.
+fn covers(tab: BrowserTab, piece: Str, squares: [Cell]) -> Bool {
+  places = squares.map(it => "[transform='translate({it.x * 100 + 50} {it.y * 100 + 50})']")
+  tab.count(css(piece)) == squares.size
+    and tab.count(css("{piece}:is({places.join(", ")})")) == squares.size
+}
+
+// catalog.tests pins the rooms in native code, and the page makes them in JavaScript.
+test "an address opens the room that's pinned for it" {
+  set_time_limit(120s)
+  id = RoomId { zone: each(Zone.all), number: 1 }
+  room = catalog.room_for(id)
+  tab = open_room(id.slug())
+  expect shows(tab, room.start)
+  expect covers(tab, ".tile", room.floor.open_cells()) and covers(tab, ".pad", room.pads)
+  expect text_of(tab, "#perfect") == "{room.solution.size}"
 }
 
 test "an address that names no room opens the first" {

@@ -1,6 +1,7 @@
 // What the page tests share.
 import test_tabs { BrowserTab, becomes_true, css, open_tab }
 import ./grid { parse_moves }
+import ./layouts { Layout }
 
 // Presses an arrow key for each letter, as in "UURD".
 pub fn play(tab: BrowserTab, letters: Str) {
@@ -12,6 +13,16 @@ pub fn text_of(tab: BrowserTab, selector: Str) -> Text { tab.texts(css(selector)
 // Whether the picture has this piece in the middle of that square.
 pub fn is_drawn(tab: BrowserTab, piece: Str, x: Int, y: Int) -> Bool {
   tab.count(css("{piece}[style*='translate({x * 100 + 50}px, {y * 100 + 50}px)']")) == 1
+}
+
+// Whether the picture has the keeper and just these crates, each on its square and with its spin.
+pub fn shows(tab: BrowserTab, layout: Layout) -> Bool {
+  is_drawn(tab, ".keeper", layout.keeper.x, layout.keeper.y)
+    and tab.count(css(".crate")) == layout.crates.size
+    and layout.crates.all(crate => {
+      kind = crate.spin?.name else "timber"
+      is_drawn(tab, ".crate:has(.{kind})", crate.at.x, crate.at.y)
+    })
 }
 
 // Opens a room by its address, and waits for it to be made.
