@@ -8,6 +8,13 @@ pub fn play(tab: BrowserTab, letters: Str) {
   for direction in parse_moves(letters) { tab.press(direction.name) }
 }
 
+// Clicks near a square's corner, where a slip in the scaling would hit its neighbor.
+pub fn click_square(tab: BrowserTab, x: Int, y: Int) {
+  tab.point_at(css(".board"), F64(x * 100 + 90), F64(y * 100 + 10))
+  tab.pointer_down()
+  tab.pointer_up()
+}
+
 pub fn text_of(tab: BrowserTab, selector: Str) -> Text { tab.texts(css(selector)).join(" | ") }
 
 // Whether the picture has this piece in the middle of that square.

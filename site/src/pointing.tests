@@ -1,14 +1,7 @@
 import test_tabs { BrowserTab, css, open_blank_tab, open_tab, wait }
-import ./playing { is_drawn, text_of }
+import ./playing { click_square, is_drawn, text_of }
 
 with test_tabs
-
-// Clicks near a square's corner, where a slip in the scaling would hit its neighbor.
-fn click_square(tab: BrowserTab, x: Int, y: Int) {
-  tab.point_at(css(".board"), F64(x * 100 + 90), F64(y * 100 + 10))
-  tab.pointer_down()
-  tab.pointer_up()
-}
 
 fn open_on_touch_screen() -> BrowserTab {
   tab = open_blank_tab()
