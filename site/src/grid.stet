@@ -8,11 +8,22 @@ pub table Direction | dx: Int | dy: Int | letter: Char {
   left              | -1      | 0       | 'L'
 }
 
-pub fn Direction.opposite(self) -> Direction { Direction.all[(Int(self) + 2) % 4] }
+pub fn Direction.opposite(self) -> Direction {
+  claim result.dx == -@dx and result.dy == -@dy
+
+  Direction.all[(Int(self) + 2) % 4]
+}
 
 pub data Cell { x: Int, y: Int }
 
 pub fn Cell.next(self, direction: Direction) -> Cell {
+  claim match direction {
+    :up => result.x == @x and result.y == @y - 1
+    :right => result.x == @x + 1 and result.y == @y
+    :down => result.x == @x and result.y == @y + 1
+    :left => result.x == @x - 1 and result.y == @y
+  }
+
   Cell { x: @x + direction.dx, y: @y + direction.dy }
 }
 
@@ -22,6 +33,9 @@ pub type Floor { pub readonly width: Size, pub readonly height: Size, open: List
 
 // Makes a floor that is solid wall.
 pub fn Floor.new(width: Size, height: Size) -> Floor {
+  claim result.width == width and result.height == height
+  claim every cell: Cell { result.is_wall(cell) }
+
   Floor { width, height, open: List.filled(width * height, false) }
 }
 
@@ -30,12 +44,31 @@ pub fn Floor.contains(self, cell: Cell) -> Bool { 0 <= cell.x < @width and 0 <= 
 // Numbers the squares in reading order, from 0.
 pub fn Floor.index(self, cell: Cell) -> Int { cell.y * @width + cell.x }
 
-pub fn Floor.is_open(self, cell: Cell) -> Bool { @contains(cell) and @open[@index(cell)] }
+// No two squares have the same number.
+pub proof fn indexes_differ(floor: Floor, a: Cell, b: Cell) {
+  require floor.contains(a) and floor.contains(b)
 
-pub fn Floor.is_wall(self, cell: Cell) -> Bool { not @is_open(cell) }
+  claim if floor.index(a) == floor.index(b) { a == b }
+}
+
+pub fn Floor.is_open(self, cell: Cell) -> Bool {
+  claim if result { 0 <= cell.x < @width and 0 <= cell.y < @height }
+
+  @contains(cell) and @open[@index(cell)]
+}
+
+pub fn Floor.is_wall(self, cell: Cell) -> Bool {
+  claim result != @is_open(cell)
+
+  not @is_open(cell)
+}
 
 pub fn Floor.set_open(edit self, cell: Cell, is_open: Bool) {
   require @contains(cell)
+  claim @width == old @width and @height == old @height
+  claim every square: Cell {
+    @is_open(square) == (if square == cell { is_open } else { (old self).is_open(square) })
+  }
 
   @open[@index(cell)] = is_open
 }

@@ -20,6 +20,10 @@ pub fn Layout.has_crate(self, cell: Cell) -> Bool { @crates.any(crate => crate.a
 
 // Returns false, and adds nothing, if the square is taken.
 pub fn Layout.add(edit self, crate: Crate) -> ignorable Bool {
+  claim result == (crate.at != @keeper and every other in old @crates { other.at != crate.at })
+  claim @keeper == old @keeper
+  claim @crates == (if result { old @crates + [crate] } else { old @crates })
+
   if crate.at == @keeper or @has_crate(crate.at) { return false }
   @crates.push(crate)
   true
