@@ -1,7 +1,8 @@
 // A layout together with the moves that led to it.
-import ./chains { Chain }
+import ./chains { Chain, bends_in }
 import ./grid { Cell, Direction, Floor }
 import ./layouts { Layout }
+import ./plays { Move, directions_of, end_of, is_bent, is_chain_of, is_play }
 
 // What a run of moves has done with the crates.
 pub data Tally {
@@ -14,6 +15,7 @@ pub data Tally {
 
 pub fn Tally.plus(self, chain: Chain) -> Tally {
   claim result.bends == @bends + chain.bends()
+  claim result.pushes == @pushes + (if chain.links.is_empty() { 0 } else { 1 })
 
   if chain.links.is_empty() { return self }
   Tally {
@@ -25,22 +27,54 @@ pub fn Tally.plus(self, chain: Chain) -> Tally {
   }
 }
 
+// `play` is only for proofs, and takes no memory. Since these claims hold for every Attempt, they
+// hold for any that undo, redo, a restart or the playback puts on the screen.
 pub type Attempt {
+  pub readonly floor: Floor,
+  pub readonly start: ProofOnly<Layout>,
+  pub readonly play: ProofOnly<List<Move>>,
   pub readonly layout: Layout,
   pub readonly moves: List<Direction>,
   pub readonly tally: Tally,
 }
+  // The layout, spins and all, is the one that the moves lead to by the rules.
+  claim is_play(@floor, @start, @play) and @moves == directions_of(@play)
+  claim @layout == end_of(@start, @play)
+  claim if @start.is_on(@floor) { @layout.is_on(@floor) }
 
-pub fn Attempt.new(start: Layout) -> Attempt {
-  Attempt { layout: start, moves: [], tally: Tally {} }
+  // The tally is of those moves, and has a bend just if a wheel passed its turn on to another
+  // crate.
+  claim @tally.pushes == @play.count(move => move.chain.links.size > 0)
+  claim @tally.bends == @play.sum(move => bends_in(move.chain.links))
+  claim (@tally.bends > 0) == any move in @play { is_bent(move) }
+
+pub fn Attempt.new(floor: Floor, start: Layout) -> Attempt {
+  claim result.floor == floor and result.start == start and result.moves.is_empty()
+
+  Attempt {
+    floor,
+    start: proof_only(start),
+    play: proof_only([]),
+    layout: start,
+    moves: [],
+    tally: Tally {},
+  }
 }
 
-pub fn Attempt.step(edit self, floor: Floor, direction: Direction) -> ignorable Chain {
+pub fn Attempt.step(edit self, direction: Direction) -> ignorable Chain {
+  claim @floor == old @floor and @start == old @start
+  claim result.direction == direction and is_chain_of(@floor, old @layout, result)
+
   // A move counts as one however many crates it shifts, and one that's blocked costs nothing.
   claim if result.moves() { @moves == old @moves + [direction] } else { identical(self, old self) }
+  claim if result.moves() {
+    @play == old @play + [Move { before: old @layout, chain: result, after: @layout }]
+  }
 
-  chain = @layout.push(floor, direction)
+  spec before = @layout
+  chain = @layout.push(@floor, direction)
   if chain.moves() {
+    @play = proof_only(@play + [Move { before, chain, after: @layout }])
     @moves.push(direction)
     @tally = @tally.plus(chain)
   }
@@ -48,9 +82,14 @@ pub fn Attempt.step(edit self, floor: Floor, direction: Direction) -> ignorable 
   chain
 }
 
+// Tries each of the moves in turn, and leaves out any that's blocked.
 pub fn replay(floor: Floor, start: Layout, moves: [Direction]) -> Attempt {
-  var attempt = Attempt(start)
-  for direction in moves { attempt.step(floor, direction) }
+  claim result.floor == floor and result.start == start
+  claim result.moves.size <= moves.size
+  claim if result.moves.size == moves.size { result.moves == moves }
+
+  var attempt = Attempt(floor, start)
+  for direction in moves { attempt.step(direction) }
   attempt
 }
 

@@ -24,7 +24,15 @@ pub fn Chain.last_heading(self) -> Direction { @links.last()?.heading else @dire
 
 // Counts the wheels that pass their turned push on to another crate.
 pub fn Chain.bends(self) -> Int {
+  claim result == bends_in(@links)
+  claim (result > 0) == any i in 1..@links.size { @links[i - 1].heading != @links[i - 1].shove }
+
   if @links.is_empty() { 0 } else { @links[..@links.size - 1].count(link => link.turns()) }
+}
+
+// Every link but the last has another crate to pass its push on to.
+pub spec fn bends_in(links: [Link]) -> Int {
+  links[..max(links.size - 1, 0)].count(link => link.heading != link.shove)
 }
 
 // The square that a push has got to, once it has passed through `count` links.

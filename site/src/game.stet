@@ -19,7 +19,7 @@ const demo_pause = 900ms
 
 pub var id = zones.first_room
 pub var room = catalog.room_for(@id)
-pub var attempt = Attempt(@room.start)
+pub var attempt = Attempt(@room.floor, @room.start)
 pub var facing = Direction.right
 pub var shove: Shove? = none
 var shove_count = 0
@@ -39,7 +39,7 @@ pub fn enter(new_id: RoomId, new_room: Room) {
   stand_still()
   @id = new_id
   @room = new_room
-  @attempt = Attempt(new_room.start)
+  @attempt = Attempt(new_room.floor, new_room.start)
   @history.clear()
 }
 
@@ -61,7 +61,7 @@ pub action walk(moves: List<Direction>) {
 
 // Returns false if the move was blocked.
 fn advance(direction: Direction) -> Bool {
-  chain = @attempt.step(@room.floor, direction)
+  chain = @attempt.step(direction)
   show(chain)
   if @is_cleared { celebrate() }
   chain.moves()
@@ -85,11 +85,11 @@ fn show(chain: Chain) {
 action run_demo() {
   restart if running
 
-  var played = Attempt(@room.start)
+  var played = Attempt(@room.floor, @room.start)
   @demo = played
   await sleep(demo_pause)
   for direction in copy @room.solution {
-    chain = played.step(@room.floor, direction)
+    chain = played.step(direction)
     @demo = played
     show(chain)
     await sleep(if chain.links.is_empty() { demo_step_time } else { demo_pause })
@@ -134,5 +134,5 @@ pub fn restart() {
   stand_still()
   if not @can_restart { return }
   @history.record(@attempt)
-  @attempt = Attempt(@room.start)
+  @attempt = Attempt(@room.floor, @room.start)
 }

@@ -2,6 +2,7 @@
 import ./chains { Chain, Link, ends_truly, follow, is_unbroken }
 import ./crates { Crate }
 import ./grid { Cell, Direction, Floor }
+import ./plays { Move, is_chain_of, is_legal }
 
 // A crate keeps its place in `crates` wherever it goes.
 pub type Layout { pub readonly keeper: Cell, pub readonly crates: List<Crate> }
@@ -50,6 +51,10 @@ pub fn Layout.push(edit self, floor: Floor, direction: Direction) -> Chain {
   claim is_unbroken(before, old @keeper, direction, result.links)
   claim ends_truly(result, floor, before)
   claim @crates.size == before.size
+  claim result.direction == direction and is_chain_of(floor, old self, result)
+  claim if result.moves() {
+    is_legal(floor, Move { before: old self, chain: result, after: self })
+  }
 
   // A chain stays entirely still, or moves entirely.
   claim if not result.moves() { identical(self, old self) }

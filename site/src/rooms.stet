@@ -2,6 +2,7 @@
 import ./attempts { is_clear, replay }
 import ./grid { Cell, Direction, Floor }
 import ./layouts { Layout }
+import ./plays { is_bent }
 
 pub type Room {
   pub readonly floor: Floor,
@@ -15,6 +16,7 @@ pub type Room {
   claim replay(@floor, @start, @solution).moves == @solution
   claim is_clear(replay(@floor, @start, @solution).layout, @pads)
   claim replay(@floor, @start, @solution).tally.bends > 0
+  claim any move in replay(@floor, @start, @solution).play { is_bent(move) }
 
 // This is the only way to make a Room. It plays the solution through, and returns none if the room
 // would break a claim above.

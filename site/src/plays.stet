@@ -1,0 +1,62 @@
+// What it means to play by the rules. The claims about attempts, searches and rooms rest on this.
+import ./chains { Chain, ends_truly, is_unbroken }
+import ./grid { Direction, Floor }
+import ./layouts { Layout }
+
+// A step or a push, with the layouts on either side of it.
+pub data Move { before: Layout, chain: Chain, after: Layout }
+
+// The chain is the one that the keeper sets off from this layout, whether or not it's blocked.
+pub spec fn is_chain_of(floor: Floor, layout: Layout, chain: Chain) -> Bool {
+  chain.from == layout.keeper
+    and is_unbroken(layout.crates, layout.keeper, chain.direction, chain.links)
+    and ends_truly(chain, floor, layout.crates)
+    and every link in chain.links { floor.is_open(link.from) }
+}
+
+// The keeper and each crate in the chain have gone one square, a wheel that was shoved against a
+// wall has reversed, and nothing else has changed.
+pub spec fn is_legal(floor: Floor, move: Move) -> Bool {
+  (before, after, links) = (move.before.crates, move.after.crates, move.chain.links)
+  is_chain_of(floor, move.before, move.chain)
+    and move.chain.moves()
+    and move.after.keeper == move.before.keeper.next(move.chain.direction)
+    and after.size == before.size
+    and (every link in links {
+      (was, now) = (before[link.crate], after[link.crate])
+      is_rubbed = was.spin is not none and floor.is_wall(link.from.next(link.shove))
+      now.at == link.to
+        and (now.spin is none) == (was.spin is none)
+        and (now.spin != was.spin) == is_rubbed
+    })
+    and every i, was in before {
+      after[i] == was or any link in links { link.crate == i }
+    }
+}
+
+// The layout once the first `count` moves of a play have been made.
+pub spec fn layout_after(start: Layout, play: [Move], count: Int) -> Layout {
+  if 0 < count <= play.size { play[count - 1].after } else { start }
+}
+
+pub spec fn end_of(start: Layout, play: [Move]) -> Layout { layout_after(start, play, play.size) }
+
+// Each move is legal, and begins where the one before it ended.
+pub spec fn is_play(floor: Floor, start: Layout, play: [Move]) -> Bool {
+  every i, move in play {
+    is_legal(floor, move) and move.before == layout_after(start, play, i)
+  }
+}
+
+pub spec fn directions_of(play: [Move]) -> [Direction] { play.map(move => move.chain.direction) }
+
+// A wheel is shoved, and passes the push on to another crate at a right angle to that shove.
+pub spec fn is_bent(move: Move) -> Bool {
+  any i in 1..move.chain.links.size {
+    (wheel, next) = (move.chain.links[i - 1], move.chain.links[i])
+    move.before.crates.get(wheel.crate) is some(crate)
+      and crate.spin is not none
+      and next.crate != wheel.crate
+      and next.shove.dx * wheel.shove.dx + next.shove.dy * wheel.shove.dy == 0
+  }
+}
