@@ -39,8 +39,7 @@ pub type Attempt {
 }
   // The layout, spins and all, is the one that the moves lead to by the rules.
   claim is_play(@floor, @start, @play) and @moves == directions_of(@play)
-  claim @layout == end_of(@start, @play)
-  claim if @start.is_on(@floor) { @layout.is_on(@floor) }
+  claim @layout == end_of(@start, @play) and @layout.is_on(@floor)
 
   // The tally is of those moves, and has a bend just if a wheel passed its turn on to another
   // crate.
@@ -49,6 +48,7 @@ pub type Attempt {
   claim (@tally.bends > 0) == any move in @play { is_bent(move) }
 
 pub fn Attempt.new(floor: Floor, start: Layout) -> Attempt {
+  require start.is_on(floor)
   claim result.floor == floor and result.start == start and result.moves.is_empty()
 
   Attempt {

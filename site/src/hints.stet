@@ -2,12 +2,15 @@
 import ./attempts { replay }
 import ./grid { Direction, Floor }
 import ./layouts { Layout }
+import ./plays { is_hopeless }
 import ./rooms { Room }
 import ./search { Answer, solve, survey }
 
 // Looks for a way to clear the room. If the goal is too far off to search for, it looks for a way
 // back onto the recorded solution, which is often only a short walk.
 pub fn find_way(room: Room, layout: Layout, limit: Int) -> Answer {
+  claim if result == :impossible { is_hopeless(room.floor, room.pads, layout) }
+
   waypoints = layouts_along(room.floor, room.start, room.solution)
   if waypoints.find(layout) is some(done) { return :solved(room.solution[done..]) }
   direct = solve(room.floor, room.pads, layout, limit)

@@ -51,9 +51,12 @@ pub fn Layout.push(edit self, floor: Floor, direction: Direction) -> Chain {
   claim is_unbroken(before, old @keeper, direction, result.links)
   claim ends_truly(result, floor, before)
   claim @crates.size == before.size
-  claim result.direction == direction and is_chain_of(floor, old self, result)
-  claim if result.moves() {
-    is_legal(floor, Move { before: old self, chain: result, after: self })
+  claim result.direction == direction
+  claim if floor.is_open(old @keeper) {
+    is_chain_of(floor, old self, result)
+      and if result.moves() {
+        is_legal(floor, Move { before: old self, chain: result, after: self })
+      }
   }
 
   // A chain stays entirely still, or moves entirely.

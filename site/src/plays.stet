@@ -1,17 +1,20 @@
 // What it means to play by the rules. The claims about attempts, searches and rooms rest on this.
+import ./attempts { is_clear }
 import ./chains { Chain, ends_truly, is_unbroken }
-import ./grid { Direction, Floor }
+import ./grid { Cell, Direction, Floor }
 import ./layouts { Layout }
 
 // A step or a push, with the layouts on either side of it.
 pub data Move { before: Layout, chain: Chain, after: Layout }
 
-// The chain is the one that the keeper sets off from this layout, whether or not it's blocked.
+// The chain is the one that the keeper sets off from this layout, whether or not it's blocked. The
+// squares are tested first, so that no sum overflows when a claim tries this on every chain.
 pub spec fn is_chain_of(floor: Floor, layout: Layout, chain: Chain) -> Bool {
-  chain.from == layout.keeper
+  floor.is_open(layout.keeper)
+    and (every link in chain.links { floor.is_open(link.from) })
+    and chain.from == layout.keeper
     and is_unbroken(layout.crates, layout.keeper, chain.direction, chain.links)
     and ends_truly(chain, floor, layout.crates)
-    and every link in chain.links { floor.is_open(link.from) }
 }
 
 // The keeper and each crate in the chain have gone one square, a wheel that was shoved against a
@@ -49,6 +52,22 @@ pub spec fn is_play(floor: Floor, start: Layout, play: [Move]) -> Bool {
 }
 
 pub spec fn directions_of(play: [Move]) -> [Direction] { play.map(move => move.chain.direction) }
+
+pub spec fn clears(floor: Floor, pads: [Cell], start: Layout, play: [Move]) -> Bool {
+  is_play(floor, start, play) and is_clear(end_of(start, play), pads)
+}
+
+// "It can't be done in fewer."
+pub spec fn takes_at_least(floor: Floor, pads: [Cell], start: Layout, count: Int) -> Bool {
+  every play: List<Move> {
+    if clears(floor, pads, start, play) { play.size >= count }
+  }
+}
+
+// "The room can't be cleared from here."
+pub spec fn is_hopeless(floor: Floor, pads: [Cell], start: Layout) -> Bool {
+  every play: List<Move> { not clears(floor, pads, start, play) }
+}
 
 // A wheel is shoved, and passes the push on to another crate at a right angle to that shove.
 pub spec fn is_bent(move: Move) -> Bool {
