@@ -42,7 +42,9 @@ fn try_draft(edit rng: Rng, recipe: Recipe) -> Room? {
   found = survey(floor, start, recipe.effort, _ => false)
   goals = first_arrivals(found).filter(i => suits(recipe, found.visits[i]))
   best = try goals.max_by(i => flair(start, found.visits[i]))
-  Room.checked(floor, footprint(found.visits[best].layout), start, found.way_to(best))
+  pads = footprint(found.visits[best].layout)
+  :solved(way) = found.answer(pads) else panic("the pads are under a layout that was visited")
+  Room.checked(floor, pads, start, way)
 }
 
 fn span(layout: Layout) -> Int {
@@ -51,7 +53,7 @@ fn span(layout: Layout) -> Int {
   (xs[last] - xs[0] + 1) + (ys[last] - ys[0] + 1)
 }
 
-// Pads take any crate, so only the first visit to cover a set of squares is a shortest solution.
+// Pads take any crate, so only the first visit to cover a set of squares would be their solution.
 fn first_arrivals(found: Survey) -> List<Int> {
   var seen = Set<List<Cell>>(), firsts = List<Int>()
   for i, visit in found.visits {

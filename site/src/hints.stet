@@ -1,5 +1,5 @@
 // Works out what to do next, from wherever the player has got to.
-import ./attempts { replay }
+import ./attempts { Attempt, is_clear, replay }
 import ./grid { Direction, Floor }
 import ./layouts { Layout }
 import ./plays { is_hopeless }
@@ -20,6 +20,12 @@ pub fn find_way(room: Room, layout: Layout, limit: Int) -> Answer {
   last = found.visits.size - 1
   done = waypoints.find(found.visits[last].layout) else return :too_far
   :solved(found.way_to(last) + room.solution[done..])
+}
+
+// Nobody is told "The room can't be cleared from here" when they could go on and clear it.
+pub proof fn no_way_is_denied(room: Room, layout: Layout, limit: Int, onward: Attempt) {
+  require onward.floor == room.floor and onward.start == layout
+  claim if is_clear(onward.layout, room.pads) { find_way(room, layout, limit) != :impossible }
 }
 
 // The layout before each of these moves.

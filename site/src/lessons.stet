@@ -1,6 +1,7 @@
 // The training rooms, which are drawn by hand. sketches.stet has the key to the drawings.
 import ./grid { parse_moves }
 import ./rooms { Room }
+import ./search { solve }
 import ./sketches
 
 pub data Lesson { title: Text, advice: Text, drawing: Text, solution: Text }
@@ -91,8 +92,14 @@ pub const all: List<Lesson> = [
   },
 ]
 
+// The search is what lets a Room claim that no way is shorter. The last lesson's is the longest,
+// and takes less than generating a room in the Vault.
 pub fn Lesson.room(self) -> Room {
   sketch = sketches.parse(@drawing)
-  Room.checked(sketch.floor, sketch.pads, sketch.layout, parse_moves(@solution))
+  solution = parse_moves(@solution)
+  :solved(shortest) = solve(sketch.floor, sketch.pads, sketch.layout, 100000)
+    else panic("a lesson is too hard to search")
+  if shortest.size < solution.size { panic("a lesson has a shorter solution") }
+  Room.checked(sketch.floor, sketch.pads, sketch.layout, solution)
     else panic("a lesson's solution doesn't work")
 }

@@ -1,8 +1,8 @@
 // A puzzle, with its recorded solution and the move counts to aim for.
-import ./attempts { is_clear, replay }
+import ./attempts { Attempt, is_clear, replay }
 import ./grid { Cell, Direction, Floor }
 import ./layouts { Layout }
-import ./plays { is_bent }
+import ./plays { is_bent, takes_at_least }
 
 pub type Room {
   pub readonly floor: Floor,
@@ -18,9 +18,17 @@ pub type Room {
   claim replay(@floor, @start, @solution).tally.bends > 0
   claim any move in replay(@floor, @start, @solution).play { is_bent(move) }
 
+  // No run of moves clears the room in fewer.
+  claim takes_at_least(@floor, @pads, @start, @solution.size)
+
 // This is the only way to make a Room. It plays the solution through, and returns none if the room
-// would break a claim above.
+// would break a claim above. That no way is shorter is for the caller to prove, by a search.
 pub fn Room.checked(floor: Floor, pads: [Cell], start: Layout, solution: [Direction]) -> Room? {
+  proved require takes_at_least(floor, pads, start, solution.size)
+  claim if result is some(room) {
+    room.floor == floor and room.pads == pads and room.start == start and room.solution == solution
+  }
+
   if not start.is_on(floor) or pads.size != start.crates.size or is_clear(start, pads) {
     return none
   }
@@ -33,6 +41,7 @@ pub fn Room.checked(floor: Floor, pads: [Cell], start: Layout, solution: [Direct
 // The count to beat. It leaves some slack, since the recorded solution is as short as can be.
 pub fn Room.target(self) -> Int {
   claim result > @solution.size + 1
+  claim result == @solution.size * 5 / 4 + 3
 
   @solution.size + 3 + @solution.size / 4
 }
@@ -45,4 +54,11 @@ pub fn Room.stars(self, moves: Int) -> Stars {
   claim (result == 3) == (moves <= @solution.size)
 
   if moves <= @solution.size { 3 } else if moves < @target() { 2 } else { 1 }
+}
+
+// Nobody is told "It can't be done in fewer" when some other player could do it in fewer.
+pub proof fn three_stars_are_unbeatable(room: Room, moves: Int, rival: Attempt) {
+  require room.stars(moves) == 3
+  require rival.floor == room.floor and rival.start == room.start
+  claim if is_clear(rival.layout, room.pads) { rival.moves.size >= moves }
 }
