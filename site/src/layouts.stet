@@ -31,6 +31,8 @@ pub fn Layout.add(edit self, crate: Crate) -> ignorable Bool {
 }
 
 pub fn Layout.is_on(self, floor: Floor) -> Bool {
+  claim result == not (floor.is_wall(@keeper) or any crate in @crates { floor.is_wall(crate.at) })
+
   floor.is_open(@keeper) and @crates.all(crate => floor.is_open(crate.at))
 }
 
@@ -58,6 +60,11 @@ pub fn Layout.push(edit self, floor: Floor, direction: Direction) -> Chain {
         is_legal(floor, Move { before: old self, chain: result, after: self })
       }
   }
+
+  // A push is refused just when its front meets a wall, or one of the chain's own crates.
+  claim result.moves()
+    == (floor.is_open(result.front())
+      and every link in result.links { link.from != result.front() })
 
   // A chain stays entirely still, or moves entirely.
   claim if not result.moves() { identical(self, old self) }

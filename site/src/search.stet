@@ -63,6 +63,11 @@ pub fn survey(floor: Floor, start: Layout, limit: Int, is_goal: fn(Layout) -> Bo
   require start.is_on(floor)
   claim result.floor == floor and result.start == start
 
+  // It doesn't give up early.
+  claim result.is_complete
+    or result.visits.size >= limit
+    or is_goal(result.visits[result.visits.size - 1].layout)
+
   var search = Search {
     floor,
     start: proof_only(start),
@@ -123,7 +128,8 @@ fn Search.move_on(edit self) {
 }
 
 fn Search.finish(take self) -> Survey {
-  claim result.floor == @floor and result.start == @start
+  claim result.floor == @floor and result.start == @start and result.visits == @visits
+  claim result.is_complete == (@next == @visits.size)
 
   proof nothing_is_missed(@floor, @start, @visits, @next)
   is_complete = @next == @visits.size
@@ -169,6 +175,7 @@ pub fn Survey.answer(self, pads: [Cell]) -> Answer {
   claim if result is :solved(way) { takes_at_least(@floor, pads, @start, way.size) }
   claim if result == :impossible { is_hopeless(@floor, pads, @start) }
   claim (result is :solved(_)) == any visit in @visits { is_clear(visit.layout, pads) }
+  claim if @is_complete { result != :too_far }
 
   first = @visits.find_where(visit => is_clear(visit.layout, pads)) else {
     return if @is_complete { :impossible } else { :too_far }
