@@ -25,6 +25,7 @@ test "a hint says when a crate is stuck for good" {
   play(tab, "RRUU")
   expect ask_for_hint(tab) == "The room can't be cleared from here. Undo a few moves, or restart."
   tab.press("z")
+  expect text_of(tab, ".commentary") == ""
   expect ask_for_hint(tab).starts_with("Follow the green arrows")
 }
 

@@ -27,3 +27,15 @@ test "a way that's found clears the room" (wandering: [Direction; 12]) {
   :solved(way) = find_way(room, layout, 200) else return
   expect is_clear(replay(room.floor, layout, way).layout, room.pads)
 }
+
+test "a way is never blocked, whether it's direct or rejoins the recorded route" {
+  room = room_for(RoomId { zone: each(:training, :dock), number: each(1..=5) })
+  for done in 0..room.solution.size {
+    for stray in Direction.all {
+      layout = replay(room.floor, room.start, room.solution[..done] + [stray]).layout
+      :solved(way) = find_way(room, layout, 30) else continue
+      end = replay(room.floor, layout, way)
+      expect end.moves == way and is_clear(end.layout, room.pads)
+    }
+  }
+}

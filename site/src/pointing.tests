@@ -61,3 +61,15 @@ test "a swipe takes one step, unless it's canceled or a second finger joins in" 
   tab.finger_up()
   expect is_drawn(tab, ".keeper", 2, 3)
 }
+
+test "a swipe steps the way that it goes" {
+  tab = open_on_touch_screen()
+  for (dx, dy, x, y) in [
+    (0.0, 90.0, 1, 5), (90.0, 0.0, 2, 5), (-90.0, 0.0, 1, 5), (0.0, -90.0, 1, 4),
+  ] {
+    tab.finger_down(css(".board"), 300.0, 300.0)
+    tab.finger_move(css(".board"), 300.0 + dx, 300.0 + dy)
+    tab.finger_up()
+    expect is_drawn(tab, ".keeper", x, y)
+  }
+}

@@ -13,6 +13,11 @@ test "a room needs a solution that clears it" {
   expect room_of("@.r ..O .._", "URR") is none
 }
 
+test "a room needs a pad for each crate, and something to do" {
+  expect room_of("@.r ..O _._", "RR") is none
+  expect room_of("@.R ..O ...", "") is none
+}
+
 test "a solution without a bent chain isn't good enough" {
   expect room_of("@oO_", "R") is none
   expect room_of("@r ._", "R") is none

@@ -15,3 +15,8 @@ test "each kind of push has its own words" {
   expect pushing_right("@or .rr") == "That chain runs into itself, so none of it moves."
   expect pushing_right(".... .@r. .rr. ....") == "A ring of 3 crates turned as one."
 }
+
+test "a room is only called hopeless when the search was complete" {
+  expect advise(:impossible).starts_with("The room can't be cleared from here.")
+  expect advise(:too_far).starts_with("There's no short way out from here.")
+}
