@@ -41,8 +41,7 @@ pub type Attempt {
   claim is_play(@floor, @start, @play) and @moves == directions_of(@play)
   claim @layout == end_of(@start, @play) and @layout.is_on(@floor)
 
-  // The tally is of those moves, and has a bend just if a wheel passed its turn on to another
-  // crate.
+  // The tally is of those moves, and has a bend just if a wheel passed its turn on to a crate.
   claim @tally.pushes == @play.count(move => move.chain.links.size > 0)
   claim @tally.bends == @play.sum(move => bends_in(move.chain.links))
   claim (@tally.bends > 0) == any move in @play { is_bent(move) }

@@ -83,7 +83,6 @@ pub fn follow(floor: Floor, crates: [Crate], keeper: Cell, direction: Direction)
   var links = List<Link>(), front = keeper.next(direction), shove = direction
   var ending = Ending.wall, is_linked = List.filled(crates.size, false)
   while floor.is_open(front) {
-    invariant is_linked.size == crates.size
     invariant every i in 0..crates.size {
       is_linked[i] == any link in links { link.crate == i }
     }

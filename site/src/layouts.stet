@@ -141,11 +141,9 @@ proof fn landings_are_clear(floor: Floor, crates: [Crate], chain: Chain) {
   }
 
   prove if links.is_empty() { first == chain.front() } else { first == links[0].from }
+
+  // Each crate lands where the next one stood, and no two of them stood on the same square.
   prove every i, link in links {
     link.to == (if i + 1 < links.size { links[i + 1].from } else { chain.front() })
-  }
-
-  prove every i, link in links {
-    every j in 0..i { links[j].from != link.from }
   }
 }

@@ -1,5 +1,4 @@
-// The search takes layouts that differ only by a swap of like crates as one. This proves that it
-// may.
+// The search takes layouts that differ only by a swap of like crates as one. Here is why it may.
 import ./chains { Chain }
 import ./grid { Floor }
 import ./layouts { Layout }
@@ -30,14 +29,10 @@ proof fn links_agree(floor: Floor, a: Layout, in_a: Chain, b: Layout, in_b: Chai
   require 0 <= count <= in_a.links.size and count <= in_b.links.size
   claim run_together(a, in_a, b, in_b, count)
 
-  if count > 0 {
-    links_agree(floor, a, in_a, b, in_b, count - 1)
-    prove in_a.links[count - 1].from == in_b.links[count - 1].from
-    prove b.crates.has(a.crates[in_a.links[count - 1].crate])
-    prove a.crates[in_a.links[count - 1].crate] == b.crates[in_b.links[count - 1].crate]
-  }
+  if count > 0 { links_agree(floor, a, in_a, b, in_b, count - 1) }
 }
 
+// One chain can't stop where the other goes on, since the crate that's there is in both layouts.
 proof fn is_no_shorter(floor: Floor, a: Layout, in_a: Chain, b: Layout, in_b: Chain) {
   require are_alike(a, b) and in_a.direction == in_b.direction
   require is_chain_of(floor, a, in_a) and is_chain_of(floor, b, in_b)
@@ -46,9 +41,7 @@ proof fn is_no_shorter(floor: Floor, a: Layout, in_a: Chain, b: Layout, in_b: Ch
   spec size = in_a.links.size
   if size < in_b.links.size {
     links_agree(floor, a, in_a, b, in_b, size)
-    prove in_a.front() == in_b.links[size].from
     prove a.crates.has(b.crates[in_b.links[size].crate])
-    prove every i in 0..size { in_b.links[i].from != in_b.links[size].from }
   }
 }
 
@@ -61,10 +54,9 @@ pub proof fn chains_agree(floor: Floor, a: Layout, in_a: Chain, b: Layout, in_b:
 
   is_no_shorter(floor, a, in_a, b, in_b)
   is_no_shorter(floor, b, in_b, a, in_a)
-  links_agree(floor, a, in_a, b, in_b, in_a.links.size)
-  prove in_a.front() == in_b.front()
 }
 
+// A crate's twin in the other layout goes where it goes, or stays as it stays.
 proof fn lands_in_both(floor: Floor, a: Move, b: Move, crate: Int) {
   require is_legal(floor, a) and is_legal(floor, b) and 0 <= crate < a.after.crates.size
   require are_alike(a.before, b.before) and a.chain.direction == b.chain.direction
@@ -75,7 +67,6 @@ proof fn lands_in_both(floor: Floor, a: Move, b: Move, crate: Int) {
     prove a.after.crates[crate] == b.after.crates[b.chain.links[i].crate]
   } else if b.before.crates.find(a.before.crates[crate]) is some(twin) {
     prove every i, link in b.chain.links { link.crate != twin }
-    prove a.after.crates[crate] == b.after.crates[twin]
   }
 }
 

@@ -57,14 +57,14 @@ pub spec fn clears(floor: Floor, pads: [Cell], start: Layout, play: [Move]) -> B
   is_play(floor, start, play) and is_clear(end_of(start, play), pads)
 }
 
-// "It can't be done in fewer."
+// What the page means by "It can't be done in fewer."
 pub spec fn takes_at_least(floor: Floor, pads: [Cell], start: Layout, count: Int) -> Bool {
   every play: List<Move> {
     if clears(floor, pads, start, play) { play.size >= count }
   }
 }
 
-// "The room can't be cleared from here."
+// What the page means by "The room can't be cleared from here."
 pub spec fn is_hopeless(floor: Floor, pads: [Cell], start: Layout) -> Bool {
   every play: List<Move> { not clears(floor, pads, start, play) }
 }

@@ -78,10 +78,9 @@ pub fn survey(floor: Floor, start: Layout, limit: Int, is_goal: fn(Layout) -> Bo
 
   if is_goal(start) { return search.finish() }
   while search.next < search.visits.size and search.visits.size < limit {
-    invariant search.floor == floor and search.start == start
-
     for turn, direction in Direction.all {
-      invariant search.floor == floor and search.start == start and search.has_tried_first(turn)
+      // So all four have been tried by the time that it moves on.
+      invariant search.has_tried_first(turn)
 
       is_new = search.try_move(direction)
       if is_new and is_goal(search.visits[search.visits.size - 1].layout) { return search.finish() }

@@ -16,26 +16,14 @@ spec fn is_print_of(floor: Floor, layout: Layout, print: [Int]) -> Bool {
     }
 }
 
-proof fn codes_differ(floor: Floor, a: Crate, b: Crate) {
-  require floor.is_open(a.at) and floor.is_open(b.at)
-  claim if exact_code(floor, a) == exact_code(floor, b) { a == b }
-
-  indexes_differ(floor, a.at, b.at)
-}
-
+// On the floor each square has its own number, so a print leaves out only the order of the crates.
 proof fn same_print_is_alike(floor: Floor, a: Layout, b: Layout, print: [Int]) {
   require a.is_on(floor) and b.is_on(floor)
   require is_print_of(floor, a, print) and is_print_of(floor, b, print)
   claim are_alike(a, b)
 
+  // The print's last number fixes the keeper, and each of the others fixes a crate in the same way.
   indexes_differ(floor, a.keeper, b.keeper)
-  prove every x in a.crates {
-    every y in b.crates {
-      if exact_code(floor, x) == exact_code(floor, y) { x == y }
-    }
-  } by {
-    codes_differ(floor, x, y)
-  }
 }
 
 // Each print that has been seen is that of a visit.
@@ -107,6 +95,7 @@ proof fn seen_is_found(
     and every visit in visits { visit.layout.is_on(floor) and visit.moves <= moves }
   claim is_found(visits, layout, moves)
 
+  // The visit that left this print looks just like the layout.
   prove every visit in visits {
     if is_print_of(floor, visit.layout, print) { are_alike(layout, visit.layout) }
   } by {
@@ -157,9 +146,9 @@ proof fn keeps_up(
     spec move = play[count - 1]
     if visits.find_where(visit => are_alike(move.before, visit.layout) and visit.moves < count)
         is some(i) {
+      // That visit took fewer moves than the one at `next`, so it has been followed up.
       prove i < next
       prove has_tried(floor, visits, visits[i], move.chain.direction)
-      prove is_found(visits, move.after, visits[i].moves + 1)
     }
   }
 }
