@@ -42,48 +42,84 @@ The brief leaves some things open, and they're decided like this.
 - **A bent chain** has a wheel that passes its turned push on to another crate. A lone wheel's swerve
   doesn't count.
 - **A move** is a step or a push, however many crates it shifts. Any crate may take any pad.
+- **One undo** takes back a move, a whole click-walk or a restart. During the playback, a move, an
+  undo or a redo only stops it, but Restart also restarts.
 - **The count to beat** is the shortest solution, plus a quarter of that, plus three.
 
 ## What's proved
 
-These hold for every floor and every layout of crates.
+These hold for every floor and every layout of crates. A proof covers the calls that return, and
+doesn't rule out a panic. plays.stet says what a legal move is, and most of the claims rest on it.
 
-- A wheel turns the push by exactly one quarter turn in its marked direction, a plain crate doesn't
-  turn it, and each crate is shoved the way that the one before it goes.
+**A push**
+
+- A wheel turns the push by exactly one quarter turn in the direction of its spin, a plain crate
+  doesn't turn it, and each crate is shoved the way that the one before it goes. That the mark on
+  the screen shows the spin is only tested.
 - A push moves the keeper and every crate in the chain by one square, or changes nothing. It's
-  refused only if the chain ends at a wall or at one of its own crates. Following a chain always
+  refused just when the chain ends at a wall or at one of its own crates. Following a chain always
   ends, even if it loops.
 - No other crate is disturbed, no crate is lost or gains or loses a wheel, no two things ever share a
   square, and nothing enters a wall.
 - A spin reverses just when its crate moves while it's shoved against a wall.
-- A move adds one to the count, and a blocked one adds nothing.
-- Two stars or more mean fewer moves than the count to beat, and three mean no more than the
-  recorded solution. Recording a score never loses a room's best or makes it worse.
+- Each direction leads to the square on that side. A square is wall unless it has been opened, and
+  opening one changes no other.
 
-**Checked on every room as it's made:** its recorded solution is played through, and the room is
-refused unless that clears it and uses a bent chain. It's proved that no room can skip this check.
-Counting the bends is only tested.
+**The board and the count**
+
+- A move adds one to the count, and a blocked one adds nothing.
+- The board, with its spins, is always the one that the counted moves lead to from where they began,
+  whatever undo, redo, restart, a walk or the playback has done. So are the numbers of pushes and
+  bends. Which moves those commands should leave, and that they began at this room's start, are only
+  tested.
+
+**Searches and scores**
+
+- No run of moves clears a room in fewer than its recorded solution. That covers the lessons and
+  every generated room.
+- Three stars mean no more moves than the recorded solution, so nobody can do it in fewer. Two or
+  more mean fewer than the count to beat, which is worked out as above.
+- The search for a hint only answers that a room can't be cleared if no run of moves would clear it.
+  Putting these answers into words, and showing them for the right position, are only tested.
+- Recording a score never loses a room's best or makes it worse.
+
+## What's checked on every room as it's made
+
+Its recorded solution is played through. The room is refused unless no move is blocked, every crate
+ends on a pad, and some push has a bent chain. A lesson is also searched, and refused if it has a
+shorter solution. It's proved that no room can skip these checks, and that a bend is counted only
+where a wheel passed the push on to another crate at a right angle.
 
 ## What's only tested
 
-- That the recorded solution is a shortest one. The search is compared with trying every run of
-  moves on small random rooms, and then run on the first six rooms of each zone.
-- That the generator finds a room. It drafts until one suits, and nothing proves that one will.
-- Which squares are walls, and which square lies in each direction. The claims take those from the
-  code.
-- Undo, hints, walking by click, saving, and all that the page draws and says. A hint's search is
-  limited, so far from the solution it may only advise you to undo.
+- **A wheel's mark.** Its arrows are measured in Chromium, on the board, after a rub and in the
+  legend. test/wheels.py also measures its color, its arrowheads and its rotor on the built site.
+- **That an address keeps its room.** The walls, crates, pads, keeper and shortest count are pinned
+  for every lesson, and for the first 24 rooms and the last of each other zone. So are the recipes.
+  The first room of each zone is read back from the page. A change to the generator that spared all
+  of those could still change another room.
+- **Undo, redo and restart.** The page is compared with a plain list of moves after each step of
+  twelve random mixes of them with keys, click-walks, the playback and changes of room. Undo goes
+  back at most 10,000 steps, which no test reaches.
+- **That the generator finds a room.** It drafts until one suits, and nothing proves that one will.
+- **That a hint finds a way, and that following it clears the room.** A hint's search is limited, so
+  far from the solution it may only advise you to undo.
+- Reading a lesson from its drawing, walking by click, saving, and all else that the page draws and
+  says.
 
-No test listens to the sounds or watches the animations.
+No test listens to the sounds, or watches any animation but the rotor's.
+
+    stet prove --thorough && stet test --thorough --scripts    # checks all of this
 
 ## The code
 
-It's all in site/src.
+It's all in site/src, apart from one test in test/.
 
 | Files | What they have |
 |-|-|
 | grid, crates, chains, layouts, attempts, rooms, scores | The rules, with their claims |
 | search, walks, hints | Finding ways |
+| plays, likeness, proofs/search | What legal play is, and why the search misses none of it |
 | drafts, generator, sketches, lessons, zones, catalog | Making and naming rooms |
 | game, navigation, progress, coach, commands, pointing, sounds | The state, and the input |
 | board, scenery, pieces, trails, geometry | The picture of a room |
