@@ -1,5 +1,5 @@
 import test_tabs { css, open_tab }
-import ./playing { is_drawn, open_room, play, text_of }
+import ./playing { is_drawn, open_on_touch_screen, open_room, play, text_of }
 
 with test_tabs
 
@@ -48,6 +48,15 @@ test "the whole board and the Undo button fit in the window" {
   }
 
   expect tab.bounding_box(css(".board")).width >= 330.0
+}
+
+test "a phone shows the whole board and the help button" {
+  set_time_limit(120s)
+  tab = open_on_touch_screen()
+  tab.resize(360, 740)
+  for box in [tab.bounding_box(css(".board")), tab.bounding_box("How to play")] {
+    expect box.x + box.width <= 360.0
+  }
 }
 
 test "each crate within reach has a forecast, and the one that's faced stands out" {

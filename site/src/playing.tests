@@ -1,5 +1,5 @@
 // What the page tests share.
-import test_tabs { BrowserTab, becomes_true, css, open_tab }
+import test_tabs { BrowserTab, becomes_true, css, open_blank_tab, open_tab }
 import ./grid { parse_moves }
 import ./layouts { Layout }
 
@@ -41,4 +41,12 @@ pub fn open_room(slug: Str) -> BrowserTab {
 
 pub fn wait_for_room(tab: BrowserTab) {
   expect becomes_true(30s, () => tab.count(css(".board")) == 1)
+}
+
+// Opens the first room as a phone or a tablet would, where the buttons are larger.
+pub fn open_on_touch_screen() -> BrowserTab {
+  tab = open_blank_tab()
+  tab.add_touch_screen()
+  tab.visit("/")
+  tab
 }

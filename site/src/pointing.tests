@@ -1,14 +1,7 @@
-import test_tabs { BrowserTab, css, open_blank_tab, open_tab, wait }
-import ./playing { click_square, is_drawn, text_of }
+import test_tabs { css, open_tab, wait }
+import ./playing { click_square, is_drawn, open_on_touch_screen, text_of }
 
 with test_tabs
-
-fn open_on_touch_screen() -> BrowserTab {
-  tab = open_blank_tab()
-  tab.add_touch_screen()
-  tab.visit("/")
-  tab
-}
 
 test "a room can be cleared by clicks alone" {
   tab = open_tab("/")
