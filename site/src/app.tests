@@ -1,4 +1,4 @@
-import test_tabs { css, open_tab }
+import test_tabs { BrowserTab, css, open_tab, role }
 import ./playing { is_drawn, open_on_touch_screen, open_room, play, text_of }
 
 with test_tabs
@@ -57,6 +57,37 @@ test "a phone shows the whole board and the help button" {
   for box in [tab.bounding_box(css(".board")), tab.bounding_box("How to play")] {
     expect box.x + box.width <= 360.0
   }
+}
+
+// The top bar grows with the number of stars, so this player has 1,200 of them.
+fn store_many_scores(tab: BrowserTab) {
+  bests = List.filled_by(400, i => `"dock-` + "{i + 1}" + `": {"moves": 9, "stars": 3}`)
+  tab.store(:local, "gyroscope-scores", `{"bests": {` + bests.join(", ") + "}}")
+  expect text_of(tab, "#total-stars") == "1200"
+}
+
+test "no screen is wider than its window, with a mouse or a finger" {
+  set_time_limit(120s)
+  tab = if each(true, false) { open_on_touch_screen() } else { open_tab("/") }
+  store_many_scores(tab)
+  match each("playing", "cleared", "picker", "help") {
+    "cleared" => play(tab, "RDRDR")
+    "picker" => {
+      tab.click("Choose a room")
+      tab.click(role(:tab, "Loading Dock"))
+    }
+    "help" => tab.click("How to play")
+    else => {}
+  }
+
+  // A layout is tightest just above the width at which it gives way to a narrower one.
+  var too_narrow = List<Int>()
+  for width in [320, 360, 375, 390, 412, 421, 481, 521, 541, 601, 641, 721, 901] {
+    tab.resize(width, 700)
+    if tab.overflows_horizontally(css("html, dialog")) { too_narrow.push(width) }
+  }
+
+  expect too_narrow == []
 }
 
 test "each crate within reach has a forecast, and the one that's faced stands out" {
