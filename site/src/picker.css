@@ -25,7 +25,7 @@ p {
 .door[aria-current] { border-color: var(--safety); box-shadow: 0 0 0 1px var(--safety) }
 strong { font: 700 1.4rem var(--font-heading) }
 
-footer { display: flex; gap: 8px }
+footer { display: flex; flex-wrap: wrap; gap: 8px }
 footer :last-child { margin-left: auto }
 
 @media (max-width: 520px) {
