@@ -39,3 +39,12 @@ test "a way is never blocked, whether it's direct or rejoins the recorded route"
     }
   }
 }
+
+// The player has left two like crates in each other's places, nine moves from the recorded route.
+test "a way is found when like crates have changed places" {
+  set_time_limit(120s)
+  room = room_for(RoomId { zone: :stockroom, number: 46 })
+  layout = after(room, "DUDDLRLDDLUDULULRURR")
+  :solved(way) = find_way(room, layout, 60000) else panic("the hint found no way")
+  expect is_clear(replay(room.floor, layout, way).layout, room.pads)
+}
