@@ -1,3 +1,4 @@
+import random
 import ./attempts { is_clear }
 import ./catalog { room_for }
 import ./grid { parse_moves }
@@ -47,4 +48,24 @@ test "a way is found when like crates have changed places" {
   layout = after(room, "DUDDLRLDDLUDULULRURR")
   :solved(way) = find_way(room, layout, 60000) else panic("the hint found no way")
   expect is_clear(replay(room.floor, layout, way).layout, room.pads)
+}
+
+// The same picture, with its crates listed in another order.
+fn reordered(layout: Layout, seed: Int) -> Layout {
+  var rng = random.new(seed), crates = copy layout.crates, other = Layout(layout.keeper)
+  rng.shuffle(edit crates)
+  for crate in crates { other.add(crate) }
+  other
+}
+
+test "positions that look the same get the same hint" (
+  progress: u8,
+  wandering: [Direction; 4],
+  limit: u8,
+  seed: Int,
+) {
+  room = lesson(each(2, 3, 5))
+  moves = room.solution[..Int(progress) % room.solution.size] + wandering
+  layout = replay(room.floor, room.start, moves).layout
+  expect find_way(room, reordered(layout, seed), limit) == find_way(room, layout, limit)
 }
