@@ -2,6 +2,7 @@
 import ./attempts { Attempt, is_clear, replay }
 import ./grid { Direction, Floor }
 import ./layouts { Layout }
+import ./likeness { are_alike }
 import ./plays { is_hopeless }
 import ./rooms { Room }
 import ./search { Answer, solve, survey }
@@ -12,14 +13,19 @@ pub fn find_way(room: Room, layout: Layout, limit: Int) -> Answer {
   claim if result == :impossible { is_hopeless(room.floor, room.pads, layout) }
 
   waypoints = layouts_along(room.floor, room.start, room.solution)
-  if waypoints.find(layout) is some(done) { return :solved(room.solution[done..]) }
+  if place_among(waypoints, layout) is some(done) { return :solved(room.solution[done..]) }
   direct = solve(room.floor, room.pads, layout, limit)
   if direct != :too_far { return direct }
 
-  found = survey(room.floor, layout, limit, reached => waypoints.has(reached))
+  found = survey(room.floor, layout, limit, reached => place_among(waypoints, reached) is not none)
   last = found.visits.size - 1
-  done = waypoints.find(found.visits[last].layout) else return :too_far
+  done = place_among(waypoints, found.visits[last].layout) else return :too_far
   :solved(found.way_to(last) + room.solution[done..])
+}
+
+// Finds the layout that looks like this one, which `==` would miss if like crates had been swapped.
+fn place_among(layouts: [Layout], layout: Layout) -> Int? {
+  layouts.find_where(other => are_alike(other, layout))
 }
 
 // Nobody is told "The room can't be cleared from here" when they could go on and clear it.

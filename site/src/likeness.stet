@@ -5,10 +5,10 @@ import ./layouts { Layout }
 import ./plays { Move, is_chain_of, is_legal }
 
 // The two look the same on the screen, though their crates may be listed in another order.
-pub spec fn are_alike(a: Layout, b: Layout) -> Bool {
+pub fn are_alike(a: Layout, b: Layout) -> Bool {
   a.keeper == b.keeper
-    and (every crate in a.crates { b.crates.has(crate) })
-    and every crate in b.crates { a.crates.has(crate) }
+    and a.crates.all(crate => b.crates.has(crate))
+    and b.crates.all(crate => a.crates.has(crate))
 }
 
 // The first `count` links take the same path through the same kinds of crate.
