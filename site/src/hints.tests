@@ -69,3 +69,12 @@ test "positions that look the same get the same hint" (
   layout = replay(room.floor, room.start, moves).layout
   expect find_way(room, reordered(layout, seed), limit) == find_way(room, layout, limit)
 }
+
+test "a way is found after a long walk that moved no crate" {
+  set_time_limit(120s)
+  room = room_for(RoomId { zone: :snakepit, number: 65 })
+  layout = after(room, "LDLLUULUUURRRR")
+  expect layout.crates == room.start.crates
+  :solved(way) = find_way(room, layout, 60000) else panic("the hint found no way")
+  expect is_clear(replay(room.floor, layout, way).layout, room.pads)
+}
