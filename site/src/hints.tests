@@ -2,6 +2,7 @@ import random
 import ./attempts { is_clear }
 import ./catalog { room_for }
 import ./grid { parse_moves }
+import ./walks
 import ./zones { RoomId }
 
 fn lesson(number: Int) -> Room { room_for(RoomId { zone: :training, number }) }
@@ -77,4 +78,23 @@ test "a way is found after a long walk that moved no crate" {
   expect layout.crates == room.start.crates
   :solved(way) = find_way(room, layout, 60000) else panic("the hint found no way")
   expect is_clear(replay(room.floor, layout, way).layout, room.pads)
+}
+
+// A walk can always be retraced, so the size of the search is no excuse.
+test "no walk from the recorded route leaves a player without a hint" {
+  set_time_limit(120s)
+  room = room_for(RoomId { zone: each(:training, :dock, :snakepit), number: each(1..=4) })
+  for waypoint in layouts_along(room.floor, room.start, room.solution) {
+    for _, walk in walks.reach(room.floor, waypoint) {
+      layout = replay(room.floor, waypoint, walk).layout
+      for limit in [1, 30] {
+        :solved(way) = find_way(room, layout, limit) else panic("the hint found no way")
+        end = replay(room.floor, layout, way)
+        expect end.moves == way and is_clear(end.layout, room.pads)
+
+        // The arrows find their place by the layout, so they mustn't pass through one twice.
+        expect Set.of(layouts_along(room.floor, layout, way)).size == way.size
+      }
+    }
+  }
 }
