@@ -6,6 +6,7 @@ import ./likeness { are_alike }
 import ./plays { is_hopeless }
 import ./rooms { Room }
 import ./search { Answer, solve, survey }
+import ./walks
 
 // Looks for a way to clear the room. If the goal is too far off to search for, it looks for a way
 // back onto the recorded solution, which is often only a short walk.
@@ -19,8 +20,22 @@ pub fn find_way(room: Room, layout: Layout, limit: Int) -> Answer {
 
   found = survey(room.floor, layout, limit, reached => place_among(waypoints, reached) is not none)
   last = found.visits.size - 1
-  done = place_among(waypoints, found.visits[last].layout) else return :too_far
-  :solved(found.way_to(last) + room.solution[done..])
+  if place_among(waypoints, found.visits[last].layout) is some(done) {
+    return :solved(found.way_to(last) + room.solution[done..])
+  }
+
+  walk_back(room, waypoints, layout)
+}
+
+// Among many crates, a search can spend its limit on pushes before it has retraced a long walk. So
+// this looks for a way back onto the recorded solution on foot, however far that is.
+fn walk_back(room: Room, waypoints: [Layout], layout: Layout) -> Answer {
+  ways = walks.reach(room.floor, layout).values().filter_map(walk => {
+    done = try place_among(waypoints, replay(room.floor, layout, walk).layout)
+    walk + room.solution[done..]
+  })
+
+  :solved(ways.min_by(way => way.size) else return :too_far)
 }
 
 // Finds the layout that looks like this one, which `==` would miss if like crates had been swapped.

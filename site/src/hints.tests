@@ -2,7 +2,6 @@ import random
 import ./attempts { is_clear }
 import ./catalog { room_for }
 import ./grid { parse_moves }
-import ./walks
 import ./zones { RoomId }
 
 fn lesson(number: Int) -> Room { room_for(RoomId { zone: :training, number }) }
@@ -20,7 +19,11 @@ test "on the recorded route, the way is the rest of it" {
 test "when the goal is too far, the way rejoins the recorded route" {
   room = lesson(1)
   expect find_way(room, after(room, "UU"), 20) == :solved(parse_moves("DDRDRDR"))
-  expect find_way(room, after(room, "UU"), 2) == :too_far
+}
+
+test "a hint gives up when neither its search nor a walk gets anywhere" {
+  room = lesson(1)
+  expect find_way(room, after(room, "DRDRR"), 2) == :too_far
 }
 
 test "a way that's found clears the room" (wandering: [Direction; 12]) {
