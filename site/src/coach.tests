@@ -62,6 +62,15 @@ test "a key during the solution only stops it" {
   expect text_of(tab, ".scoreboard dd") == "1 | 9 | 5 | 11/13"
 }
 
+test "Restart during the solution keeps the player's moves, as the page says" {
+  tab = open_tab("/")
+  play(tab, "UD")
+  tab.click("Solution")
+  expect tab.has_text(css(".commentary"), "Your own moves are kept.")
+  tab.click("Restart")
+  expect tab.is_visible("Solution") and text_of(tab, "#moves") == "2"
+}
+
 test "the solution doesn't follow the player into the next room" {
   tab = open_tab("/")
   tab.press("v")
