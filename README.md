@@ -43,7 +43,7 @@ The brief leaves some things open, and they're decided like this.
   doesn't count.
 - **A move** is a step or a push, however many crates it shifts. Any crate may take any pad.
 - **One undo** takes back a move, a whole click-walk or a restart. During the playback, a move, an
-  undo or a redo only stops it, but Restart also restarts.
+  undo, a redo or a restart only stops it.
 - **The count to beat** is the shortest solution, plus a quarter of that, plus three.
 
 ## What's proved

@@ -131,6 +131,7 @@ pub fn redo() {
 
 // A restart can be undone too, since its key is easy to hit by mistake.
 pub fn restart() {
+  if @is_watching { return end_demo() }
   stand_still()
   if not @can_restart { return }
   @history.record(@attempt)

@@ -69,13 +69,13 @@ fn Model.apply(edit self, act: Act) {
   (@walk_left, @watched) = ([], none)
   match act {
     :rest => @versions[@current].extend(walk_left)
-    :restart => if not @moves().is_empty() { @add_version([]) }
     :leave_and_return => (@versions, @current) = ([[]], 0)
     _ if was_watching => {}
     :key(direction) => @start_walk([direction])
     :click(x, y) => @start_walk(moves_for_tap(@room.floor, @layout_after(@moves()), Cell { x, y }))
     :undo => @current = max(@current - 1, 0)
     :redo => @current = min(@current + 1, @versions.size - 1)
+    :restart => if not @moves().is_empty() { @add_version([]) }
     :watch(count) => @watched = count
     :stride => {}
   }
