@@ -1,6 +1,6 @@
-import test_tabs { BrowserTab, css, open_tab }
+import test_tabs { BrowserTab, css, open_tab, wait }
 import ./grid { Cell }
-import ./playing { open_room, play, shows, text_of, wait_for_room }
+import ./playing { click_square, open_room, play, shows, text_of, wait_for_room }
 import ./zones { Zone }
 
 with test_tabs
@@ -66,4 +66,12 @@ test "keys that are pressed while a room is being made don't play the last one" 
   tab.press("p")
   wait_for_room(tab)
   expect text_of(tab, "#moves") == "0"
+}
+
+test "a walk doesn't go on unseen while the next room is being made" {
+  tab = open_tab("/")
+  click_square(tab, 9, 5)
+  for key in ["n", "p"] { tab.press(key) }
+  wait(2s)
+  expect text_of(tab, "#moves") == "1"
 }
