@@ -75,3 +75,19 @@ test "a walk doesn't go on unseen while the next room is being made" {
   wait(2s)
   expect text_of(tab, "#moves") == "1"
 }
+
+test "whatever is under way in a room ends as the player leaves it" {
+  set_time_limit(120s)
+  tab = open_tab("/")
+  (under_way, moves) = each(("hint", "0"), ("playback", "0"), ("walk", "1"))
+  match under_way {
+    "hint" => tab.press("h")
+    "playback" => tab.press("v")
+    else => click_square(tab, 9, 5)
+  }
+
+  for key in ["n", "p"] { tab.press(key) }
+  at_once = tab.screen()
+  wait(10s)
+  expect tab.screen() == at_once and text_of(tab, "#moves") == moves
+}
