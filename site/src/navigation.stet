@@ -2,6 +2,7 @@
 import router
 import worker
 import ./catalog
+import ./coach
 import ./game
 import ./progress
 import ./zones { RoomId, parse_slug }
@@ -28,6 +29,10 @@ pub fn go_back() {
 // A hard room takes a moment to generate, so that's done off the page's own thread if it can be.
 task open_wanted_room {
   restart on @wanted
+
+  // Nothing goes on unseen in the room that's being left.
+  game.stand_still()
+  coach.ask.stop()
 
   id = @wanted
   if @named is none { router.replace(link_to(id)) }
