@@ -1,6 +1,6 @@
 import test_tabs { css, open_tab, role }
 import ./catalog { room_for }
-import ./playing { open_room, play, text_of, wait_for_room }
+import ./playing { is_drawn, open_room, play, text_of, wait_for_room }
 
 with test_tabs
 
@@ -30,6 +30,23 @@ test "a new visit goes on from the last room, and its address says which" {
   tab = open_tab("/")
   wait_for_room(tab)
   expect text_of(tab, "h2") == "The rub" and tab.address() == "/?room=training-3"
+}
+
+test "a room's moves outlast a stray key for the next room, and a reload" {
+  tab = open_tab("/")
+  play(tab, "RDR")
+  if each(true, false) {
+    tab.press("n")
+    wait_for_room(tab)
+    tab.press("p")
+  } else {
+    tab.reload()
+  }
+
+  wait_for_room(tab)
+  expect text_of(tab, ".scoreboard dd") == "3 | 9 | 5 | 12/13" and is_drawn(tab, ".keeper", 3, 5)
+  play(tab, "DR")
+  expect text_of(tab, "#verdict") == "5 moves. It can't be done in fewer."
 }
 
 test "scores that can't be read don't stop the game" {
