@@ -25,6 +25,7 @@ type Act =
   // Waits for any walk or playback to end.
   | rest
   | leave_and_return
+  | reload
 
 // The model keeps no boards. It only has the moves that were left after each thing that can be
 // undone.
@@ -58,6 +59,13 @@ fn Model.start_walk(edit self, walk: [Direction]) {
   @walk_left = walk[1..]
 }
 
+// An unfinished room is as it was left, with an undo for each move. A cleared one starts afresh.
+fn Model.reopen(edit self) {
+  kept: List<Direction> = if @is_cleared() { [] } else { @moves() }
+  @versions = List.filled_by(kept.size + 1, count => copy kept[..count])
+  @current = kept.size
+}
+
 fn Model.apply(edit self, act: Act) {
   (walk_left, was_watching) = (copy @walk_left, @watched is not none)
   if act == :stride {
@@ -69,7 +77,7 @@ fn Model.apply(edit self, act: Act) {
   (@walk_left, @watched) = ([], none)
   match act {
     :rest => @versions[@current].extend(walk_left)
-    :leave_and_return => (@versions, @current) = ([[]], 0)
+    :leave_and_return | :reload => @reopen()
     _ if was_watching => {}
     :key(direction) => @start_walk([direction])
     :click(x, y) => @start_walk(moves_for_tap(@room.floor, @layout_after(@moves()), Cell { x, y }))
@@ -98,6 +106,10 @@ fn perform(tab: BrowserTab, act: Act, is_watching: Bool) {
     :rest => wait(20s)
     :leave_and_return => for key in ["n", "p"] {
       tab.press(key)
+      wait_for_room(tab)
+    }
+    :reload => {
+      tab.reload()
       wait_for_room(tab)
     }
   }
@@ -133,7 +145,7 @@ fn opening(moves: Int) -> List<Act> {
 }
 
 fn random_act(edit rng: Rng) -> Act {
-  match rng.below(24) {
+  match rng.below(25) {
     0..=5 => :key(Direction.all[rng.below(4)])
     6..=9 => :click(1 + rng.below(5), 1 + rng.below(4))
     10..=12 => :undo
@@ -142,6 +154,7 @@ fn random_act(edit rng: Rng) -> Act {
     17..=18 => :watch(rng.below(12))
     19..=21 => :stride
     22 => :rest
+    23 => :reload
     else => if rng.below(2) == 0 { :leave_and_return } else { :restart }
   }
 }
@@ -160,6 +173,22 @@ test "each act can interrupt a walk or a playback, and then be undone and redone
   under_way: List<Act> = each([:click(5, 1), :stride], [:undo, :watch(4)])
   act: Act = each(:key(:down), :click(1, 4), :undo, :redo, :restart, :watch(1), :leave_and_return)
   check(opening(4) + under_way + [act, :rest, :undo, :undo, :redo, :redo, :redo])
+}
+
+test "what each act leaves is there when the room is opened again" {
+  set_time_limit(120s)
+  acts: List<Act> = each(
+    [:click(5, 1), :stride],
+    [:watch(2)],
+    [:undo],
+    [:undo, :redo],
+    [:restart],
+    [:restart, :undo],
+    opening(11)[4..],
+    opening(11)[4..] + [:undo],
+  )
+
+  check(opening(4) + acts + [each(Act.leave_and_return, Act.reload), :undo, :redo])
 }
 
 test "a clearance can be undone, redone and restarted" {
