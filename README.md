@@ -20,8 +20,10 @@ Z undoes, Y redoes and R restarts. H shows the next push, V plays the recorded s
 the rest. A room gives one star for clearing it, two for taking fewer moves than its count to beat,
 and three for the shortest way. Hints cost nothing.
 
-The browser remembers your best scores and the room that you were in. A reload starts that room
-again.
+The browser remembers your best scores, the room that you were in, and your moves in each room that
+you haven't finished. When you come back to one, its last 200 moves can be undone one at a time, and
+there's nothing to redo. A cleared room starts afresh. If two tabs play the same room, the one that
+moved last is remembered.
 
 ## The rules
 

@@ -1,6 +1,6 @@
 // The state of the room that's being played.
 import extra/undo { History }
-import ./attempts { Attempt, is_clear }
+import ./attempts { Attempt, is_clear, replay }
 import ./catalog
 import ./chains { Chain }
 import ./grid { Direction }
@@ -13,17 +13,21 @@ import ./zones { RoomId }
 pub data Shove { serial: Int, chain: Chain }
 
 const undo_limit = 10000
+
+// Each step of undo is a copy of the attempt, so a long one would be costly to rebuild in full.
+const resumed_undo_limit = 200
+
 const stride_time = 90ms
 const demo_step_time = 280ms
 const demo_pause = 900ms
 
 pub var id = zones.first_room
 pub var room = catalog.room_for(@id)
-pub var attempt = Attempt(@room.floor, @room.start)
+pub var attempt = replay(@room.floor, @room.start, progress.moves_in(@id))
 pub var facing = Direction.right
 pub var shove: Shove? = none
 var shove_count = 0
-var history = History<Attempt>.new(max_steps: undo_limit)
+var history = history_of(@room, @attempt.moves)
 
 // The recorded solution, as far as it has been shown. The player's own attempt waits meanwhile.
 var demo: Attempt? = none
@@ -35,13 +39,29 @@ pub live can_undo = @history.can_undo()
 pub live can_redo = @history.can_redo()
 pub live can_restart = not @attempt.moves.is_empty()
 
+// Goes on from wherever the player left this room.
 pub fn enter(new_id: RoomId, new_room: Room) {
   stand_still()
   @id = new_id
   @room = new_room
-  @attempt = Attempt(new_room.floor, new_room.start)
-  @history.clear()
+  @attempt = replay(new_room.floor, new_room.start, progress.moves_in(new_id))
+  @history = history_of(new_room, @attempt.moves)
 }
+
+// Lets the latest of these moves be undone, one at a time.
+fn history_of(played_in: Room, moves: [Direction]) -> History<Attempt> {
+  var steps = History<Attempt>.new(max_steps: undo_limit)
+  var played = Attempt(played_in.floor, played_in.start)
+  for i, direction in moves {
+    if moves.size - i <= resumed_undo_limit { steps.record(played) }
+    played.step(direction)
+  }
+
+  steps
+}
+
+// A cleared room is left to start afresh, since its score has been recorded.
+fn save_moves() { progress.remember_moves(@id, if @is_cleared { [] } else { @attempt.moves }) }
 
 pub fn step(direction: Direction) { walk([direction]) }
 
@@ -64,6 +84,7 @@ fn advance(direction: Direction) -> Bool {
   chain = @attempt.step(direction)
   show(chain)
   if @is_cleared { celebrate() }
+  if chain.moves() { save_moves() }
   chain.moves()
 }
 
@@ -120,13 +141,13 @@ pub fn stand_still() {
 pub fn undo() {
   if @is_watching { return end_demo() }
   stand_still()
-  @history.undo(edit @attempt)
+  if @history.undo(edit @attempt) { save_moves() }
 }
 
 pub fn redo() {
   if @is_watching { return end_demo() }
   stand_still()
-  @history.redo(edit @attempt)
+  if @history.redo(edit @attempt) { save_moves() }
 }
 
 // A restart can be undone too, since its key is easy to hit by mistake.
@@ -136,4 +157,5 @@ pub fn restart() {
   if not @can_restart { return }
   @history.record(@attempt)
   @attempt = Attempt(@room.floor, @room.start)
+  save_moves()
 }

@@ -49,6 +49,41 @@ test "a room's moves outlast a stray key for the next room, and a reload" {
   expect text_of(tab, "#verdict") == "5 moves. It can't be done in fewer."
 }
 
+test "two tabs keep the moves of their own rooms, and one that only looks on erases nothing" {
+  (first, second) = (open_room("training-1"), open_room("training-4"))
+  onlooker = open_room("training-1")
+  play(first, "RD")
+  play(second, "UUR")
+  play(first, "R")
+  play(second, "L")
+  for key in ["left", "z", "y", "r", "n"] { onlooker.press(key) }
+  for tab in [first, second] {
+    tab.reload()
+    wait_for_room(tab)
+  }
+
+  expect text_of(first, "#moves") == "3" and text_of(second, "#moves") == "4"
+}
+
+test "saved moves that can't be read or played are left out" {
+  (saved, moves) = each((`["sideways"]`, "0"), (`["left", "up", "left"]`, "1"))
+  tab = open_tab("/")
+  tab.store(:local, "gyroscope-moves", `{"moves": {"training-1": ` + saved + "}}")
+  tab.reload()
+  expect text_of(tab, "#moves") == moves
+}
+
+test "a very long attempt is resumed in full, and its last 200 moves can be undone" {
+  set_time_limit(120s)
+  tab = open_tab("/")
+  pacing = List.filled(10000, `"up", "down"`).join(", ")
+  tab.store(:local, "gyroscope-moves", `{"moves": {"training-1": [` + pacing + "]}}")
+  tab.reload()
+  expect text_of(tab, "#moves") == "20000"
+  for _ in 0..201 { tab.press("z") }
+  expect text_of(tab, "#moves") == "19800"
+}
+
 test "scores that can't be read don't stop the game" {
   tab = open_tab("/")
   tab.store(:local, "gyroscope-scores", `{"bests": {"dock-1": {"moves": 3, "stars": 9}}}`)
