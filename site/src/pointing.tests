@@ -66,3 +66,11 @@ test "a swipe steps the way that it goes" {
     expect is_drawn(tab, ".keeper", x, y)
   }
 }
+
+test "the striped face of a wall doesn't light up the square below it" {
+  tab = open_tab("/")
+  tab.point_at(css(".board"), 450.0, 90.0)
+  expect tab.count(css(".tile:hover")) == 0
+  tab.point_at(css(".board"), 450.0, 110.0)
+  expect tab.count(css(".tile:hover")) == 1
+}
