@@ -1,5 +1,8 @@
 import test_tabs { css, open_tab, wait }
+import ./catalog
+import ./grid { Cell }
 import ./playing { click_square, is_drawn, open_on_touch_screen, text_of }
+import ./zones
 
 with test_tabs
 
@@ -73,4 +76,21 @@ test "the striped face of a wall doesn't light up the square below it" {
   expect tab.count(css(".tile:hover")) == 0
   tab.point_at(css(".board"), 450.0, 110.0)
   expect tab.count(css(".tile:hover")) == 1
+}
+
+test "the square that's lit is the one that a click would go to" {
+  set_time_limit(120s)
+  tab = open_tab("/")
+  floor = catalog.room_for(zones.first_room).floor
+
+  // These are just inside each corner of each square of a column that has no crates or pads.
+  for row in 0..floor.height {
+    for (x, y) in [(903, 3), (997, 3), (903, 97), (997, 97)] {
+      if not (60 < row * 100 + y < 740) { continue }
+      tab.point_at(css(".board"), F64(x), F64(row * 100 + y))
+      lit = if floor.is_open(Cell { x: 9, y: row }) { 1 } else { 0 }
+      expect tab.count(css(".tile:hover")) == lit
+      expect tab.count(css(".tile:hover[transform='translate(950 {row * 100 + 50})']")) == lit
+    }
+  }
 }
