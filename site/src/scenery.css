@@ -2,7 +2,11 @@
 .mortar { stroke: #4d5871; stroke-width: 2 }
 .concrete { fill: #272e3f; stroke: #1e2433; stroke-width: 2 }
 .shaded .concrete { fill: #2b3345 }
+
+/* A tile also draws the edges of its walls, which lie outside its square. */
+.tile > :not(.concrete) { pointer-events: none }
 @media (hover: hover) { .tile:hover .concrete { fill: #364057 } }
+
 .shadow { fill: #0a0d16; opacity: 0.32 }
 .wall-face { fill: #3a4359 }
 .wall-stripes { fill: #c9a233; opacity: 0.75 }
