@@ -61,7 +61,9 @@ fn history_of(played_in: Room, moves: [Direction]) -> History<Attempt> {
 }
 
 // A cleared room is left to start afresh, since its score has been recorded.
-fn save_moves() { progress.remember_moves(@id, if @is_cleared { [] } else { @attempt.moves }) }
+fn save_moves() {
+  progress.remember_moves(@id, if @is_cleared { [] } else { @attempt.moves })
+}
 
 pub fn step(direction: Direction) { walk([direction]) }
 
