@@ -11,6 +11,21 @@ There are six hand-drawn lessons, and then four zones of generated rooms. A room
 
 It's written in Stet, whose pages are experimental. It has only been tried in Chromium.
 
+## Questions for the owner
+
+The brief doesn't settle these. Changing any of the first three would change the generated rooms,
+and so what people's scores and links refer to.
+
+- **Should any slide along a wall be a rub?** Today a wheel reverses only if the wall is beside the
+  square that it leaves. One that slides up alongside a wall and stops there keeps its spin.
+- **Should a ring move?** Today it does, since the keeper is leaving the square that it needs. It
+  could jam, as a knot does.
+- **Should a room need its bent chain?** The recorded solution always has one, but some rooms can
+  also be cleared without.
+- **Do scores need more care?** A browser that's killed can lose the last minute's scores and moves.
+  If the saved scores are damaged, the game starts with none, and keeps the old text under another
+  key that the page never shows.
+
 ## Playing
 
 Move with the arrow keys, W, A, S and D, or a swipe. Click or tap a square to walk there, or a crate
@@ -46,6 +61,7 @@ The brief leaves some things open, and they're decided like this.
 - **A move** is a step or a push, however many crates it shifts. Any crate may take any pad.
 - **One undo** takes back a move, a whole click-walk or a restart. During the playback, a move, an
   undo, a redo or a restart only stops it.
+- **Leaving a room** ends any walk, playback or search for a hint in it.
 - **The count to beat** is the shortest solution, plus a quarter of that, plus three.
 
 ## What's proved
@@ -83,7 +99,8 @@ doesn't rule out a panic. plays.stet says what a legal move is, and most of the 
   more mean fewer than the count to beat, which is worked out as above.
 - The search for a hint only answers that a room can't be cleared if no run of moves would clear it.
   Putting these answers into words, and showing them for the right position, are only tested.
-- Recording a score never loses a room's best or makes it worse.
+- Recording a score keeps a room's best unless the new one has fewer moves, and changes no other
+  room's. That the page records the right count and stars is only tested.
 
 ## What's checked on every room as it's made
 
@@ -100,12 +117,15 @@ where a wheel passed the push on to another crate at a right angle.
   for every lesson, and for the first 24 rooms and the last of each other zone. So are the recipes.
   The first room of each zone is read back from the page. A change to the generator that spared all
   of those could still change another room.
-- **Undo, redo and restart.** The page is compared with a plain list of moves after each step of
-  twelve random mixes of them with keys, click-walks, the playback and changes of room. Undo goes
-  back at most 10,000 steps, which no test reaches.
+- **Undo, redo, restart and coming back to a room.** The page is compared with a plain list of moves
+  after each step of twelve random mixes of them with keys, click-walks, the playback, reloads and
+  changes of room. Undo goes back at most 10,000 steps, which no test reaches. Its memory grows with
+  the square of the moves: about 7 MB for 1,000 in one room, and 330 MB for 10,000.
 - **That the generator finds a room.** It drafts until one suits, and nothing proves that one will.
-- **That a hint finds a way, and that following it clears the room.** A hint's search is limited, so
-  far from the solution it may only advise you to undo.
+- **That a hint finds a way, and that following it clears the room.** It finds one wherever a walk
+  leads back to the recorded solution, and positions that look the same get the same hint. Its
+  search is limited, so after a stray push it may advise you to undo though a long way remains.
+- **That the page fits its window,** at widths from 320 pixels, with a mouse or a finger.
 - Reading a lesson from its drawing, walking by click, saving, and all else that the page draws and
   says.
 
