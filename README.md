@@ -11,20 +11,19 @@ There are six hand-drawn lessons, and then four zones of generated rooms. A room
 
 It's written in Stet, whose pages are experimental. It has only been tried in Chromium.
 
-## Questions for the owner
+## The owner's decisions
 
-The brief doesn't settle these. Changing any of the first three would change the generated rooms,
-and so what people's scores and links refer to.
+The brief left these open, and the owner has settled them. Changing any of the first three would
+change the generated rooms and what Check passes, and so what people's scores and links refer to.
 
-- **Should any slide along a wall be a rub?** Today a wheel reverses only if the wall is beside the
-  square that it leaves. One that slides up alongside a wall and stops there keeps its spin.
-- **Should a ring move?** Today it does, since the keeper is leaving the square that it needs. It
-  could jam, as a knot does.
-- **Should a room need its bent chain?** The recorded solution always has one, but some rooms can
+- **Not every slide along a wall is a rub.** A wheel reverses only if the wall is beside the square
+  that it leaves. One that slides up alongside a wall and stops there keeps its spin.
+- **A ring moves,** since the keeper is leaving the square that it needs.
+- **A room needn't need its bent chain.** The recorded solution always has one, but some rooms can
   also be cleared without.
-- **Do scores need more care?** A browser that's killed can lose the last minute's scores and moves.
-  If the saved scores are damaged, the game starts with none, and keeps the old text under another
-  key that the page never shows.
+- **Scores get no more care than this.** A browser that's killed can lose the last minute's scores
+  and moves. If the saved scores are damaged, the game starts with none, and keeps the old text under
+  another key that the page never shows.
 
 ## Playing
 
@@ -63,6 +62,49 @@ The brief leaves some things open, and they're decided like this.
   undo, a redo or a restart only stops it.
 - **Leaving a room** ends any walk, playback or search for a hint in it.
 - **The count to beat** is the shortest solution, plus a quarter of that, plus three.
+
+## The workshop
+
+It opens from the list of rooms with the last draft, or from any room with a copy of its start.
+
+**Drawing.** A draft is 4 to 12 squares wide and 3 to 10 high, counting its fixed outer wall. Choose
+a brush, and click, tap or drag. Or choose with 1 to 7, aim with the arrow keys and press Space.
+
+- A pad goes under a crate or the keeper, and they go on top of a pad. Wall and floor replace all
+  that's on a square. Placing the keeper moves the one that's there.
+- Resizing adds or takes away squares at the right and the bottom.
+- Every change can be undone and redone, and a drag is one change. A reload keeps the draft, but not
+  its undo. Tabs share the draft, and a change in one can be undone in another.
+- As text, a draft has one line per row: `#` wall, `.` floor, `_` pad, `@` keeper, `+` keeper on a
+  pad, `o` plain crate, `r` clockwise, `l` counterclockwise, and `O`, `R` and `L` for crates on
+  pads. Space around the text and its lines is ignored. Bad text is refused with the reason.
+
+**Trying.** Any draft with a keeper can be played, with no score, hint or solution. Its moves aren't
+remembered. One that starts with no crate off a pad doesn't count as cleared before its first push.
+
+**Checking.** Check passes a draft and shows its shortest count, or gives the first of these reasons.
+
+1. There's no keeper.
+2. The numbers of crates and pads differ.
+3. There are no crates, or all are already on pads.
+4. It can't be cleared.
+5. No shortest way uses a bent chain. Where ways tie, one with a bent chain is enough, and is the one
+   recorded.
+
+If there's too much to search, it says so. The limit is a count of positions, so it's the same on
+every machine. An edit withdraws the answer, whether given or on its way.
+
+**Sending.** A draft that passes can be saved, with a name of up to 40 characters, and gets a link
+that holds the whole room. It plays like any other, but its stars don't count toward the total.
+
+- A built room is checked each time that it's opened. If its link is damaged or refused, or an
+  address names no room, the page says why. The bare address goes on from the last room.
+- Rooms that are saved or opened by link are listed under "My rooms", oldest first. Next and previous
+  follow that list, and stop at its ends.
+- The same drawing is one room with one score, under its latest name. Saving it or opening a link
+  renames it, and going Back doesn't. A name's characters are Unicode code points, and a blank one
+  shows as "Untitled room".
+- Removing a room asks first. Its score and moves are kept, in case its link is opened again.
 
 ## What's proved
 
