@@ -1,3 +1,4 @@
+import ./drawings { Drawing }
 import ./grid { Cell, Floor }
 import ./layouts { Layout }
 import ./rooms { Room }
@@ -5,6 +6,13 @@ import ./sketches { Sketch }
 
 // Reads a sketch whose rows are separated by spaces.
 pub fn sketch(rows: Str) -> Sketch { sketches.parse(rows.replace(" ", "\n")) }
+
+// Reads a drawing whose rows are separated by spaces.
+pub fn drawing(rows: Str) -> Drawing {
+  drawings.parse(rows.replace(" ", "\n")) catch _ { panic("that isn't a drawing") }
+}
+
+pub fn rows_of(drawn: Drawing) -> Text { drawn.text().replace("\n", " ") }
 
 // Draws a layout as `sketch` reads it, without the pads.
 pub fn draw(floor: Floor, layout: Layout) -> Text {

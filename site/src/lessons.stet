@@ -1,4 +1,4 @@
-// The training rooms, which are drawn by hand. sketches.stet has the key to the drawings.
+// The training rooms, which are drawn by hand. squares.stet has the key to the drawings.
 import ./grid { parse_moves }
 import ./rooms { Room }
 import ./search { solve }

@@ -1,29 +1,31 @@
-// Reads a room from a drawing in text, with a character for each square.
-//
-//     #  wall      @  keeper      o  plain crate      r  clockwise      l  counterclockwise
-//     .  floor     _  pad         A capital letter is a crate that stands on a pad.
-import ./crates { Crate, Spin }
+// Sets out a floor, its pads and its pieces, as a list of squares has them.
+import ./crates { Crate }
 import ./grid { Cell, Floor }
 import ./layouts { Layout }
+import ./squares { Square }
 
 pub data Sketch { floor: Floor, pads: List<Cell>, layout: Layout }
 
-pub fn parse(drawing: Str) -> Sketch {
-  rows = drawing.lines()
-  var floor = Floor(rows[0].size, rows.size)
-  squares = floor.cells().map(cell => (cell, rows[cell.y][cell.x]))
-  (keeper, _) = squares.first_where(((_, mark)) => mark == '@') else panic("there's no keeper")
-  var layout = Layout(keeper), pads = List<Cell>()
-  for (cell, mark) in squares {
-    floor.set_open(cell, mark != '#')
-    if mark is '_' | 'O' | 'R' | 'L' { pads.push(cell) }
-    match mark {
-      'o' | 'O' => layout.add(Crate { at: cell })
-      'r' | 'R' => layout.add(Crate { at: cell, spin: Spin.clockwise })
-      'l' | 'L' => layout.add(Crate { at: cell, spin: Spin.counterclockwise })
-      else => continue
-    }
+// The squares are in reading order. Returns none if there's no keeper.
+pub fn lay_out(width: Size, height: Size, squares: [Square]) -> Sketch? {
+  require squares.size == width * height
+
+  var floor = Floor(width, height)
+  cells = floor.cells()
+  keeper = try squares.find_where(square => square.has_keeper())
+  var layout = Layout(cells[keeper]), pads = List<Cell>()
+  for i, square in squares {
+    floor.set_open(cells[i], square != :wall)
+    if square.has_pad { pads.push(cells[i]) }
+    if square.piece is some(:crate(spin)) { layout.add(Crate { at: cells[i], spin }) }
   }
 
   Sketch { floor, pads, layout }
+}
+
+// Reads one of the game's own drawings. drawings.stet reads a player's, which may be wrong.
+pub fn parse(drawing: Str) -> Sketch {
+  rows = drawing.lines()
+  squares = rows.join("").bytes.map(mark => Square.from_mark(mark) else panic("that isn't a mark"))
+  lay_out(rows[0].size, rows.size, squares) else panic("there's no keeper")
 }
