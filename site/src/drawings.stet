@@ -54,6 +54,12 @@ pub fn Drawing.checked(width: Width, height: Height, squares: [Square]) -> Drawi
   Drawing { width, height, squares }
 }
 
+pub fn Drawing.at(self, cell: Cell) -> Square {
+  require 0 <= cell.x < @width and 0 <= cell.y < @height
+
+  @squares[cell.y * @width + cell.x]
+}
+
 // Returns none if there's no keeper.
 pub fn Drawing.sketch(self) -> Sketch? { lay_out(@width, @height, @squares) }
 

@@ -21,3 +21,11 @@ pub table Square | mark: u8 | letter: u8 | has_pad: Bool | piece: Piece? {
 pub fn Square.from_mark(mark: u8) -> Square? { Square.all.first_where(it => it.mark == mark) }
 
 pub fn Square.has_keeper(self) -> Bool { @piece == Piece.keeper }
+
+// The square of floor that has just these things on it.
+pub fn Square.holding(piece: Piece?, has_pad: Bool) -> Square {
+  claim result != :wall and result.piece == piece and result.has_pad == has_pad
+
+  Square.all.first_where(it => it != :wall and it.piece == piece and it.has_pad == has_pad)
+    else panic("the table has every such square")
+}
