@@ -18,7 +18,8 @@ pub fn find_way(room: Room, layout: Layout, limit: Int) -> Answer {
   direct = solve(room.floor, room.pads, layout, limit)
   if direct != :too_far { return direct }
 
-  found = survey(room.floor, layout, limit, reached => place_among(waypoints, reached) is not none)
+  found =
+    survey(room.floor, layout, limit, visit => place_among(waypoints, visit.layout) is not none)
   last = found.visits.size - 1
   if place_among(waypoints, found.visits[last].layout) is some(done) {
     return :solved(found.way_to(last) + room.solution[done..])

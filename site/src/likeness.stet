@@ -2,7 +2,7 @@
 import ./chains { Chain }
 import ./grid { Floor }
 import ./layouts { Layout }
-import ./plays { Move, is_chain_of, is_legal }
+import ./plays { Move, is_bent, is_chain_of, is_legal }
 
 // The two look the same on the screen, though their crates may be listed in another order.
 pub fn are_alike(a: Layout, b: Layout) -> Bool {
@@ -54,6 +54,15 @@ pub proof fn chains_agree(floor: Floor, a: Layout, in_a: Chain, b: Layout, in_b:
 
   is_no_shorter(floor, a, in_a, b, in_b)
   is_no_shorter(floor, b, in_b, a, in_a)
+}
+
+// The same push is bent in both or in neither.
+pub proof fn bends_agree(floor: Floor, a: Move, b: Move) {
+  require is_legal(floor, a) and is_legal(floor, b)
+  require are_alike(a.before, b.before) and a.chain.direction == b.chain.direction
+  claim is_bent(a) == (b.chain.bends() > 0)
+
+  chains_agree(floor, a.before, a.chain, b.before, b.chain)
 }
 
 // A crate's twin in the other layout goes where it goes, or stays as it stays.

@@ -69,6 +69,18 @@ pub spec fn is_hopeless(floor: Floor, pads: [Cell], start: Layout) -> Bool {
   every play: List<Move> { not clears(floor, pads, start, play) }
 }
 
+// No way to clear the room in `count` moves or fewer uses a bent chain.
+pub spec fn never_bends_within(floor: Floor, pads: [Cell], start: Layout, count: Int) -> Bool {
+  every play: List<Move> {
+    if clears(floor, pads, start, play) and play.size <= count { not has_bent(play, play.size) }
+  }
+}
+
+// One of the first `count` moves of a play is a bent chain.
+pub spec fn has_bent(play: [Move], count: Int) -> Bool {
+  any i, move in play { i < count and is_bent(move) }
+}
+
 // A wheel is shoved, and passes the push on to another crate at a right angle to that shove.
 pub spec fn is_bent(move: Move) -> Bool {
   any i in 1..move.chain.links.size {

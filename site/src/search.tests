@@ -47,3 +47,21 @@ test "the search tells layouts apart by a single spin" {
     ["@o", "@r", "@l", "l@"].map(rows => fingerprint(sketch(rows).floor, sketch(rows).layout))
   expect Set.of(prints).size == 4
 }
+
+fn bent_answer(rows: Str, moves: Int, limit: Int = 1000) -> Answer {
+  room = sketch(rows)
+  solve_with_bend(room.floor, room.pads, room.layout, moves, limit)
+}
+
+test "a way with a bend is found though one without got to the same layout first" {
+  expect answer(".@.. ._r. ._r. ....") == :solved(parse_moves("RDD"))
+  expect bent_answer(".@.. ._r. ._r. ....", 3) == :solved(parse_moves("DRD"))
+}
+
+test "the search for a bend keeps to its count, and says when it gave up" {
+  rows = "..@. ._r. ._r. ...."
+  expect bent_answer(rows, 4) == :solved(parse_moves("LDRD"))
+  expect bent_answer(rows, 3) == :impossible
+  expect bent_answer(rows, 4, limit: 5) == :too_far
+  expect bent_answer("@o_", 50) == :impossible
+}
