@@ -91,8 +91,10 @@ remembered. One that starts with no crate off a pad doesn't count as cleared bef
 5. No shortest way uses a bent chain. Where ways tie, one with a bent chain is enough, and is the one
    recorded.
 
-If there's too much to search, it says so. The limit is a count of positions, so it's the same on
-every machine. An edit withdraws the answer, whether given or on its way.
+If there's too much to search, it says so. The limit is 300,000 positions on every machine, which
+takes a desktop two to four seconds. If the first shortest way that it finds has no bent chain, a
+second search with the same limit looks for one that has. The game's own rooms need at most a tenth
+of that. An edit withdraws the answer, whether given or on its way.
 
 **Sending.** A draft that passes can be saved, with a name of up to 40 characters, and gets a link
 that holds the whole room. It plays like any other, but its stars don't count toward the total.

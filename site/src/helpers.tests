@@ -48,3 +48,7 @@ fn mark(floor: Floor, layout: Layout, cell: Cell) -> Text {
     some(:counterclockwise) => "l"
   }
 }
+
+// It can be cleared, but only by a way that's too long to search for.
+pub const vast_room: Text = "############ #@.........# #.oooooooo.# #..........# #..........# "
+  + "#.________.# #..........# #.rO_......# #..........# ############"
