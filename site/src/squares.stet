@@ -20,6 +20,8 @@ pub table Square | mark: u8 | letter: u8 | has_pad: Bool | piece: Piece? {
 
 pub fn Square.from_mark(mark: u8) -> Square? { Square.all.first_where(it => it.mark == mark) }
 
+pub fn Square.from_letter(letter: u8) -> Square? { Square.all.first_where(it => it.letter == letter) }
+
 pub fn Square.has_keeper(self) -> Bool { @piece == Piece.keeper }
 
 // The square of floor that has just these things on it.

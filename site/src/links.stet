@@ -1,0 +1,66 @@
+// How an address names a room. A built room's holds its whole drawing.
+import ./drawings { Drawing, Height, Width }
+import ./squares { Square }
+import ./zones { RoomId }
+
+// One of the game's own rooms, or one that a player has built.
+pub type RoomKey = own(RoomId) | built(Drawing)
+
+const built_prefix = "built-"
+
+// The name that's used in addresses and in what's saved. Each room has just one. A built room's is
+// like "built-4x3-wwwwwkpwwwww", and gives its size so that no part of it is another room's.
+pub fn RoomKey.slug(self) -> Text {
+  match self {
+    :own(id) => id.slug()
+    :built(drawing) => "{built_prefix}{drawing.width}x{drawing.height}-{spell(drawing.squares)}"
+  }
+}
+
+fn spell(squares: [Square]) -> Text {
+  var letters = ""
+  for square in squares { letters.push(square.letter) }
+  letters
+}
+
+pub fn parse_key(slug: Str) -> RoomKey? {
+  if slug.strip_prefix(built_prefix) is some(rest) { return RoomKey.built(try unpack(rest)) }
+  RoomKey.own(try zones.parse_slug(slug))
+}
+
+fn unpack(packed: Str) -> Drawing? {
+  (across, some(rest)) = packed.cut('x') else return none
+  (down, some(letters)) = rest.cut('-') else return none
+  (width, height) = (try Width.of(try across.to_int()), try Height.of(try down.to_int()))
+  if letters.size != width * height { return none }
+  var squares = List<Square>()
+  for letter in letters.bytes { squares.push(try Square.from_letter(letter)) }
+  Drawing.checked(width, height, squares) catch _ { return none }
+}
+
+pub const max_name_length = 40
+
+pub type Name = Text where it.char_count() <= max_name_length
+
+// Why an address leads nowhere.
+pub type Fault = no_such_room | damaged
+
+// Reads the `room` and the `name` of an address. A built room's link has the name first, so one
+// that has only a name was cut short.
+pub fn read(room: Str?, name: Str?) -> RoomKey? {
+  slug = room else {
+    if name is not none { fail Fault.damaged }
+    return none
+  }
+
+  key = parse_key(slug) else {
+    fail if name is not none or slug.starts_with(built_prefix) {
+      Fault.damaged
+    } else {
+      Fault.no_such_room
+    }
+  }
+
+  if key is :built(_) and Name.of(name else "") is none { fail Fault.damaged }
+  key
+}
