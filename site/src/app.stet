@@ -6,38 +6,49 @@ import ./commands
 import ./dialogs { OpenDialog }
 import ./game
 import ./help { Legend }
+import ./links { RoomKey }
 import ./navigation
 import ./panel { Briefing, Commentary, Scoreboard, Tools }
 import ./result { Result }
 import ./topbar { TopBar }
+import ./trouble { Trouble }
+import ./wording
 
 const config = site.Config { base: "./" }
 
 view Page() {
   <div class="warehouse dark" on.keydown={commands.press(event)}>
-    <title>"{navigation.wanted.title()} · The Gyroscope Warehouse"</title>
+    <title>"{navigation.title} · The Gyroscope Warehouse"</title>
     <TopBar/>
-    <main aria-busy={navigation.is_loading}>
-      <div class="floor">
-        <div class="stage">
-          if navigation.is_loading {
-            <p class="loading"><span class="spinner"></span> "Stacking crates…"</p>
-          } else {
-            <Board key={game.id} room={game.room} layout={game.shown.layout}/>
-          }
-        </div>
-        if not navigation.is_loading { <Commentary/> }
-      </div>
-      <aside>
-        <Briefing id={navigation.wanted}/>
-        if not navigation.is_loading {
-          <Scoreboard/>
-          <Tools/>
-          if game.is_cleared and not game.is_watching { <Result/> } else { <Legend/> }
-        }
-      </aside>
-    </main>
+    match navigation.wanted {
+      :room(_) if navigation.refusal is some(refusal) => <Trouble title="This link's room was refused" reason={wording.refuse(refusal)}/>
+      :room(key) => <RoomScreen room={key}/>
+      :nowhere(fault) => <Trouble title={fault.title} reason={fault.advice}/>
+    }
     <OpenDialog/>
     <Tooltips/>
   </div>
+}
+
+view RoomScreen(room: RoomKey) {
+  <main aria-busy={not navigation.is_playing}>
+    <div class="floor">
+      <div class="stage">
+        if navigation.is_playing {
+          <Board key={game.key} room={game.room} layout={game.shown.layout}/>
+        } else {
+          <p class="loading"><span class="spinner"></span> "Stacking crates…"</p>
+        }
+      </div>
+      if navigation.is_playing { <Commentary/> }
+    </div>
+    <aside>
+      <Briefing room={room}/>
+      if navigation.is_playing {
+        <Scoreboard/>
+        <Tools/>
+        if game.is_cleared and not game.is_watching { <Result/> } else { <Legend/> }
+      }
+    </aside>
+  </main>
 }

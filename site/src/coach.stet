@@ -3,14 +3,14 @@ import worker
 import ./game
 import ./hints { find_way, layouts_along, through_first_push }
 import ./layouts { Layout }
+import ./links { RoomKey }
 import ./search { Answer }
-import ./zones { RoomId }
 
 // The number of layouts that a search may look at.
 const patience = 60000
 
 // An answer, and the position that it's for.
-data Hint { id: RoomId, layout: Layout, answer: Answer }
+data Hint { key: RoomKey, layout: Layout, answer: Answer }
 
 var hint: Hint? = none
 
@@ -19,7 +19,7 @@ pub live advice = current_advice()
 
 fn current_advice() -> Answer? {
   given = try @hint
-  if given.id != game.id or game.is_watching { return none }
+  if given.key != game.key or game.is_watching { return none }
   :solved(way) = given.answer else {
     return if given.layout == game.attempt.layout { given.answer } else { none }
   }
@@ -34,7 +34,7 @@ pub action ask() {
 
   game.stand_still()
   if game.is_cleared { return }
-  (id, room, layout) = (game.id, game.room, game.attempt.layout)
+  (key, room, layout) = (game.key, game.room, game.attempt.layout)
   found = await worker.run(() => find_way(room, layout, patience))
-  @hint = Hint { id, layout, answer: found else find_way(room, layout, patience) }
+  @hint = Hint { key, layout, answer: found else find_way(room, layout, patience) }
 }

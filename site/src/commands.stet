@@ -56,8 +56,8 @@ pub fn press(event: KeyEvent) {
     :open(dialog) => dialogs.open(dialog)
     :mute => sounds.toggle()
 
-    // The room that's being left is out of sight, so it mustn't be played.
-    _ if navigation.is_loading => return
+    // A room that has been left is out of sight, so it mustn't be played.
+    _ if not navigation.is_playing => return
     :step(direction) => game.step(direction)
     :undo => game.undo()
     :redo => game.redo()

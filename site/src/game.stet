@@ -4,10 +4,11 @@ import ./attempts { Attempt, is_clear, replay }
 import ./catalog
 import ./chains { Chain }
 import ./grid { Direction }
+import ./links { RoomKey }
 import ./progress
 import ./rooms { Room }
 import ./sounds
-import ./zones { RoomId }
+import ./zones
 
 // A push that was tried, for its animation. Each has a new `serial`.
 pub data Shove { serial: Int, chain: Chain }
@@ -21,9 +22,9 @@ const stride_time = 90ms
 const demo_step_time = 280ms
 const demo_pause = 900ms
 
-pub var id = zones.first_room
-pub var room = catalog.room_for(@id)
-pub var attempt = replay(@room.floor, @room.start, progress.moves_in(@id))
+pub var key = RoomKey.own(zones.first_room)
+pub var room = catalog.room_for(zones.first_room)
+pub var attempt = replay(@room.floor, @room.start, progress.moves_in(@key))
 pub var facing = Direction.right
 pub var shove: Shove? = none
 var shove_count = 0
@@ -40,11 +41,11 @@ pub live can_redo = @history.can_redo()
 pub live can_restart = not @attempt.moves.is_empty()
 
 // Goes on from wherever the player left this room.
-pub fn enter(new_id: RoomId, new_room: Room) {
+pub fn enter(new_key: RoomKey, new_room: Room) {
   stand_still()
-  @id = new_id
+  @key = new_key
   @room = new_room
-  @attempt = replay(new_room.floor, new_room.start, progress.moves_in(new_id))
+  @attempt = replay(new_room.floor, new_room.start, progress.moves_in(new_key))
   @history = history_of(new_room, @attempt.moves)
 }
 
@@ -62,7 +63,7 @@ fn history_of(played_in: Room, moves: [Direction]) -> History<Attempt> {
 
 // A cleared room is left to start afresh, since its score has been recorded.
 fn save_moves() {
-  progress.remember_moves(@id, if @is_cleared { [] } else { @attempt.moves })
+  progress.remember_moves(@key, if @is_cleared { [] } else { @attempt.moves })
 }
 
 pub fn step(direction: Direction) { walk([direction]) }
@@ -93,7 +94,7 @@ fn advance(direction: Direction) -> Bool {
 fn celebrate() {
   moves = @attempt.moves.size
   stars = @room.stars(moves)
-  progress.record(@id, moves, stars)
+  progress.record(@key, moves, stars)
   sounds.play_fanfare(stars)
 }
 

@@ -52,3 +52,12 @@ fn mark(floor: Floor, layout: Layout, cell: Cell) -> Text {
 // It can be cleared, but only by a way that's too long to search for.
 pub const vast_room: Text = "############ #@.........# #.oooooooo.# #..........# #..........# "
   + "#.________.# #..........# #.rO_......# #..........# ############"
+
+// One push to the right turns its ring, and clears it.
+pub const ring_room = "##### #+r.# #RR.# #####"
+
+// RDD and DRD both clear it, and only the second has a bent chain.
+pub const tied_room = "###### #.@..# #._r.# #._r.# #....# ######"
+
+// DD clears it with no bent chain. LDRD has one, but is longer.
+pub const unbent_room = "###### #..@.# #._r.# #._r.# #....# ######"

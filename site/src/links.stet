@@ -23,6 +23,8 @@ fn spell(squares: [Square]) -> Text {
   letters
 }
 
+pub fn RoomKey.id(self) -> RoomId? { if self is :own(id) { id } else { none } }
+
 pub fn parse_key(slug: Str) -> RoomKey? {
   if slug.strip_prefix(built_prefix) is some(rest) { return RoomKey.built(try unpack(rest)) }
   RoomKey.own(try zones.parse_slug(slug))
@@ -43,7 +45,10 @@ pub const max_name_length = 40
 pub type Name = Text where it.char_count() <= max_name_length
 
 // Why an address leads nowhere.
-pub type Fault = no_such_room | damaged
+pub table Fault | title: Str | advice: Str {
+  no_such_room | "There's no such room" | "Look for a slip in the address."
+  damaged | "This link is damaged" | "It may have been cut short. Ask for it again."
+}
 
 // Reads the `room` and the `name` of an address. A built room's link has the name first, so one
 // that has only a name was cut short.

@@ -1,43 +1,95 @@
-// Keeps the room that's being played in step with the page's address.
+// Keeps what the page shows in step with its address.
 import router
 import worker
 import ./catalog
+import ./checks { Refusal, Verdict }
 import ./coach
 import ./game
+import ./links { Fault, RoomKey }
 import ./progress
-import ./zones { RoomId, parse_slug }
+import ./wording
 
-// An address that names no room goes on from where the last visit ended.
+pub type Place = room(RoomKey) | nowhere(Fault)
+
+// An address that asks for nothing goes on from where the last visit ended.
 var resumed = progress.last_room()
-live named = parse_slug(router.query("room") else "")
-pub live wanted = @named else @resumed
+live named = place_named(router.query("room"), router.query("name"))
+pub live wanted = @named else Place.room(@resumed)
+pub live wanted_room: RoomKey? = if @wanted is :room(key) { key } else { none }
 
-pub live is_loading = @wanted != game.id
+// Why the room that's wanted didn't pass its check.
+pub var refusal: Refusal? = none
 
-fn link_to(id: RoomId) -> Href { "?room={id.slug()}" }
+// Whether the board on the screen is the game's. Otherwise the game mustn't be played.
+pub live is_playing = @wanted_room == game.key
 
-pub fn go_to(id: RoomId) {
-  if id != @wanted { router.push(link_to(id)) }
+pub live title = match @wanted {
+  :room(key) => title_of(key)
+  :nowhere(fault) => fault.title
 }
 
-pub fn go_on() { go_to(@wanted.next()) }
+pub live next_room = @wanted_room.map(key => room_after(key)) else none
+pub live previous_room = @wanted_room.map(key => room_before(key)) else none
+
+fn place_named(room: Str?, name: Str?) -> Place? {
+  key = links.read(room, name) catch fault { return Place.nowhere(fault) }
+  Place.room(try key)
+}
+
+fn room_after(key: RoomKey) -> RoomKey? {
+  :own(id) = key else return none
+  RoomKey.own(id.next())
+}
+
+fn room_before(key: RoomKey) -> RoomKey? {
+  :own(id) = key else return none
+  RoomKey.own(try id.previous())
+}
+
+pub fn title_of(key: RoomKey) -> Text {
+  match key {
+    :own(id) => id.title()
+    :built(_) => wording.room_name(router.query("name") else "")
+  }
+}
+
+fn link_to(key: RoomKey) -> Href { "?room={key.slug()}" }
+
+pub fn go_to(key: RoomKey) {
+  if key != @wanted_room { router.push(link_to(key)) }
+}
+
+pub fn go_on() {
+  if @next_room is some(key) { go_to(key) }
+}
 
 pub fn go_back() {
-  if @wanted.previous() is some(id) { go_to(id) }
+  if @previous_room is some(key) { go_to(key) }
 }
 
-// A hard room takes a moment to generate, so that's done off the page's own thread if it can be.
-task open_wanted_room {
+// Anyone can alter a link, so a built room is checked each time that it's opened.
+fn make(key: RoomKey) -> Verdict {
+  match key {
+    :own(id) => :passed(catalog.room_for(id))
+    :built(drawing) => checks.check(drawing)
+  }
+}
+
+// A hard room takes a moment to make, so that's done off the page's own thread if it can be.
+task open_wanted_place {
   restart on @wanted
 
   // Nothing goes on unseen in the room that's being left.
   game.stand_still()
   coach.ask.stop()
+  @refusal = none
 
-  id = @wanted
-  if @named is none { router.replace(link_to(id)) }
-  progress.remember_room(id)
-  if id == game.id { return }
-  room = (await worker.run(() => catalog.room_for(id))) else catalog.room_for(id)
-  game.enter(id, room)
+  key = @wanted_room else return
+  if @named is none { router.replace(link_to(key)) }
+  if key is :own(_) { progress.remember_room(key) }
+  if key == game.key { return }
+  match (await worker.run(() => make(key))) else make(key) {
+    :passed(room) => game.enter(key, room)
+    :refused(reason) => @refusal = reason
+  }
 }

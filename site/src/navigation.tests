@@ -1,7 +1,7 @@
 import test_tabs { BrowserTab, css, open_tab, wait }
 import ./grid { Cell }
 import ./playing { click_square, open_room, play, shows, text_of, wait_for_room }
-import ./zones { Zone }
+import ./zones { RoomId, Zone }
 
 with test_tabs
 
@@ -45,8 +45,12 @@ test "an address opens the room that's pinned for it" {
   expect text_of(tab, "#perfect") == "{room.solution.size}"
 }
 
-test "an address that names no room opens the first" {
-  tab = open_room(each("attic-1", "training-7", "dock-0", ""))
+test "an address that names no room says so, and no room is played behind it" {
+  tab = open_tab("/?room={each("attic-1", "training-7", "dock-0", "")}")
+  expect text_of(tab, "h2") == "There's no such room" and tab.count(css(".board")) == 0
+  for key in ["right", "n", "p"] { tab.press(key) }
+  tab.click("Go to your last room")
+  expect text_of(tab, "#moves") == "0"
   expect text_of(tab, "h2") == "One good shove" and tab.is_disabled("Go back a room")
 }
 

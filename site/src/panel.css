@@ -8,6 +8,7 @@
   text-transform: uppercase;
 }
 h2 { font: 700 2.3rem/1.1 var(--font-heading) }
+.name { white-space: pre-wrap; overflow-wrap: anywhere }
 .advice { padding-top: 4px; color: var(--prose); font-size: 0.98rem; line-height: 1.45 }
 
 

@@ -3,26 +3,36 @@ import icons { Icon }
 import ./coach
 import ./game
 import ./lessons
+import ./links { RoomKey }
+import ./navigation
 import ./progress
 import ./result { StarRow }
 import ./wording
-import ./zones { RoomId }
+import ./zones
 
-pub view Briefing(id: RoomId) {
+pub view Briefing(room: RoomKey) {
   <section class="briefing">
-    if id.zone == :training {
-      lesson = lessons.all[id.number - 1]
-      <p class="kicker">"Training {id.number} of {lessons.all.size}"</p>
-      <h2>{lesson.title}</h2>
-      <p class="advice">{lesson.advice}</p>
-    } else {
-      <p class="kicker">{id.zone.title}</p>
-      <h2>"Room {id.number}"</h2>
-      <p class="advice">{id.zone.blurb}</p>
+    match room {
+      :own(id) if id.zone == :training => {
+        lesson = lessons.all[id.number - 1]
+        <p class="kicker">"Training {id.number} of {lessons.all.size}"</p>
+        <h2>{lesson.title}</h2>
+        <p class="advice">{lesson.advice}</p>
+      }
+      :own(id) => {
+        <p class="kicker">{id.zone.title}</p>
+        <h2>"Room {id.number}"</h2>
+        <p class="advice">{id.zone.blurb}</p>
+      }
+      :built(_) => {
+        <p class="kicker">"My rooms"</p>
+        <h2 class="name" dir="auto">{navigation.title_of(room)}</h2>
+        <p class="advice">"Built in the workshop. Its stars don't count toward your total."</p>
+      }
     }
-    if progress.scores.best(id) is some(best) {
+    if progress.scores.best(room) is some(best) {
       <p class="best">
-        <StarRow count={best.stars}/> <span id="best">"Best: {best.moves} moves"</span>
+        <StarRow count={best.stars}/> <span id="best">"Best: {wording.moves(best.moves)}"</span>
       </p>
     }
   </section>
@@ -55,7 +65,7 @@ pub view Commentary() {
       <span class="aside">{wording.advise(advice)}</span>
     } else if game.shove is some(shove) {
       {wording.describe(shove.chain)}
-    } else if game.id == zones.first_room and not game.can_undo {
+    } else if game.key == :own(zones.first_room) and not game.can_undo {
       <span class="for-keys">"Use the arrow keys, or click where you want to go."</span>
       <span class="for-touch">"Swipe to step, or tap where you want to go."</span>
     }

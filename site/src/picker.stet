@@ -10,7 +10,7 @@ import ./zones { RoomId, Zone }
 const rooms_per_page = 24
 
 pub view Picker(on.close) {
-  var zone = navigation.wanted.zone
+  var zone = navigation.wanted_room?.id()?.zone else Zone.training
 
   <Dialog class="picker" aria-label="Choose a room" on.close={on.close()}>
     <header>
@@ -33,7 +33,7 @@ pub view Picker(on.close) {
         key={@zone}
         zone={@zone}
         on.pick={
-          navigation.go_to(value)
+          navigation.go_to(:own(value))
           on.close()
         }
       />
@@ -44,7 +44,7 @@ pub view Picker(on.close) {
 // A zone's rooms, a page at a time.
 view Shelf(zone: Zone, on.pick: RoomId) {
   var first =
-    first_on_page(if navigation.wanted.zone == zone { navigation.wanted.number } else { 1 })
+    first_on_page(if navigation.wanted_room is some(:own(id)) and id.zone == zone { id.number } else { 1 })
   live last = min(@first + rooms_per_page - 1, zone.room_count())
 
   <div class="shelf">
@@ -76,13 +76,13 @@ view Shelf(zone: Zone, on.pick: RoomId) {
 fn first_on_page(number: Int) -> Int { number - (number - 1) % rooms_per_page }
 
 view Door(id: RoomId, on.pick: RoomId) {
-  stars = progress.scores.best(id)?.stars else 0
+  stars = progress.scores.best(:own(id))?.stars else 0
 
   <button
     class="door plain"
     class.done={stars > 0}
     aria-label="{id.title()}, {stars.with_noun("star", "stars")}"
-    aria-current={if id == navigation.wanted { "true" }}
+    aria-current={if navigation.wanted == :room(:own(id)) { "true" }}
     on.click={on.pick(id)}
   >
     <strong>"{id.number}"</strong>

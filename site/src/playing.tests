@@ -1,7 +1,9 @@
 // What the page tests share.
 import test_tabs { BrowserTab, becomes_true, css, open_blank_tab, open_tab }
 import ./grid { parse_moves }
+import ./helpers { drawing }
 import ./layouts { Layout }
+import ./links { RoomKey }
 
 // Presses an arrow key for each letter, as in "UURD".
 pub fn play(tab: BrowserTab, letters: Str) {
@@ -37,6 +39,11 @@ pub fn open_room(slug: Str) -> BrowserTab {
   tab = open_tab("/?room={slug}")
   wait_for_room(tab)
   tab
+}
+
+// The address of a built room. `name` has to be percent-encoded already.
+pub fn link_for(rows: Str, name: Str) -> Text {
+  "/?name={name}&room={RoomKey.built(drawing(rows)).slug()}"
 }
 
 pub fn wait_for_room(tab: BrowserTab) {

@@ -2,9 +2,10 @@
 import json { Json }
 import storage
 import ./grid { Direction }
+import ./links { RoomKey, parse_key }
 import ./rooms { Stars }
 import ./scores { Best, Scores }
-import ./zones { RoomId, parse_slug }
+import ./zones
 
 // The moves so far in each room that has been begun and not cleared. The keys are the rooms' slugs.
 data Unfinished { moves: Map<Text, List<Direction>> = Map() }
@@ -16,18 +17,24 @@ live saved_moves = storage.slot("gyroscope-moves", Unfinished {})
 
 pub live scores = @saved_scores.value
 
-pub fn record(id: RoomId, moves: Int, stars: Stars) {
-  @saved_scores.change(it => it.record(id.slug(), Best { moves, stars }))
+pub fn record(key: RoomKey, moves: Int, stars: Stars) {
+  @saved_scores.change(it => it.record(key.slug(), Best { moves, stars }))
 }
 
-pub fn last_room() -> RoomId { parse_slug(@saved_room.value) else zones.first_room }
+pub fn last_room() -> RoomKey { parse_key(@saved_room.value) else :own(zones.first_room) }
 
-pub fn remember_room(id: RoomId) { @saved_room.set(id.slug()) }
+pub fn remember_room(key: RoomKey) { @saved_room.set(key.slug()) }
 
-pub fn moves_in(id: RoomId) -> List<Direction> { @saved_moves.value.moves.get(id.slug()) else [] }
+pub fn moves_in(key: RoomKey) -> List<Direction> {
+  @saved_moves.value.moves.get(key.slug()) else []
+}
 
-pub fn remember_moves(id: RoomId, moves: [Direction]) {
+pub fn remember_moves(key: RoomKey, moves: [Direction]) {
   @saved_moves.change(it => {
-    if moves.is_empty() { _ = it.moves.swap_remove(id.slug()) } else { it.moves[id.slug()] = moves }
+    if moves.is_empty() {
+      _ = it.moves.swap_remove(key.slug())
+    } else {
+      it.moves[key.slug()] = moves
+    }
   })
 }

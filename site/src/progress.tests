@@ -126,7 +126,7 @@ test "keys don't move the keeper behind a dialog, and do again once it's closed"
 test "a cleared room offers the first uncleared one of the next zone" {
   tab = open_room("dock-1")
   tab.store(:local, "gyroscope-scores", `{"bests": {"stockroom-1": {"moves": 30, "stars": 1}}}`)
-  for direction in room_for(RoomId { zone: :dock, number: 1 }).solution {
+  for direction in room_for(zones.RoomId { zone: :dock, number: 1 }).solution {
     tab.press(direction.name)
   }
 

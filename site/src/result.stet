@@ -1,5 +1,6 @@
 // The card that says how a clearance went.
 import icons { Icon }
+import ./dialogs
 import ./game
 import ./navigation
 import ./progress
@@ -15,11 +16,15 @@ pub view Result() {
     </header>
     <p id="verdict" role="status">{wording.verdict(game.room, moves)}</p>
     <p id="feats" class="muted">{wording.feats(game.attempt.tally)}</p>
-    <button class="primary" autofocus on.click={navigation.go_on()}>
-      "On to {game.id.next().title()}" <Icon name={icons.arrow_right}/>
-    </button>
-    if game.id.zone != :training and game.id.zone.harder() is some(zone) {
-      <button class="ghost" on.click={navigation.go_to(progress.scores.first_uncleared(zone))}>
+    if navigation.next_room is some(next) {
+      <button class="primary" autofocus on.click={navigation.go_on()}>
+        "On to {navigation.title_of(next)}" <Icon name={icons.arrow_right}/>
+      </button>
+    } else {
+      <button class="primary" autofocus on.click={dialogs.open(:picker)}>"See all the rooms"</button>
+    }
+    if game.key is :own(id) and id.zone != :training and id.zone.harder() is some(zone) {
+      <button class="ghost" on.click={navigation.go_to(:own(progress.scores.first_uncleared(zone)))}>
         "Something harder: {zone.title}"
       </button>
     }

@@ -1,5 +1,6 @@
 // The best clearance of each room.
 import json { Json }
+import ./links { RoomKey }
 import ./rooms { Stars }
 import ./zones { RoomId, Zone, parse_slug }
 
@@ -11,7 +12,7 @@ Best is Json
 pub data Scores { bests: Map<Text, Best> = Map() }
 Scores is Json
 
-pub fn Scores.best(self, id: RoomId) -> Best? { @bests.get(id.slug()) }
+pub fn Scores.best(self, key: RoomKey) -> Best? { @bests.get(key.slug()) }
 
 pub fn Scores.record(edit self, slug: Str, clearance: Best) {
   claim @bests.get(slug) is some(best) and best.moves <= clearance.moves
@@ -32,7 +33,7 @@ pub fn Scores.record(edit self, slug: Str, clearance: Best) {
 
 pub fn Scores.first_uncleared(self, zone: Zone) -> RoomId {
   for number in 1..=zone.room_count() {
-    if @best(RoomId { zone, number }) is none { return RoomId { zone, number } }
+    if @best(:own(RoomId { zone, number })) is none { return RoomId { zone, number } }
   }
 
   RoomId { zone, number: 1 }
@@ -47,4 +48,5 @@ pub fn Scores.stars_in(self, zone: Zone) -> Int {
   total
 }
 
+// A built room is in no zone, so its stars aren't counted.
 pub fn Scores.total_stars(self) -> Int { Zone.all.sum(zone => @stars_in(zone)) }

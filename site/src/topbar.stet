@@ -31,7 +31,7 @@ view RoomButtons() {
     <IconButton
       label="Go back a room"
       keys="P"
-      disabled={navigation.wanted.previous() is none}
+      disabled={navigation.previous_room is none}
       on.click={navigation.go_back()}
     >
       <Icon name={icons.chevron_left}/>
@@ -47,7 +47,7 @@ view RoomButtons() {
         <Icon name={icons.star}/><span id="total-stars">"{progress.scores.total_stars()}"</span>
       </span>
     </button>
-    <IconButton label="Skip to the next room" keys="N" on.click={navigation.go_on()}>
+    <IconButton label="Skip to the next room" keys="N" disabled={navigation.next_room is none} on.click={navigation.go_on()}>
       <Icon name={icons.chevron_right}/>
     </IconButton>
   </nav>

@@ -1,6 +1,7 @@
 // The sentences that the page says about a game.
 import ./attempts { Tally }
 import ./chains { Chain }
+import ./checks { Refusal }
 import ./rooms { Room }
 import ./search { Answer }
 
@@ -31,14 +32,16 @@ fn describe_rubs(chain: Chain) -> Text {
   }
 }
 
-pub fn verdict(room: Room, moves: Int) -> Text {
-  stars = room.stars(moves)
-  if stars == 3 { return "{moves} moves. It can't be done in fewer." }
+pub fn moves(count: Int) -> Text { "{count} {if count == 1 { "move" } else { "moves" }}" }
+
+pub fn verdict(room: Room, count: Int) -> Text {
+  stars = room.stars(count)
+  if stars == 3 { return "{moves(count)}. It can't be done in fewer." }
   if stars == 2 {
-    return "{moves} moves beats {room.target()}. Can you find the way in {room.solution.size}?"
+    return "{count} moves beats {room.target()}. Can you find the way in {room.solution.size}?"
   }
 
-  "{moves} moves. Do it in fewer than {room.target()} for a second star."
+  "{count} moves. Do it in fewer than {room.target()} for a second star."
 }
 
 pub fn feats(tally: Tally) -> Text {
@@ -54,4 +57,20 @@ pub fn advise(answer: Answer) -> Text {
     :impossible => "The room can't be cleared from here. Undo a few moves, or restart."
     :too_far => "There's no short way out from here. Undo a few moves, or restart."
   }
+}
+
+pub fn refuse(refusal: Refusal) -> Text {
+  match refusal {
+    :no_keeper => "There's no keeper."
+    :unmatched(crates, pads) => "The numbers of crates and pads differ: {crates.with_noun("crate", "crates")} and {pads.with_noun("pad", "pads")}."
+    :nothing_to_do => "There are no crates, or all are already on pads."
+    :impossible => "It can't be cleared."
+    :unbent(shortest) =>
+      "No shortest way uses a bent chain. It can be cleared in {moves(shortest)} without one."
+    :too_much => "There's too much to search, so there's no telling whether it would pass. Less open floor or fewer crates would help."
+  }
+}
+
+pub fn room_name(name: Str) -> Text {
+  if name.is_blank() { "Untitled room" } else { name }
 }
