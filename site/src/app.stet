@@ -1,5 +1,6 @@
 // The Gyroscope Warehouse, a crate puzzle in which spinning wheels bend every push.
 import site
+import widgets/dialog { ConfirmDialog }
 import widgets/tooltips { Tooltips }
 import ./board { Board }
 import ./commands
@@ -26,6 +27,7 @@ view Page() {
       :nowhere(fault) => <Trouble title={fault.title} reason={fault.advice}/>
     }
     <OpenDialog/>
+    <ConfirmDialog/>
     <Tooltips/>
   </div>
 }

@@ -37,23 +37,29 @@ fn place_named(room: Str?, name: Str?) -> Place? {
 }
 
 fn room_after(key: RoomKey) -> RoomKey? {
-  :own(id) = key else return none
+  :own(id) = key else return listed_beside(key, 1)
   RoomKey.own(id.next())
 }
 
 fn room_before(key: RoomKey) -> RoomKey? {
-  :own(id) = key else return none
+  :own(id) = key else return listed_beside(key, -1)
   RoomKey.own(try id.previous())
 }
 
-pub fn title_of(key: RoomKey) -> Text {
-  match key {
-    :own(id) => id.title()
-    :built(_) => wording.room_name(router.query("name") else "")
-  }
+fn listed_beside(key: RoomKey, offset: Int) -> RoomKey? {
+  place = try progress.my_rooms.find_where(((listed, _)) => listed == key)
+  progress.my_rooms.get(place + offset)?.0
 }
 
-fn link_to(key: RoomKey) -> Href { "?room={key.slug()}" }
+// A built room that isn't listed can only be the one in the address.
+fn name_of(key: RoomKey) -> Text { progress.listed_name(key) else router.query("name") else "" }
+
+pub fn title_of(key: RoomKey) -> Text { key.id()?.title() else wording.room_name(name_of(key)) }
+
+// The name goes first, so that a link that's cut short can't pass for a room with another name.
+fn link_to(key: RoomKey) -> Href {
+  if key is :own(_) { "?room={key.slug()}" } else { "?name={name_of(key)}&room={key.slug()}" }
+}
 
 pub fn go_to(key: RoomKey) {
   if key != @wanted_room { router.push(link_to(key)) }
@@ -65,6 +71,13 @@ pub fn go_on() {
 
 pub fn go_back() {
   if @previous_room is some(key) { go_to(key) }
+}
+
+// Leaves the room too, if it's the one that's open, since a reload there would list it again.
+pub fn remove(key: RoomKey) {
+  neighbor = room_after(key) else room_before(key)
+  progress.unlist_room(key)
+  if key == @wanted_room { router.replace(link_to(neighbor else progress.last_room())) }
 }
 
 // Anyone can alter a link, so a built room is checked each time that it's opened.
@@ -87,9 +100,31 @@ task open_wanted_place {
   key = @wanted_room else return
   if @named is none { router.replace(link_to(key)) }
   if key is :own(_) { progress.remember_room(key) }
-  if key == game.key { return }
-  match (await worker.run(() => make(key))) else make(key) {
-    :passed(room) => game.enter(key, room)
-    :refused(reason) => @refusal = reason
+  if key != game.key {
+    match (await worker.run(() => make(key))) else make(key) {
+      :passed(room) => game.enter(key, room)
+      :refused(reason) => {
+        @refusal = reason
+        return
+      }
+    }
   }
+
+  if key is :built(_) { adopt(key) }
+}
+
+// Lists a built room that has passed. A link that has just been opened gives it its latest name,
+// but an address that Back leads to may have an older one.
+fn adopt(key: RoomKey) {
+  given = if router.arrival == :loaded { router.query("name") } else { none }
+  progress.list_room(key, given else name_of(key))
+  progress.remember_room(key)
+}
+
+// Otherwise a reload would bring back a name that has been changed since.
+task keep_name_in_address {
+  run while @is_playing and game.key is :built(_)
+  restart on name_of(game.key), router.query("name")
+
+  if router.query("name") != name_of(game.key) { router.replace(link_to(game.key)) }
 }

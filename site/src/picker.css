@@ -1,4 +1,4 @@
-.picker { width: min(620px, 100vw - 20px); max-width: none; margin-top: min(6vh, 80px) }
+.picker { width: min(680px, 100vw - 20px); max-width: none; margin-top: min(6vh, 80px) }
 .shelf { display: grid; gap: 14px }
 p {
   display: flex;
@@ -28,8 +28,9 @@ strong { font: 700 1.4rem var(--font-heading) }
 footer { display: flex; flex-wrap: wrap; gap: 8px }
 footer :last-child { margin-left: auto }
 
+.picker :global([role="tablist"]) { flex-wrap: wrap; row-gap: 0 }
+
 @media (max-width: 520px) {
-  .picker :global([role="tablist"]) { flex-wrap: wrap; row-gap: 0 }
   .doors { grid-template-columns: repeat(4, minmax(0, 1fr)) }
   .door { padding: 5px 0 8px }
 }

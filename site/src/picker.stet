@@ -2,6 +2,8 @@
 import icons { Icon }
 import widgets/dialog { Dialog }
 import widgets/tabs
+import ./links { RoomKey }
+import ./my_rooms { MyRooms }
 import ./navigation
 import ./progress
 import ./result { StarRow }
@@ -9,8 +11,17 @@ import ./zones { RoomId, Zone }
 
 const rooms_per_page = 24
 
+type Section = zone(Zone) | mine
+
+const sections = Zone.all.map(zone => Section.zone(zone)) + [Section.mine]
+
 pub view Picker(on.close) {
-  var zone = navigation.wanted_room?.id()?.zone else Zone.training
+  var section = section_of(navigation.wanted_room else progress.last_room())
+
+  fn pick(key: RoomKey) {
+    navigation.go_to(key)
+    on.close()
+  }
 
   <Dialog class="picker" aria-label="Choose a room" on.close={on.close()}>
     <header>
@@ -22,24 +33,22 @@ pub view Picker(on.close) {
     <tabs.Tabs
       id="zones"
       aria-label="Zones"
-      items={Zone.all}
-      selected={@zone}
-      on.select={@zone = value}
+      items={sections}
+      selected={@section}
+      on.select={@section = value}
     >
-      view label(tab) { {tab.title} }
+      view label(tab) { if tab is :zone(zone) { {zone.title} } else { "My rooms" } }
     </tabs.Tabs>
     <tabs.Panel id="zones">
-      <Shelf
-        key={@zone}
-        zone={@zone}
-        on.pick={
-          navigation.go_to(:own(value))
-          on.close()
-        }
-      />
+      match @section {
+        :zone(zone) => <Shelf key={zone} zone={zone} on.pick={pick(:own(value))}/>
+        :mine => <MyRooms on.pick={pick(value)}/>
+      }
     </tabs.Panel>
   </Dialog>
 }
+
+fn section_of(key: RoomKey) -> Section { if key is :own(id) { :zone(id.zone) } else { :mine } }
 
 // A zone's rooms, a page at a time.
 view Shelf(zone: Zone, on.pick: RoomId) {

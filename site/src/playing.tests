@@ -1,5 +1,5 @@
 // What the page tests share.
-import test_tabs { BrowserTab, becomes_true, css, open_blank_tab, open_tab }
+import test_tabs { BrowserTab, becomes_true, css, open_blank_tab, open_tab, role }
 import ./grid { parse_moves }
 import ./helpers { drawing }
 import ./layouts { Layout }
@@ -44,6 +44,21 @@ pub fn open_room(slug: Str) -> BrowserTab {
 // The address of a built room. `name` has to be percent-encoded already.
 pub fn link_for(rows: Str, name: Str) -> Text {
   "/?name={name}&room={RoomKey.built(drawing(rows)).slug()}"
+}
+
+pub fn open_link(rows: Str, name: Str) -> BrowserTab {
+  tab = open_tab(link_for(rows, name))
+  wait_for_room(tab)
+  tab
+}
+
+// The names under "My rooms".
+pub fn my_rooms_in(tab: BrowserTab) -> List<Text> {
+  tab.click("Choose a room")
+  tab.click(role(:tab, "My rooms"))
+  names = tab.texts(css(".my-rooms strong"))
+  tab.click("Close")
+  names
 }
 
 pub fn wait_for_room(tab: BrowserTab) {

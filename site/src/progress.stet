@@ -1,6 +1,7 @@
 // What the browser remembers between visits.
 import json { Json }
 import storage
+import ./collections { Collection, Entry }
 import ./grid { Direction }
 import ./links { RoomKey, parse_key }
 import ./rooms { Stars }
@@ -14,14 +15,35 @@ Unfinished is Json
 live saved_scores = storage.slot("gyroscope-scores", Scores {})
 live saved_room = storage.slot("gyroscope-room", Text())
 live saved_moves = storage.slot("gyroscope-moves", Unfinished {})
+live saved_collection = storage.slot("gyroscope-my-rooms", Collection())
 
 pub live scores = @saved_scores.value
+
+// Each room's key and name, oldest first.
+pub live my_rooms = @saved_collection.value.entries.filter_map(entry => {
+  (try parse_key(entry.slug), copy entry.name)
+})
+
+pub fn listed_name(key: RoomKey) -> Text? { @my_rooms.first_where(((listed, _)) => listed == key)?.1 }
+
+pub fn list_room(key: RoomKey, name: Str) {
+  @saved_collection.change(it => it.keep(Entry { slug: key.slug(), name }))
+}
+
+// Its score and moves stay, in case its link is opened again.
+pub fn unlist_room(key: RoomKey) { @saved_collection.change(it => it.remove(key.slug())) }
 
 pub fn record(key: RoomKey, moves: Int, stars: Stars) {
   @saved_scores.change(it => it.record(key.slug(), Best { moves, stars }))
 }
 
-pub fn last_room() -> RoomKey { parse_key(@saved_room.value) else :own(zones.first_room) }
+pub fn last_room() -> RoomKey {
+  if parse_key(@saved_room.value) is some(key) and (key is :own(_) or listed_name(key) is not none) {
+    return key
+  }
+
+  :own(zones.first_room)
+}
 
 pub fn remember_room(key: RoomKey) { @saved_room.set(key.slug()) }
 

@@ -1,5 +1,6 @@
 .result {
   display: grid;
+  grid-template-columns: minmax(0, 1fr);
   gap: 8px;
   padding: 16px;
   border: 1px solid var(--good);
@@ -16,6 +17,7 @@
 h3 { margin: 0; color: var(--good); font: 700 1.6rem/1.1 var(--font-heading) }
 p { margin: 0 }
 button.primary { min-height: 44px; margin-top: 4px; font-weight: 700 }
+.onward { overflow: hidden; text-overflow: ellipsis }
 
 .stars { display: inline-flex; gap: 0.08em; color: #465069 }
 .stars span { display: flex }

@@ -18,7 +18,7 @@ pub view Result() {
     <p id="feats" class="muted">{wording.feats(game.attempt.tally)}</p>
     if navigation.next_room is some(next) {
       <button class="primary" autofocus on.click={navigation.go_on()}>
-        "On to {navigation.title_of(next)}" <Icon name={icons.arrow_right}/>
+        <span class="onward">"On to {navigation.title_of(next)}"</span> <Icon name={icons.arrow_right}/>
       </button>
     } else {
       <button class="primary" autofocus on.click={dialogs.open(:picker)}>"See all the rooms"</button>

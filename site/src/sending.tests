@@ -1,15 +1,9 @@
 // Built rooms, as someone who's sent one finds them.
-import test_tabs { BrowserTab, becomes_true, css, open_tab }
+import test_tabs { becomes_true, css }
 import ./helpers { ring_room, tied_room }
-import ./playing { is_drawn, link_for, play, text_of, wait_for_room }
+import ./playing { is_drawn, open_link, play, text_of, wait_for_room }
 
 with test_tabs
-
-fn open_link(rows: Str, name: Str) -> BrowserTab {
-  tab = open_tab(link_for(rows, name))
-  wait_for_room(tab)
-  tab
-}
 
 test "a built room earns stars and a best score, which don't count toward the total" {
   tab = open_link(ring_room, "Ring")

@@ -1,6 +1,6 @@
 import test_tabs { becomes_true, css, open_tab }
 import ./helpers { ring_room, unbent_room, vast_room }
-import ./playing { link_for, play, text_of, wait_for_room }
+import ./playing { link_for, my_rooms_in, play, text_of, wait_for_room }
 
 with test_tabs
 
@@ -29,6 +29,7 @@ test "an altered link is checked as a draft is" {
   tab = open_tab(link_for(rows, "Altered"))
   expect becomes_true(30s, () => text_of(tab, "h2") == "This link's room was refused")
   expect tab.has_text(css("[role=alert]"), reason) and tab.count(css(".board")) == 0
+  expect my_rooms_in(tab) == []
   play(tab, "R")
   tab.click("Go to your last room")
   expect text_of(tab, "h2") == "One good shove" and text_of(tab, "#moves") == "0"

@@ -1,0 +1,132 @@
+import test_tabs { BrowserTab, css, open_tab, role }
+import ./helpers { ring_room, tied_room }
+import ./playing { link_for, my_rooms_in, open_link, play, text_of, wait_for_room }
+
+with test_tabs
+
+const mirrored_room = "###### #..@.# #.l_.# #.l_.# #....# ######"
+
+// Opens three links in turn, and leaves the last one open.
+fn open_three() -> BrowserTab {
+  tab = open_link(ring_room, "Ring")
+  for (rows, name) in [(tied_room, "Tie"), (mirrored_room, "Mirror")] {
+    tab.visit(link_for(rows, name))
+    wait_for_room(tab)
+  }
+
+  tab
+}
+
+fn room_after_key(tab: BrowserTab, key: Str) -> Text {
+  tab.press(key)
+  wait_for_room(tab)
+  text_of(tab, "main h2")
+}
+
+test "next and previous follow the list, oldest first, and stop at its ends" {
+  tab = open_three()
+  expect my_rooms_in(tab) == ["Ring", "Tie", "Mirror"] and tab.is_disabled("Skip to the next room")
+  expect ["n", "p", "p", "p", "n"].map(key => room_after_key(tab, key))
+    == ["Mirror", "Tie", "Ring", "Ring", "Tie"]
+  expect tab.address() == link_for(tied_room, "Tie")
+}
+
+test "a cleared room leads on to the next in the list, or to the list" {
+  set_time_limit(120s)
+  tab = open_three()
+  play(tab, "DLD")
+  expect tab.is_visible("See all the rooms")
+  expect room_after_key(tab, "p") == "Tie"
+  play(tab, "DRD")
+  expect tab.is_visible("On to Mirror")
+}
+
+test "a link with another name renames the room, which keeps its place and its score" {
+  set_time_limit(120s)
+  first = open_link(ring_room, "Ring")
+  play(first, "R")
+  open_link(tied_room, "Tie").close()
+  second = open_link(ring_room, "Loop")
+  expect my_rooms_in(second) == ["Loop", "Tie"] and text_of(second, "#best") == "Best: 1 move"
+
+  // The tab that had the old name doesn't bring it back.
+  expect text_of(first, "h2") == "Loop"
+  first.reload()
+  wait_for_room(first)
+  expect my_rooms_in(first) == ["Loop", "Tie"]
+}
+
+test "going back to an address with an older name doesn't rename the room" {
+  tab = open_link(ring_room, "Ring")
+  tab.click("Choose a room")
+  tab.click(role(:tab, "Training"))
+  tab.click("Training 2, 0 stars")
+  open_link(ring_room, "Loop").close()
+  tab.back()
+  wait_for_room(tab)
+  expect text_of(tab, "h2") == "Loop" and tab.address() == link_for(ring_room, "Loop")
+}
+
+test "a drawing that differs by one square is another room" {
+  open_link(ring_room, "Ring").close()
+  expect my_rooms_in(open_link("##### #+r## #RR.# #####", "Ring")) == ["Ring", "Ring"]
+}
+
+test "a room is only removed after confirming" {
+  tab = open_three()
+  tab.click("Choose a room")
+  tab.click("Remove Ring")
+  tab.click("Cancel")
+  expect text_of(tab, ".my-rooms strong") == "Ring | Tie | Mirror"
+  tab.click("Remove Tie")
+  tab.click("Remove")
+  expect text_of(tab, ".my-rooms strong") == "Ring | Mirror"
+  tab.click("Play Ring")
+  wait_for_room(tab)
+  expect room_after_key(tab, "n") == "Mirror"
+}
+
+test "removing the open room leaves it, so that a reload doesn't bring it back" {
+  tab = open_three()
+  for (name, next) in [("Mirror", "Tie"), ("Ring", "Tie"), ("Tie", "One good shove")] {
+    tab.click("Choose a room")
+    tab.click("Remove {name}")
+    tab.click("Remove")
+    tab.reload()
+    wait_for_room(tab)
+    expect text_of(tab, "h2") == next and not my_rooms_in(tab).has(name)
+  }
+}
+
+test "a removed room's link brings it back with its score" {
+  set_time_limit(120s)
+  tab = open_link(ring_room, "Ring")
+  play(tab, "R")
+  tab.click("Choose a room")
+  expect text_of(tab, ".my-rooms small") == "Best: 1 move"
+    and tab.count(css(".my-rooms .earned")) == 3
+  tab.click("Remove Ring")
+  tab.click("Remove")
+  expect text_of(open_link(ring_room, "Ring"), "#best") == "Best: 1 move"
+}
+
+test "a new visit goes on in the built room that the last one ended in" {
+  open_link(ring_room, "Ring").close()
+  tab = open_tab("/")
+  wait_for_room(tab)
+  expect text_of(tab, "h2") == "Ring" and tab.address() == link_for(ring_room, "Ring")
+}
+
+test "two tabs that open links at once both add to the list" {
+  (first, second) = (open_tab(link_for(ring_room, "Ring")), open_tab(link_for(tied_room, "Tie")))
+  for tab in [first, second] { wait_for_room(tab) }
+  expect my_rooms_in(first).sorted() == ["Ring", "Tie"]
+}
+
+test "a link opens under its name though nothing can be saved" {
+  tab = open_tab("/")
+  tab.set_storage_full(true)
+  tab.visit(link_for(ring_room, "Ring"))
+  wait_for_room(tab)
+  expect text_of(tab, "h2") == "Ring"
+}
