@@ -21,6 +21,18 @@ main { display: grid; grid-template-columns: minmax(0, 1fr) 320px; gap: 28px }
 }
 
 .stage { --tallest: 100cqh; container-type: size; display: grid; place-items: center }
+
+/* A board or a draft is as large as will fit, and keeps its shape. */
+.stage > :global(svg) {
+  display: block;
+  width: min(100cqw, var(--tallest) * var(--aspect), 820px * var(--aspect));
+  border-radius: 16px;
+  touch-action: none;
+  user-select: none;
+  -webkit-tap-highlight-color: transparent;
+  box-shadow: 0 24px 60px #0009, 0 0 0 1px #ffffff14;
+}
+
 .loading { display: flex; align-items: center; gap: 10px; color: var(--prose); font-size: 1.1rem }
 
 aside { display: flex; flex-direction: column; gap: 16px }

@@ -2,14 +2,16 @@
 import site
 import widgets/dialog { ConfirmDialog }
 import widgets/tooltips { Tooltips }
+import ./bench { Brushes, DraftTools, Sizes }
 import ./board { Board }
 import ./commands
 import ./dialogs { OpenDialog }
+import ./easel { Easel }
 import ./game
 import ./help { Legend }
 import ./links { RoomKey }
 import ./navigation
-import ./panel { Briefing, Commentary, Scoreboard, Tools }
+import ./panel { Briefing, Commentary, Inventory, RoomTools, Scoreboard, Tools, WorkshopBriefing }
 import ./result { Result }
 import ./topbar { TopBar }
 import ./trouble { Trouble }
@@ -24,6 +26,7 @@ view Page() {
     match navigation.wanted {
       :room(_) if navigation.refusal is some(refusal) => <Trouble title="This link's room was refused" reason={wording.refuse(refusal)}/>
       :room(key) => <RoomScreen room={key}/>
+      :workshop => <WorkshopScreen/>
       :nowhere(fault) => <Trouble title={fault.title} reason={fault.advice}/>
     }
     <OpenDialog/>
@@ -50,7 +53,23 @@ view RoomScreen(room: RoomKey) {
         <Scoreboard/>
         <Tools/>
         if game.is_cleared and not game.is_watching { <Result/> } else { <Legend/> }
+        <RoomTools/>
       }
+    </aside>
+  </main>
+}
+
+view WorkshopScreen() {
+  <main>
+    <div class="floor">
+      <div class="stage"><Easel/></div>
+      <Inventory/>
+    </div>
+    <aside>
+      <WorkshopBriefing/>
+      <Brushes/>
+      <Sizes/>
+      <DraftTools/>
     </aside>
   </main>
 }

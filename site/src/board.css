@@ -1,20 +1,10 @@
-/* The board is as large as will fit its container, and keeps its shape. */
-.board {
-  display: block;
-  width: min(100cqw, var(--tallest) * var(--aspect), 820px * var(--aspect));
-  border-radius: 16px;
-  cursor: pointer;
-  touch-action: none;
-  user-select: none;
-  -webkit-tap-highlight-color: transparent;
-  box-shadow: 0 24px 60px #0009, 0 0 0 1px #ffffff14;
-}
+.board { cursor: pointer }
 
 .crate, .keeper { transition: transform 0.16s ease-out }
 .crate { transition-delay: calc(var(--order) * var(--ripple)) }
 
 /* When the room is cleared, a wave runs across its crates. */
-.board.cleared {
+svg.board.cleared {
   box-shadow: 0 0 70px #5fe3a133, 0 0 0 3px var(--good);
   transition: box-shadow 0.5s 0.4s;
 }

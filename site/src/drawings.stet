@@ -1,6 +1,6 @@
 // A room as a player draws it, which may not be playable yet, and its text.
-import ./grid { Cell }
-import ./sketches { Sketch, lay_out }
+import ./grid { Cell, Floor }
+import ./sketches { Sketch, lay_floor, lay_out }
 import ./squares { Square }
 
 pub const min_width = 4
@@ -59,6 +59,8 @@ pub fn Drawing.at(self, cell: Cell) -> Square {
 
   @squares[cell.y * @width + cell.x]
 }
+
+pub fn Drawing.floor(self) -> Floor { lay_floor(@width, @height, @squares) }
 
 // Returns none if there's no keeper.
 pub fn Drawing.sketch(self) -> Sketch? { lay_out(@width, @height, @squares) }

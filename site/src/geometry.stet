@@ -75,3 +75,13 @@ pub fn footprints(start: Cell, moves: [Direction]) -> List<Text> {
 
   placements
 }
+
+// The squares on a straight line from one square to another, with both of those.
+pub fn cells_along(from: Cell, to: Cell) -> List<Cell> {
+  (dx, dy) = (to.x - from.x, to.y - from.y)
+  steps = max(max(dx.abs(), dy.abs()), 1)
+  List.filled_by(steps + 1, i => Cell {
+    x: from.x + (2 * dx * i + steps).floor_div(2 * steps),
+    y: from.y + (2 * dy * i + steps).floor_div(2 * steps),
+  })
+}

@@ -9,11 +9,11 @@ import ./links { Fault, RoomKey }
 import ./progress
 import ./wording
 
-pub type Place = room(RoomKey) | nowhere(Fault)
+pub type Place = room(RoomKey) | workshop | nowhere(Fault)
 
 // An address that asks for nothing goes on from where the last visit ended.
 var resumed = progress.last_room()
-live named = place_named(router.query("room"), router.query("name"))
+live named = place_named(router.query("room"), router.query("name"), router.query("workshop"))
 pub live wanted = @named else Place.room(@resumed)
 pub live wanted_room: RoomKey? = if @wanted is :room(key) { key } else { none }
 
@@ -25,13 +25,15 @@ pub live is_playing = @wanted_room == game.key
 
 pub live title = match @wanted {
   :room(key) => title_of(key)
+  :workshop => "Workshop"
   :nowhere(fault) => fault.title
 }
 
 pub live next_room = @wanted_room.map(key => room_after(key)) else none
 pub live previous_room = @wanted_room.map(key => room_before(key)) else none
 
-fn place_named(room: Str?, name: Str?) -> Place? {
+fn place_named(room: Str?, name: Str?, workshop: Str?) -> Place? {
+  if workshop is not none { return Place.workshop }
   key = links.read(room, name) catch fault { return Place.nowhere(fault) }
   Place.room(try key)
 }
@@ -63,6 +65,10 @@ fn link_to(key: RoomKey) -> Href {
 
 pub fn go_to(key: RoomKey) {
   if key != @wanted_room { router.push(link_to(key)) }
+}
+
+pub fn open_workshop() {
+  if @wanted != :workshop { router.push("?workshop=draw") }
 }
 
 pub fn go_on() {

@@ -62,6 +62,9 @@ dd small { color: var(--faint); font-size: 1rem }
 .tools button { grid-column: span 2; min-height: 42px; padding-inline: 6px }
 .tools .help { grid-column: span 3 }
 
+.room-tools { display: flex; flex-wrap: wrap; gap: 6px }
+.room-tools button { flex: auto; padding-inline: 8px; border-color: var(--line) }
+
 @media (max-width: 640px) {
   .briefing { gap: 2px }
   h2 { font-size: 1.6rem }

@@ -1,6 +1,7 @@
 // The panel beside the board, with the room's name, its scores and the buttons.
 import icons { Icon }
 import ./coach
+import ./edits
 import ./game
 import ./lessons
 import ./links { RoomKey }
@@ -8,6 +9,7 @@ import ./navigation
 import ./progress
 import ./result { StarRow }
 import ./wording
+import ./workshop
 import ./zones
 
 pub view Briefing(room: RoomKey) {
@@ -36,6 +38,18 @@ pub view Briefing(room: RoomKey) {
       </p>
     }
   </section>
+}
+
+pub view WorkshopBriefing() {
+  <section class="briefing">
+    <p class="kicker">"Workshop"</p>
+    <h2>"Build a room"</h2>
+    <p class="advice">"Its shortest way has to use a bent chain, where a wheel hits another crate."</p>
+  </section>
+}
+
+pub view Inventory() {
+  <p class="commentary" role="status">{wording.inventory(workshop.draft)}</p>
 }
 
 pub view Scoreboard() {
@@ -110,4 +124,17 @@ pub view Tools() {
       }
     </button>
   </div>
+}
+
+pub view RoomTools() {
+  <div class="room-tools">
+    <button class="ghost" on.click={copy_to_workshop()}>
+      <Icon name={icons.pencil_ruler}/>"Copy to the workshop"
+    </button>
+  </div>
+}
+
+fn copy_to_workshop() {
+  workshop.change(edits.copy_of(game.room))
+  navigation.open_workshop()
 }

@@ -26,6 +26,15 @@ pub view Picker(on.close) {
   <Dialog class="picker" aria-label="Choose a room" on.close={on.close()}>
     <header>
       <h2>"Choose a room"</h2>
+      <button
+        class="to-workshop"
+        on.click={
+          navigation.open_workshop()
+          on.close()
+        }
+      >
+        <Icon name={icons.pencil_ruler}/>"Workshop"
+      </button>
       <button class="icon ghost" aria-label="Close" on.click={on.close()}>
         <Icon name={icons.x}/>
       </button>

@@ -1,4 +1,5 @@
 // What the page tests share.
+import json
 import test_tabs { BrowserTab, becomes_true, css, open_blank_tab, open_tab, role }
 import ./grid { parse_moves }
 import ./helpers { drawing }
@@ -59,6 +60,33 @@ pub fn my_rooms_in(tab: BrowserTab) -> List<Text> {
   names = tab.texts(css(".my-rooms strong"))
   tab.click("Close")
   names
+}
+
+// Opens the workshop with this as its last draft.
+pub fn open_draft(rows: Str) -> BrowserTab {
+  tab = open_tab("/?workshop=draw")
+  tab.store(:local, "gyroscope-draft", json.encode(drawing(rows).text()))
+  tab.reload()
+  tab
+}
+
+// Reads the draft back from its picture, with a space between its rows.
+pub fn draft_in(tab: BrowserTab) -> Text {
+  [width, height] = tab.texts(css(".stepper output")).map(it => it.to_int() else panic("no size"))
+    else panic("the workshop isn't open")
+  List.filled_by(height, y => List.filled_by(width, x => mark_in(tab, x, y)).join("")).join(" ")
+}
+
+fn mark_in(tab: BrowserTab, x: Int, y: Int) -> Text {
+  here = ".easel > [transform='translate({x * 100 + 50} {y * 100 + 50})']"
+  if tab.count(css("{here}.tile")) == 0 { return "#" }
+  on_pad = tab.count(css("{here}.pad"))
+  if tab.count(css("{here}.piece")) == 0 { return "._"[on_pad..=on_pad] }
+  for (art, marks) in [("vest", "@+"), ("timber", "oO"), ("clockwise", "rR"), ("counterclockwise", "lL")] {
+    if tab.count(css("{here} .{art}")) == 1 { return marks[on_pad..=on_pad] }
+  }
+
+  panic("that piece has no art")
 }
 
 pub fn wait_for_room(tab: BrowserTab) {

@@ -12,10 +12,12 @@ pub view Ground(floor: Floor) {
     width={floor.width * geometry.square}
     height={floor.height * geometry.square}
   />
-  for cell in floor.cells() if floor.is_wall(cell) key (cell.x, cell.y) {
-    <path class="mortar" transform="translate({center(cell).text()})" d="{courses}{joints}"/>
-  }
+  for cell in floor.cells() if floor.is_wall(cell) key (cell.x, cell.y) { <Bricks cell={cell}/> }
   for cell in floor.open_cells() key (cell.x, cell.y) { <Tile floor={floor} cell={cell}/> }
+}
+
+pub view Bricks(cell: Cell) {
+  <path class="mortar" transform="translate({center(cell).text()})" d="{courses}{joints}"/>
 }
 
 // A square of floor, with the edges of the walls around it. The wall above shows its face.

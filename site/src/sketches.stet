@@ -6,16 +6,24 @@ import ./squares { Square }
 
 pub data Sketch { floor: Floor, pads: List<Cell>, layout: Layout }
 
-// The squares are in reading order. Returns none if there's no keeper.
-pub fn lay_out(width: Size, height: Size, squares: [Square]) -> Sketch? {
+// The squares are in reading order.
+pub fn lay_floor(width: Size, height: Size, squares: [Square]) -> Floor {
   require squares.size == width * height
 
   var floor = Floor(width, height)
+  for i, cell in floor.cells() { floor.set_open(cell, squares[i] != :wall) }
+  floor
+}
+
+// Returns none if there's no keeper.
+pub fn lay_out(width: Size, height: Size, squares: [Square]) -> Sketch? {
+  require squares.size == width * height
+
+  floor = lay_floor(width, height, squares)
   cells = floor.cells()
   keeper = try squares.find_where(square => square.has_keeper())
   var layout = Layout(cells[keeper]), pads = List<Cell>()
   for i, square in squares {
-    floor.set_open(cells[i], square != :wall)
     if square.has_pad { pads.push(cells[i]) }
     if square.piece is some(:crate(spin)) { layout.add(Crate { at: cells[i], spin }) }
   }

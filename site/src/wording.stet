@@ -2,6 +2,7 @@
 import ./attempts { Tally }
 import ./chains { Chain }
 import ./checks { Refusal }
+import ./drawings { Drawing }
 import ./rooms { Room }
 import ./search { Answer }
 
@@ -57,6 +58,12 @@ pub fn advise(answer: Answer) -> Text {
     :impossible => "The room can't be cleared from here. Undo a few moves, or restart."
     :too_far => "There's no short way out from here. Undo a few moves, or restart."
   }
+}
+
+pub fn inventory(drawing: Drawing) -> Text {
+  crates = drawing.squares.count(it => it.piece is some(:crate(_))).with_noun("crate", "crates")
+  pads = drawing.squares.count(it => it.has_pad).with_noun("pad", "pads")
+  "{crates}, {pads} and {if drawing.squares.any(it => it.has_keeper()) { "a" } else { "no" }} keeper."
 }
 
 pub fn refuse(refusal: Refusal) -> Text {

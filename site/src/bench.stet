@@ -1,0 +1,79 @@
+// The workshop's controls, beside the draft.
+import icons { Icon }
+import ./drawings { Height, Width }
+import ./easel { Contents }
+import ./edits { Brush }
+import ./grid { Cell }
+import ./scenery { Bricks }
+import ./workshop
+
+pub view Brushes() {
+  <div class="brushes" role="group" aria-label="Brushes">
+    for brush in Brush.all {
+      <button
+        class="plain"
+        aria-label={brush.label}
+        aria-pressed={if brush == workshop.brush { "true" } else { "false" }}
+        data-tip={brush.label}
+        on.click={workshop.choose(brush)}
+      >
+        <svg viewBox="0 0 100 100" aria-hidden="true" class.wall={brush == :wall}>
+          if brush == :wall { <Bricks cell={Cell { x: 0, y: 0 }}/> }
+          <Contents cell={Cell { x: 0, y: 0 }} square={brush.square}/>
+        </svg>
+        <span>{brush.caption}</span>
+      </button>
+    }
+  </div>
+}
+
+pub view Sizes() {
+  (width, height) = (workshop.draft.width, workshop.draft.height)
+
+  <div class="sizes">
+    <Stepper
+      label="Width"
+      size={width}
+      less="Narrower"
+      more="Wider"
+      can_shrink={width > drawings.min_width}
+      can_grow={width < drawings.max_width}
+      on.resize={if Width.of(value) is some(wanted) { workshop.resize(wanted, height) }}
+    />
+    <Stepper
+      label="Height"
+      size={height}
+      less="Shorter"
+      more="Taller"
+      can_shrink={height > drawings.min_height}
+      can_grow={height < drawings.max_height}
+      on.resize={if Height.of(value) is some(wanted) { workshop.resize(width, wanted) }}
+    />
+  </div>
+}
+
+view Stepper(label: Str, size: Int, less: Str, more: Str, can_shrink: Bool, can_grow: Bool, on.resize: Int) {
+  <div class="stepper" role="group" aria-label={label}>
+    <button class="icon ghost" aria-label={less} data-tip={less} disabled={not can_shrink} on.click={on.resize(size - 1)}>
+      <Icon name={icons.minus}/>
+    </button>
+    <p><small>{label}</small> <output>"{size}"</output></p>
+    <button class="icon ghost" aria-label={more} data-tip={more} disabled={not can_grow} on.click={on.resize(size + 1)}>
+      <Icon name={icons.plus}/>
+    </button>
+  </div>
+}
+
+pub view DraftTools() {
+  <div class="draft-tools">
+    <button disabled={not workshop.can_undo} data-tip="Undo" data-tip-keys="Z" on.click={workshop.undo()}>
+      <Icon name={icons.undo_2}/>"Undo"
+    </button>
+    <button disabled={not workshop.can_redo} data-tip="Redo" data-tip-keys="Y" on.click={workshop.redo()}>
+      <Icon name={icons.redo_2}/>"Redo"
+    </button>
+    <button data-tip="Start a new draft" on.click={workshop.change(edits.blank())}>
+      <Icon name={icons.file_plus}/>"New"
+    </button>
+  </div>
+}

@@ -1,0 +1,51 @@
+// Draws the draft, and paints on it by mouse or finger.
+import ./geometry { cell_under, center }
+import ./grid { Cell }
+import ./pieces { CrateArt, KeeperArt }
+import ./scenery { Ground, Pad }
+import ./squares { Square }
+import ./workshop
+
+pub view Easel() {
+  floor = workshop.draft.floor()
+  frame = geometry.frame(floor)
+  cursor = workshop.cursor
+
+  <svg
+    id="easel"
+    class="easel"
+    viewBox="{frame.left} {frame.top} {frame.width} {frame.height}"
+    style.--aspect={F64(frame.width) / F64(frame.height)}
+    role="application"
+    aria-label="The draft"
+    tabindex="0"
+    on.mount={workshop.end_stroke()}
+    on.pointerdown={if event.button == 0 { workshop.begin_stroke(event.id, cell_of(event)) }}
+    on.pointermove={workshop.point(event.id, cell_of(event))}
+    on.pointerup={workshop.end_stroke()}
+    on.pointercancel={workshop.end_stroke()}
+  >
+    <Ground floor={floor}/>
+    for cell in floor.open_cells() key (cell.x, cell.y) {
+      <Contents cell={cell} square={workshop.draft.at(cell)}/>
+    }
+    <rect class="cursor" x={cursor.x * 100} y={cursor.y * 100} width="100" height="100" rx="12"/>
+  </svg>
+}
+
+fn cell_of(event: PointerEvent) -> Cell {
+  cell_under(workshop.draft.floor(), event.x / event.width, event.y / event.height)
+}
+
+// Whatever is on a square of floor.
+pub view Contents(cell: Cell, square: Square) {
+  if square.has_pad { <Pad cell={cell} is_filled={square.piece is some(:crate(_))}/> }
+  if square.piece is some(piece) {
+    <g class="piece" transform="translate({center(cell).text()})">
+      match piece {
+        :keeper => <KeeperArt facing={:right}/>
+        :crate(spin) => <CrateArt spin={spin}/>
+      }
+    </g>
+  }
+}
