@@ -2,7 +2,7 @@
 import site
 import widgets/dialog { ConfirmDialog }
 import widgets/tooltips { Tooltips }
-import ./bench { Brushes, DraftTools, Sizes }
+import ./bench { Brushes, DraftTools, KeyAdvice, Sizes }
 import ./board { Board }
 import ./commands
 import ./dialogs { OpenDialog }
@@ -70,6 +70,7 @@ view WorkshopScreen() {
       <Brushes/>
       <Sizes/>
       <DraftTools/>
+      <KeyAdvice/>
     </aside>
   </main>
 }

@@ -36,6 +36,9 @@ output { font: 700 1.35rem/1.1 var(--font-heading) }
 .draft-tools { display: grid; grid-auto-columns: minmax(0, 1fr); grid-auto-flow: column; gap: 6px }
 .draft-tools button { flex-direction: column; gap: 2px; min-height: 54px; padding-inline: 4px; font-size: 0.78rem }
 
+.keys { margin: 0 }
+@media (hover: none) { .keys { display: none } }
+
 @media (max-width: 640px), (max-width: 900px) and (orientation: portrait) {
   .brushes { grid-template-columns: repeat(7, minmax(0, 1fr)); gap: 4px }
   .brushes button { font-size: 0.68rem }

@@ -1,5 +1,6 @@
 // The workshop's controls, beside the draft.
 import icons { Icon }
+import widgets/shortcuts { KeyCaps }
 import ./drawings { Height, Width }
 import ./easel { Contents }
 import ./edits { Brush }
@@ -15,6 +16,7 @@ pub view Brushes() {
         aria-label={brush.label}
         aria-pressed={if brush == workshop.brush { "true" } else { "false" }}
         data-tip={brush.label}
+        data-tip-keys="{brush.digit()}"
         on.click={workshop.choose(brush)}
       >
         <svg viewBox="0 0 100 100" aria-hidden="true" class.wall={brush == :wall}>
@@ -25,6 +27,13 @@ pub view Brushes() {
       </button>
     }
   </div>
+}
+
+pub view KeyAdvice() {
+  <p class="muted keys">
+    "Click or drag to paint. Or choose with " <KeyCaps keys="1"/> " to " <KeyCaps keys="7"/>
+    ", aim with the arrows, and press " <KeyCaps keys="space"/> "."
+  </p>
 }
 
 pub view Sizes() {

@@ -1,11 +1,14 @@
 // The keyboard's commands.
-import widgets/shortcuts { Command }
+import widgets/shortcuts { Command, Keys }
 import ./coach
 import ./dialogs
+import ./easel
+import ./edits { Brush }
 import ./game
 import ./grid { Direction }
 import ./navigation
 import ./sounds
+import ./workshop
 
 pub type Order =
   | step(Direction)
@@ -17,6 +20,7 @@ pub type Order =
   | mute
   | next_room
   | previous_room
+  | choose(Brush)
   | open(dialogs.Kind)
 
 // The commands that the help sheet lists.
@@ -46,23 +50,49 @@ const unlisted: List<Command<Order>> = [
   Command { id: :open(:help), label: "How to play", keys: "?" },
 ]
 
+const brushes = Brush.all.map(brush => Command {
+  id: Order.choose(brush),
+  label: brush.label,
+  keys: Keys.of("{brush.digit()}") else panic("a digit is a key"),
+})
+
 var listener = shortcuts.Listener()
 
 pub fn press(event: KeyEvent) {
-  order = @listener.press(event, listed + unlisted) else return
+  is_drawing = navigation.wanted == :workshop
+  order =
+    @listener.press(event, listed + unlisted + (if is_drawing { brushes } else { [] })) else return
   match order {
     :next_room => navigation.go_on()
     :previous_room => navigation.go_back()
     :open(dialog) => dialogs.open(dialog)
     :mute => sounds.toggle()
+    _ if is_drawing => obey_in_workshop(order)
 
     // A room that has been left is out of sight, so it mustn't be played.
-    _ if not navigation.is_playing => return
+    _ if navigation.is_playing => obey_in_room(order)
+    else => return
+  }
+}
+
+fn obey_in_workshop(order: Order) {
+  match order {
+    :step(direction) => easel.aim(direction)
+    :choose(brush) => easel.take_up(brush)
+    :undo => workshop.undo()
+    :redo => workshop.redo()
+    else => return
+  }
+}
+
+fn obey_in_room(order: Order) {
+  match order {
     :step(direction) => game.step(direction)
     :undo => game.undo()
     :redo => game.redo()
     :restart => game.restart()
     :hint => coach.ask()
     :watch => game.toggle_demo()
+    else => return
   }
 }

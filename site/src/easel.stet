@@ -1,6 +1,7 @@
-// Draws the draft, and paints on it by mouse or finger.
+// Draws the draft, and paints on it by mouse, finger or keyboard.
+import ./edits { Brush }
 import ./geometry { cell_under, center }
-import ./grid { Cell }
+import ./grid { Cell, Direction }
 import ./pieces { CrateArt, KeeperArt }
 import ./scenery { Ground, Pad }
 import ./squares { Square }
@@ -18,12 +19,15 @@ pub view Easel() {
     style.--aspect={F64(frame.width) / F64(frame.height)}
     role="application"
     aria-label="The draft"
+    aria-describedby="cursor-place"
     tabindex="0"
     on.mount={workshop.end_stroke()}
     on.pointerdown={if event.button == 0 { workshop.begin_stroke(event.id, cell_of(event)) }}
     on.pointermove={workshop.point(event.id, cell_of(event))}
     on.pointerup={workshop.end_stroke()}
     on.pointercancel={workshop.end_stroke()}
+    on.keydown.space.prevent={workshop.paint_at_cursor()}
+    on.keydown.enter.prevent={workshop.paint_at_cursor()}
   >
     <Ground floor={floor}/>
     for cell in floor.open_cells() key (cell.x, cell.y) {
@@ -31,6 +35,20 @@ pub view Easel() {
     }
     <rect class="cursor" x={cursor.x * 100} y={cursor.y * 100} width="100" height="100" rx="12"/>
   </svg>
+  <p id="cursor-place" class="sr-only" aria-live="polite">
+    "Column {cursor.x}, row {cursor.y}: {workshop.draft.at(cursor).name.replace("_", " ")}"
+  </p>
+}
+
+// The focus goes to the draft too, since Space would otherwise press whichever button had it.
+pub fn aim(direction: Direction) {
+  workshop.move_cursor(direction)
+  Window.focus("easel")
+}
+
+pub fn take_up(brush: Brush) {
+  workshop.choose(brush)
+  Window.focus("easel")
 }
 
 fn cell_of(event: PointerEvent) -> Cell {

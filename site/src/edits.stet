@@ -15,6 +15,9 @@ pub table Brush | label: Str | caption: Str | square: Square {
   counterclockwise | "Counterclockwise wheel, which turns left" | "Left" | Square.counterclockwise
 }
 
+// The digit that chooses it.
+pub fn Brush.digit(self) -> Int { Int(self) + 1 }
+
 // A pad and a piece share a square, and anything else replaces what was there.
 fn Brush.over(self, was: Square) -> Square {
   match self {

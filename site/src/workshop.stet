@@ -4,7 +4,7 @@ import extra/undo { History }
 import ./drawings { Drawing, Height, Width, is_inside }
 import ./edits { Brush, painted }
 import ./geometry { cells_along }
-import ./grid { Cell }
+import ./grid { Cell, Direction }
 
 // A drag that's under way. `before` is the draft as it found it.
 data Stroke { pointer: Int, before: Drawing, last: Cell }
@@ -63,6 +63,10 @@ pub fn choose(chosen: Brush) {
   end_stroke()
   @brush = chosen
 }
+
+pub fn move_cursor(direction: Direction) { @aim = nearest_inside(@cursor.next(direction)) }
+
+pub fn paint_at_cursor() { change(painted(@draft, @cursor, @brush)) }
 
 pub fn begin_stroke(pointer: Int, cell: Cell) {
   end_stroke()

@@ -139,3 +139,39 @@ test "a saved draft that can't be read gives way to a blank one" {
   tab.reload()
   expect text_of(tab, ".stepper output") == "8 | 7"
 }
+
+test "a room can be drawn by keyboard alone" {
+  set_time_limit(120s)
+  tab = open_draft("##### #...# #...# #####")
+  tab.focus("New")
+
+  // The cursor stops at the wall, so the first two and the last arrow don't move it.
+  for key in "left up 3 space 4 space right 6 enter down space 3 space left space 6 space down".words() {
+    tab.press(key)
+  }
+
+  expect draft_in(tab) == ring_room
+  expect text_of(tab, "#cursor-place") == "Column 1, row 2: clockwise on pad"
+  tab.press("z")
+  expect draft_in(tab) == "##### #+r.# #_R.# #####"
+  tab.press("y")
+  expect draft_in(tab) == ring_room
+}
+
+test "the cursor stays inside a draft that shrinks" {
+  tab = open_draft("##### #...# #...# #####")
+  play(tab, "RRD")
+  for button in ["Narrower", "Shorter"] { tab.click(button) }
+  for key in ["3", "space"] { tab.press(key) }
+  expect draft_in(tab) == "#### #._# ####"
+}
+
+test "keys in the workshop don't reach the room that was left" {
+  set_time_limit(120s)
+  tab = open_tab("/")
+  play(tab, "U")
+  tab.click("Copy to the workshop")
+  for key in ["up", "r", "z", "z", "v", "h", "n", "p"] { tab.press(key) }
+  tab.back()
+  expect text_of(tab, "#moves") == "1" and tab.is_visible("Solution")
+}
