@@ -1,6 +1,7 @@
 // The Gyroscope Warehouse, a crate puzzle in which spinning wheels bend every push.
 import site
 import widgets/dialog { ConfirmDialog }
+import widgets/toasts { ToastList }
 import widgets/tooltips { Tooltips }
 import ./bench { Brushes, DraftTools, KeyAdvice, Sizes }
 import ./board { Board }
@@ -31,6 +32,7 @@ view Page() {
     }
     <OpenDialog/>
     <ConfirmDialog/>
+    <ToastList/>
     <Tooltips/>
   </div>
 }

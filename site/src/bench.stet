@@ -1,6 +1,7 @@
 // The workshop's controls, beside the draft.
 import icons { Icon }
 import widgets/shortcuts { KeyCaps }
+import ./dialogs
 import ./drawings { Height, Width }
 import ./easel { Contents }
 import ./edits { Brush }
@@ -80,6 +81,9 @@ pub view DraftTools() {
     </button>
     <button disabled={not workshop.can_redo} data-tip="Redo" data-tip-keys="Y" on.click={workshop.redo()}>
       <Icon name={icons.redo_2}/>"Redo"
+    </button>
+    <button data-tip="Copy or paste the draft as text" on.click={dialogs.open(:transcript)}>
+      <Icon name={icons.clipboard}/>"Text"
     </button>
     <button data-tip="Start a new draft" on.click={workshop.change(edits.blank())}>
       <Icon name={icons.file_plus}/>"New"

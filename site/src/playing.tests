@@ -70,6 +70,13 @@ pub fn open_draft(rows: Str) -> BrowserTab {
   tab
 }
 
+// Pastes these rows, which are separated by spaces, over the draft's text.
+pub fn paste_draft(tab: BrowserTab, rows: Str) {
+  tab.click("Text")
+  tab.type(css("textarea"), rows.replace(" ", "\n"))
+  tab.click("Use this text")
+}
+
 // Reads the draft back from its picture, with a space between its rows.
 pub fn draft_in(tab: BrowserTab) -> Text {
   [width, height] = tab.texts(css(".stepper output")).map(it => it.to_int() else panic("no size"))

@@ -2,7 +2,7 @@
 import ./attempts { Tally }
 import ./chains { Chain }
 import ./checks { Refusal }
-import ./drawings { Drawing }
+import ./drawings { Drawing, Flaw, max_height, max_width, min_height, min_width }
 import ./rooms { Room }
 import ./search { Answer }
 
@@ -64,6 +64,19 @@ pub fn inventory(drawing: Drawing) -> Text {
   crates = drawing.squares.count(it => it.piece is some(:crate(_))).with_noun("crate", "crates")
   pads = drawing.squares.count(it => it.has_pad).with_noun("pad", "pads")
   "{crates}, {pads} and {if drawing.squares.any(it => it.has_keeper()) { "a" } else { "no" }} keeper."
+}
+
+pub fn reject(flaw: Flaw) -> Text {
+  match flaw {
+    :empty => "There's no text."
+    :unknown_mark(' ', row) => "Row {row} has a space in it. Put each row on a line of its own."
+    :unknown_mark(mark, row) => "Row {row} has “{mark}”, which isn't in the key."
+    :uneven(row) => "Row {row} isn't the same length as the first."
+    :too_wide_or_narrow(width) => "A draft is {min_width} to {max_width} squares wide, and this is {width}."
+    :too_high_or_low(height) => "A draft is {min_height} to {max_height} squares high, and this is {height}."
+    :gap_in_wall => "There's a gap in the outer wall."
+    :several_keepers => "There's more than one keeper."
+  }
 }
 
 pub fn refuse(refusal: Refusal) -> Text {

@@ -1,0 +1,12 @@
+// Puts text on the clipboard, and says how that went.
+import widgets/toasts
+
+pub action copy_text(text: Text) {
+  skip if running
+
+  if await Clipboard.write(text) {
+    toasts.show("Copied", kind: :success)
+  } else {
+    toasts.show("This browser wouldn't copy it. Select it and copy it by hand.", kind: :error)
+  }
+}
