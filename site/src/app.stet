@@ -3,17 +3,16 @@ import site
 import widgets/dialog { ConfirmDialog }
 import widgets/toasts { ToastList }
 import widgets/tooltips { Tooltips }
-import ./bench { Brushes, DraftTools, KeyAdvice, Sizes }
+import ./bench { Brushes, DraftTools, KeyAdvice, Sizes, Tests }
 import ./board { Board }
 import ./commands
 import ./dialogs { OpenDialog }
 import ./easel { Easel }
 import ./game
 import ./help { Legend }
-import ./links { RoomKey }
 import ./navigation
-import ./panel { Briefing, Commentary, Inventory, RoomTools, Scoreboard, Tools, WorkshopBriefing }
-import ./result { Result }
+import ./panel { Briefing, Commentary, Inventory, RoomTools, Scoreboard, Tools, TrialBriefing, WorkshopBriefing }
+import ./result { Result, TrialResult }
 import ./topbar { TopBar }
 import ./trouble { Trouble }
 import ./wording
@@ -26,8 +25,9 @@ view Page() {
     <TopBar/>
     match navigation.wanted {
       :room(_) if navigation.refusal is some(refusal) => <Trouble title="This link's room was refused" reason={wording.refuse(refusal)}/>
-      :room(key) => <RoomScreen room={key}/>
+      :room(key) => <PlayScreen><Briefing room={key}/></PlayScreen>
       :workshop => <WorkshopScreen/>
+      :trial => <PlayScreen><TrialBriefing/></PlayScreen>
       :nowhere(fault) => <Trouble title={fault.title} reason={fault.advice}/>
     }
     <OpenDialog/>
@@ -37,12 +37,13 @@ view Page() {
   </div>
 }
 
-view RoomScreen(room: RoomKey) {
+// `children` is the briefing.
+view PlayScreen(children: view()) {
   <main aria-busy={not navigation.is_playing}>
     <div class="floor">
       <div class="stage">
         if navigation.is_playing {
-          <Board key={game.key} room={game.room} layout={game.shown.layout}/>
+          <Board key={game.key} pads={game.sketch.pads} attempt={game.shown}/>
         } else {
           <p class="loading"><span class="spinner"></span> "Stacking crates…"</p>
         }
@@ -50,12 +51,16 @@ view RoomScreen(room: RoomKey) {
       if navigation.is_playing { <Commentary/> }
     </div>
     <aside>
-      <Briefing room={room}/>
+      children()
       if navigation.is_playing {
         <Scoreboard/>
         <Tools/>
-        if game.is_cleared and not game.is_watching { <Result/> } else { <Legend/> }
-        <RoomTools/>
+        match game.room {
+          _ if not game.is_cleared or game.is_watching => <Legend/>
+          some(room) => <Result room={room}/>
+          none => <TrialResult/>
+        }
+        if game.room is some(room) { <RoomTools room={room}/> }
       }
     </aside>
   </main>
@@ -72,6 +77,7 @@ view WorkshopScreen() {
       <Brushes/>
       <Sizes/>
       <DraftTools/>
+      <Tests/>
       <KeyAdvice/>
     </aside>
   </main>

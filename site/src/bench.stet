@@ -6,6 +6,7 @@ import ./drawings { Height, Width }
 import ./easel { Contents }
 import ./edits { Brush }
 import ./grid { Cell }
+import ./navigation
 import ./scenery { Bricks }
 import ./workshop
 
@@ -87,6 +88,19 @@ pub view DraftTools() {
     </button>
     <button data-tip="Start a new draft" on.click={workshop.change(edits.blank())}>
       <Icon name={icons.file_plus}/>"New"
+    </button>
+  </div>
+}
+
+pub view Tests() {
+  <div class="tests">
+    <button
+      disabled={not workshop.can_try}
+      data-tip="Play the draft"
+      data-tip-keys="T"
+      on.click={navigation.begin_trial()}
+    >
+      <Icon name={icons.play}/>"Try"
     </button>
   </div>
 }

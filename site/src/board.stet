@@ -1,21 +1,21 @@
 // Draws a room, with everything in it.
-import ./attempts { is_clear }
+import ./attempts { Attempt }
 import ./chains { Chain }
 import ./coach
 import ./crates { Crate }
 import ./game
 import ./geometry { center }
-import ./layouts { Layout }
+import ./grid { Cell }
 import ./pieces { CrateArt, KeeperArt }
 import ./pointing
-import ./rooms { Room }
 import ./scenery { Ground, Pad }
 import ./trails { Flash, Forecast, Signposts }
 
-pub view Board(room: Room, layout: Layout) {
-  frame = geometry.frame(room.floor)
+pub view Board(pads: [Cell], attempt: Attempt) {
+  (floor, layout) = (attempt.floor, attempt.layout)
+  frame = geometry.frame(floor)
   keeper = center(layout.keeper)
-  is_done = is_clear(layout, room.pads)
+  is_done = attempt.has_cleared(pads)
 
   <svg
     class="board"
@@ -30,8 +30,8 @@ pub view Board(room: Room, layout: Layout) {
     on.pointerup={pointing.lift(event)}
     on.pointercancel={pointing.cancel(event)}
   >
-    <Ground floor={room.floor}/>
-    for i, pad in room.pads key i { <Pad cell={pad} is_filled={layout.has_crate(pad)}/> }
+    <Ground floor={floor}/>
+    for i, pad in pads key i { <Pad cell={pad} is_filled={layout.has_crate(pad)}/> }
     for i, crate in layout.crates key i { <PlacedCrate crate={crate} order={place_in_chain(i)}/> }
     if game.shove is some(shove) {
       <Flash key={shove.serial} chain={shove.chain}/>
@@ -39,7 +39,7 @@ pub view Board(room: Room, layout: Layout) {
     <g class="keeper" style.transform="translate({keeper.x}px, {keeper.y}px)">
       <KeeperArt facing={game.facing}/>
     </g>
-    if not is_done { <Forecasts pushes={layout.pushes_in_reach(room.floor)}/> }
+    if not is_done { <Forecasts pushes={layout.pushes_in_reach(floor)}/> }
     if coach.advice is some(:solved(moves)) { <Signposts start={layout.keeper} moves={moves}/> }
   </svg>
 }

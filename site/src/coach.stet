@@ -24,17 +24,18 @@ fn current_advice() -> Answer? {
     return if given.layout == game.attempt.layout { given.answer } else { none }
   }
 
-  moves = through_first_push(game.room.floor, given.layout, way)
-  done = try layouts_along(game.room.floor, given.layout, moves).find(game.attempt.layout)
+  moves = through_first_push(game.sketch.floor, given.layout, way)
+  done = try layouts_along(game.sketch.floor, given.layout, moves).find(game.attempt.layout)
   Answer.solved(moves[done..])
 }
 
 pub action ask() {
   restart if running
 
+  (some(key), some(room)) = (game.key, game.room) else return
   game.stand_still()
   if game.is_cleared { return }
-  (key, room, layout) = (game.key, game.room, game.attempt.layout)
+  layout = game.attempt.layout
   found = await worker.run(() => find_way(room, layout, patience))
   @hint = Hint { key, layout, answer: found else find_way(room, layout, patience) }
 }

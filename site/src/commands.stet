@@ -21,6 +21,7 @@ pub type Order =
   | next_room
   | previous_room
   | choose(Brush)
+  | trial
   | open(dialogs.Kind)
 
 // The commands that the help sheet lists.
@@ -50,6 +51,11 @@ const unlisted: List<Command<Order>> = [
   Command { id: :open(:help), label: "How to play", keys: "?" },
 ]
 
+// The workshop's own commands.
+pub const for_drafts: List<Command<Order>> = [
+  Command { id: :trial, label: "Try the draft, or go back", keys: "t" },
+]
+
 const brushes = Brush.all.map(brush => Command {
   id: Order.choose(brush),
   label: brush.label,
@@ -59,15 +65,14 @@ const brushes = Brush.all.map(brush => Command {
 var listener = shortcuts.Listener()
 
 pub fn press(event: KeyEvent) {
-  is_drawing = navigation.wanted == :workshop
-  order =
-    @listener.press(event, listed + unlisted + (if is_drawing { brushes } else { [] })) else return
+  extras = if navigation.wanted is :workshop | :trial { for_drafts + brushes } else { [] }
+  order = @listener.press(event, listed + unlisted + extras) else return
   match order {
     :next_room => navigation.go_on()
     :previous_room => navigation.go_back()
     :open(dialog) => dialogs.open(dialog)
     :mute => sounds.toggle()
-    _ if is_drawing => obey_in_workshop(order)
+    _ if navigation.wanted == :workshop => obey_in_workshop(order)
 
     // A room that has been left is out of sight, so it mustn't be played.
     _ if navigation.is_playing => obey_in_room(order)
@@ -79,6 +84,7 @@ fn obey_in_workshop(order: Order) {
   match order {
     :step(direction) => easel.aim(direction)
     :choose(brush) => easel.take_up(brush)
+    :trial => navigation.begin_trial()
     :undo => workshop.undo()
     :redo => workshop.redo()
     else => return
@@ -91,6 +97,7 @@ fn obey_in_room(order: Order) {
     :undo => game.undo()
     :redo => game.redo()
     :restart => game.restart()
+    :trial => navigation.end_trial()
     :hint => coach.ask()
     :watch => game.toggle_demo()
     else => return

@@ -1,17 +1,21 @@
-// The state of the room that's being played.
+// The state of the room that's being played, or the draft that's being tried.
 import extra/undo { History }
-import ./attempts { Attempt, is_clear, replay }
+import ./attempts { Attempt, replay }
 import ./catalog
 import ./chains { Chain }
 import ./grid { Direction }
 import ./links { RoomKey }
 import ./progress
 import ./rooms { Room }
+import ./sketches { Sketch }
 import ./sounds
 import ./zones
 
 // A push that was tried, for its animation. Each has a new `serial`.
 pub data Shove { serial: Int, chain: Chain }
+
+// A trial has no score, hint or solution, and its moves aren't remembered.
+type Setting = room(RoomKey, Room) | trial(Sketch)
 
 const undo_limit = 10000
 
@@ -22,37 +26,57 @@ const stride_time = 90ms
 const demo_step_time = 280ms
 const demo_pause = 900ms
 
-pub var key = RoomKey.own(zones.first_room)
-pub var room = catalog.room_for(zones.first_room)
-pub var attempt = replay(@room.floor, @room.start, progress.moves_in(@key))
+var setting = Setting.room(:own(zones.first_room), catalog.room_for(zones.first_room))
+
+// These two are none in a trial.
+pub live key: RoomKey? = if @setting is :room(its_key, _) { its_key } else { none }
+pub live room: Room? = if @setting is :room(_, its_room) { its_room } else { none }
+
+// The floor, the pads and the start.
+pub live sketch = match @setting {
+  :room(_, it) => Sketch { floor: it.floor, pads: it.pads, layout: it.start }
+  :trial(it) => it
+}
+
+pub var attempt = resume()
 pub var facing = Direction.right
 pub var shove: Shove? = none
 var shove_count = 0
-var history = history_of(@room, @attempt.moves)
+var history = history_of(@attempt.moves)
 
 // The recorded solution, as far as it has been shown. The player's own attempt waits meanwhile.
 var demo: Attempt? = none
 
 pub live shown = @demo else @attempt
 pub live is_watching = @demo is not none
-pub live is_cleared = is_clear(@attempt.layout, @room.pads)
+pub live is_cleared = @attempt.has_cleared(@sketch.pads)
 pub live can_undo = @history.can_undo()
 pub live can_redo = @history.can_redo()
 pub live can_restart = not @attempt.moves.is_empty()
 
-// Goes on from wherever the player left this room.
-pub fn enter(new_key: RoomKey, new_room: Room) {
+pub fn enter(new_key: RoomKey, new_room: Room) { begin(:room(new_key, new_room)) }
+
+pub fn try_out(draft: Sketch) { begin(:trial(draft)) }
+
+fn begin(new_setting: Setting) {
   stand_still()
-  @key = new_key
-  @room = new_room
-  @attempt = replay(new_room.floor, new_room.start, progress.moves_in(new_key))
-  @history = history_of(new_room, @attempt.moves)
+  @setting = new_setting
+  @attempt = resume()
+  @history = history_of(@attempt.moves)
+}
+
+fn fresh_attempt() -> Attempt { Attempt(@sketch.floor, @sketch.layout) }
+
+// Goes on from wherever the player left this room.
+fn resume() -> Attempt {
+  played_in = @key else return fresh_attempt()
+  replay(@sketch.floor, @sketch.layout, progress.moves_in(played_in))
 }
 
 // Lets the latest of these moves be undone, one at a time.
-fn history_of(played_in: Room, moves: [Direction]) -> History<Attempt> {
+fn history_of(moves: [Direction]) -> History<Attempt> {
   var steps = History<Attempt>.new(max_steps: undo_limit)
-  var played = Attempt(played_in.floor, played_in.start)
+  var played = fresh_attempt()
   for i, direction in moves {
     if moves.size - i <= resumed_undo_limit { steps.record(played) }
     played.step(direction)
@@ -63,7 +87,8 @@ fn history_of(played_in: Room, moves: [Direction]) -> History<Attempt> {
 
 // A cleared room is left to start afresh, since its score has been recorded.
 fn save_moves() {
-  progress.remember_moves(@key, if @is_cleared { [] } else { @attempt.moves })
+  played_in = @key else return
+  progress.remember_moves(played_in, if @is_cleared { [] } else { @attempt.moves })
 }
 
 pub fn step(direction: Direction) { walk([direction]) }
@@ -92,9 +117,10 @@ fn advance(direction: Direction) -> Bool {
 }
 
 fn celebrate() {
+  :room(played_in, cleared) = @setting else return sounds.play_fanfare(0)
   moves = @attempt.moves.size
-  stars = @room.stars(moves)
-  progress.record(@key, moves, stars)
+  stars = cleared.stars(moves)
+  progress.record(played_in, moves, stars)
   sounds.play_fanfare(stars)
 }
 
@@ -106,13 +132,13 @@ fn show(chain: Chain) {
   @shove = Shove { serial: @shove_count, chain }
 }
 
-action run_demo() {
+action run_demo(solution: List<Direction>) {
   restart if running
 
-  var played = Attempt(@room.floor, @room.start)
+  var played = fresh_attempt()
   @demo = played
   await sleep(demo_pause)
-  for direction in copy @room.solution {
+  for direction in solution {
     chain = played.step(direction)
     @demo = played
     show(chain)
@@ -130,9 +156,10 @@ fn end_demo() {
 }
 
 pub fn toggle_demo() {
+  solution = copy (@room else return).solution
   was_watching = @is_watching
   stand_still()
-  if not was_watching { run_demo() }
+  if not was_watching { run_demo(solution) }
 }
 
 // Ends any walk or demo that's under way.
@@ -159,6 +186,6 @@ pub fn restart() {
   stand_still()
   if not @can_restart { return }
   @history.record(@attempt)
-  @attempt = Attempt(@room.floor, @room.start)
+  @attempt = fresh_attempt()
   save_moves()
 }

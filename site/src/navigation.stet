@@ -8,8 +8,11 @@ import ./game
 import ./links { Fault, RoomKey }
 import ./progress
 import ./wording
+import ./workshop
 
-pub type Place = room(RoomKey) | workshop | nowhere(Fault)
+pub type Place = room(RoomKey) | workshop | trial | nowhere(Fault)
+
+const workshop_link: Href = "?workshop=draw"
 
 // An address that asks for nothing goes on from where the last visit ended.
 var resumed = progress.last_room()
@@ -21,19 +24,23 @@ pub live wanted_room: RoomKey? = if @wanted is :room(key) { key } else { none }
 pub var refusal: Refusal? = none
 
 // Whether the board on the screen is the game's. Otherwise the game mustn't be played.
-pub live is_playing = @wanted_room == game.key
+pub live is_playing = match @wanted {
+  :room(key) => key == game.key
+  :trial => game.key is none
+  else => false
+}
 
 pub live title = match @wanted {
   :room(key) => title_of(key)
-  :workshop => "Workshop"
+  :workshop | :trial => "Workshop"
   :nowhere(fault) => fault.title
 }
 
 pub live next_room = @wanted_room.map(key => room_after(key)) else none
 pub live previous_room = @wanted_room.map(key => room_before(key)) else none
 
-fn place_named(room: Str?, name: Str?, workshop: Str?) -> Place? {
-  if workshop is not none { return Place.workshop }
+fn place_named(room: Str?, name: Str?, activity: Str?) -> Place? {
+  if activity is some(word) { return if word == "try" { Place.trial } else { Place.workshop } }
   key = links.read(room, name) catch fault { return Place.nowhere(fault) }
   Place.room(try key)
 }
@@ -68,8 +75,14 @@ pub fn go_to(key: RoomKey) {
 }
 
 pub fn open_workshop() {
-  if @wanted != :workshop { router.push("?workshop=draw") }
+  if @wanted != :workshop { router.push(workshop_link) }
 }
+
+pub fn begin_trial() {
+  if workshop.can_try { router.push("?workshop=try") }
+}
+
+pub fn end_trial() { router.return_to(workshop_link) }
 
 pub fn go_on() {
   if @next_room is some(key) { go_to(key) }
@@ -103,6 +116,10 @@ task open_wanted_place {
   coach.ask.stop()
   @refusal = none
 
+  if @wanted == :trial {
+    game.try_out(workshop.draft.sketch() else return router.replace(workshop_link))
+  }
+
   key = @wanted_room else return
   if @named is none { router.replace(link_to(key)) }
   if key is :own(_) { progress.remember_room(key) }
@@ -129,8 +146,9 @@ fn adopt(key: RoomKey) {
 
 // Otherwise a reload would bring back a name that has been changed since.
 task keep_name_in_address {
-  run while @is_playing and game.key is :built(_)
-  restart on name_of(game.key), router.query("name")
+  run while @is_playing and @wanted_room is some(:built(_))
+  restart on @title, router.query("name")
 
-  if router.query("name") != name_of(game.key) { router.replace(link_to(game.key)) }
+  key = @wanted_room else return
+  if router.query("name") != name_of(key) { router.replace(link_to(key)) }
 }

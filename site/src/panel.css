@@ -26,7 +26,9 @@ h2 { font: 700 2.3rem/1.1 var(--font-heading) }
 
 .scoreboard {
   display: grid;
-  grid-template-columns: repeat(4, 1fr);
+  grid-template-columns: none;
+  grid-auto-columns: 1fr;
+  grid-auto-flow: column;
   gap: 0;
   margin: 0;
   padding: 12px 4px;
@@ -61,6 +63,7 @@ dd small { color: var(--faint); font-size: 1rem }
 .tools { display: grid; grid-template-columns: repeat(6, 1fr); gap: 8px }
 .tools button { grid-column: span 2; min-height: 42px; padding-inline: 6px }
 .tools .help { grid-column: span 3 }
+.tools .back { grid-column: span 6 }
 
 .room-tools { display: flex; flex-wrap: wrap; gap: 6px }
 .room-tools button { flex: auto; padding-inline: 8px; border-color: var(--line) }
@@ -80,4 +83,5 @@ dd small { color: var(--faint); font-size: 1rem }
     min-height: 54px;
     font-size: 0.78rem;
   }
+  .tools .back { grid-column: span 2 }
 }

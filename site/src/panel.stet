@@ -8,6 +8,7 @@ import ./links { RoomKey }
 import ./navigation
 import ./progress
 import ./result { StarRow }
+import ./rooms { Room }
 import ./wording
 import ./workshop
 import ./zones
@@ -52,19 +53,29 @@ pub view Inventory() {
   <p class="commentary" role="status">{wording.inventory(workshop.draft)}</p>
 }
 
+pub view TrialBriefing() {
+  <section class="briefing">
+    <p class="kicker">"Workshop"</p>
+    <h2>"Trying the draft"</h2>
+    <p class="advice">"Nothing here is scored, and the draft stays as you drew it."</p>
+  </section>
+}
+
 pub view Scoreboard() {
-  moves = game.shown.moves.size
-  filled = game.room.pads.count(pad => game.shown.layout.has_crate(pad))
+  (moves, layout) = (game.shown.moves.size, game.shown.layout)
+  filled = game.sketch.pads.count(pad => layout.has_crate(pad))
 
   <dl class="scoreboard">
-    <div class="count" class.over={moves >= game.room.target()}>
+    <div class="count" class.over={game.room is some(room) and moves >= room.target()}>
       <dt>"Moves"</dt>
       <dd id="moves">"{moves}"</dd>
     </div>
-    <div><dt>"To beat"</dt><dd id="target">"{game.room.target()}"</dd></div>
-    <div><dt>"Perfect"</dt><dd id="perfect">"{game.room.solution.size}"</dd></div>
+    if game.room is some(room) {
+      <div><dt>"To beat"</dt><dd id="target">"{room.target()}"</dd></div>
+      <div><dt>"Perfect"</dt><dd id="perfect">"{room.solution.size}"</dd></div>
+    }
     <div>
-      <dt>"On pads"</dt><dd id="filled">"{filled}" <small>"/{game.room.pads.size}"</small></dd>
+      <dt>"On pads"</dt><dd id="filled">"{filled}" <small>"/{layout.crates.size}"</small></dd>
     </div>
   </dl>
 }
@@ -79,7 +90,7 @@ pub view Commentary() {
       <span class="aside">{wording.advise(advice)}</span>
     } else if game.shove is some(shove) {
       {wording.describe(shove.chain)}
-    } else if game.key == :own(zones.first_room) and not game.can_undo {
+    } else if game.key == RoomKey.own(zones.first_room) and not game.can_undo {
       <span class="for-keys">"Use the arrow keys, or click where you want to go."</span>
       <span class="for-touch">"Swipe to step, or tap where you want to go."</span>
     }
@@ -102,39 +113,49 @@ pub view Tools() {
     >
       <Icon name={icons.rotate_ccw}/>"Restart"
     </button>
-    <button
-      class="help"
-      disabled={game.is_cleared}
-      data-tip="Show the next push"
-      data-tip-keys="H"
-      on.click={coach.ask()}
-    >
-      <Icon name={icons.lightbulb}/>"Hint"
-    </button>
-    <button
-      class="help"
-      data-tip="Watch the recorded solution"
-      data-tip-keys="V"
-      on.click={game.toggle_demo()}
-    >
-      if game.is_watching {
-        <Icon name={icons.square}/> "Stop"
-      } else {
-        <Icon name={icons.play}/> "Solution"
-      }
-    </button>
+    if game.room is not none {
+      <Helps/>
+    } else {
+      <button class="back" data-tip="Back to drawing" data-tip-keys="T" on.click={navigation.end_trial()}>
+        <Icon name={icons.pencil_ruler}/>"Back to drawing"
+      </button>
+    }
   </div>
 }
 
-pub view RoomTools() {
+view Helps() {
+  <button
+    class="help"
+    disabled={game.is_cleared}
+    data-tip="Show the next push"
+    data-tip-keys="H"
+    on.click={coach.ask()}
+  >
+    <Icon name={icons.lightbulb}/>"Hint"
+  </button>
+  <button
+    class="help"
+    data-tip="Watch the recorded solution"
+    data-tip-keys="V"
+    on.click={game.toggle_demo()}
+  >
+    if game.is_watching {
+      <Icon name={icons.square}/> "Stop"
+    } else {
+      <Icon name={icons.play}/> "Solution"
+    }
+  </button>
+}
+
+pub view RoomTools(room: Room) {
   <div class="room-tools">
-    <button class="ghost" on.click={copy_to_workshop()}>
+    <button class="ghost" on.click={copy_to_workshop(room)}>
       <Icon name={icons.pencil_ruler}/>"Copy to the workshop"
     </button>
   </div>
 }
 
-fn copy_to_workshop() {
-  workshop.change(edits.copy_of(game.room))
+fn copy_to_workshop(room: Room) {
+  workshop.change(edits.copy_of(room))
   navigation.open_workshop()
 }

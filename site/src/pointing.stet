@@ -30,8 +30,8 @@ pub fn lift(event: PointerEvent) {
   if max(dx.abs(), dy.abs()) >= shortest_swipe {
     game.step(direction_of(dx, dy))
   } else {
-    cell = cell_under(game.room.floor, event.x / event.width, event.y / event.height)
-    game.walk(moves_for_tap(game.room.floor, game.attempt.layout, cell))
+    cell = cell_under(game.sketch.floor, event.x / event.width, event.y / event.height)
+    game.walk(moves_for_tap(game.sketch.floor, game.attempt.layout, cell))
   }
 }
 

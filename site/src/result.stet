@@ -4,17 +4,18 @@ import ./dialogs
 import ./game
 import ./navigation
 import ./progress
+import ./rooms { Room }
 import ./wording
 
-pub view Result() {
+pub view Result(room: Room) {
   moves = game.attempt.moves.size
 
   <section class="result" aria-label="Result">
     <header>
       <h3>"Room cleared"</h3>
-      <StarRow count={game.room.stars(moves)}/>
+      <StarRow count={room.stars(moves)}/>
     </header>
-    <p id="verdict" role="status">{wording.verdict(game.room, moves)}</p>
+    <p id="verdict" role="status">{wording.verdict(room, moves)}</p>
     <p id="feats" class="muted">{wording.feats(game.attempt.tally)}</p>
     if navigation.next_room is some(next) {
       <button class="primary" autofocus on.click={navigation.go_on()}>
@@ -23,11 +24,19 @@ pub view Result() {
     } else {
       <button class="primary" autofocus on.click={dialogs.open(:picker)}>"See all the rooms"</button>
     }
-    if game.key is :own(id) and id.zone != :training and id.zone.harder() is some(zone) {
+    if game.key is some(:own(id)) and id.zone != :training and id.zone.harder() is some(zone) {
       <button class="ghost" on.click={navigation.go_to(:own(progress.scores.first_uncleared(zone)))}>
         "Something harder: {zone.title}"
       </button>
     }
+  </section>
+}
+
+pub view TrialResult() {
+  <section class="result" aria-label="Result">
+    <h3>"Draft cleared"</h3>
+    <p id="verdict" role="status">"It took {wording.moves(game.attempt.moves.size)}."</p>
+    <p id="feats" class="muted">{wording.feats(game.attempt.tally)}</p>
   </section>
 }
 

@@ -20,6 +20,7 @@ var aim = Cell { x: 1, y: 1 }
 
 // The square that's pointed at, which stays inside the wall as the draft shrinks.
 pub live cursor = nearest_inside(@aim)
+pub live can_try = @draft.squares.any(square => square.has_keeper())
 pub live can_undo = @history.can_undo()
 pub live can_redo = @history.can_redo()
 
