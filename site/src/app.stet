@@ -12,6 +12,7 @@ import ./game
 import ./help { Legend }
 import ./navigation
 import ./panel { Briefing, Commentary, Inventory, RoomTools, Scoreboard, Tools, TrialBriefing, WorkshopBriefing }
+import ./report { Report }
 import ./result { Result, TrialResult }
 import ./topbar { TopBar }
 import ./trouble { Trouble }
@@ -78,6 +79,7 @@ view WorkshopScreen() {
       <Sizes/>
       <DraftTools/>
       <Tests/>
+      <Report/>
       <KeyAdvice/>
     </aside>
   </main>

@@ -102,5 +102,13 @@ pub view Tests() {
     >
       <Icon name={icons.play}/>"Try"
     </button>
+    <button
+      class.primary={workshop.verdict is none}
+      data-tip="See whether it can be saved and sent"
+      data-tip-keys="C"
+      on.click={workshop.check()}
+    >
+      <Icon name={icons.search_check}/>"Check"
+    </button>
   </div>
 }

@@ -22,6 +22,7 @@ pub type Order =
   | previous_room
   | choose(Brush)
   | trial
+  | check
   | open(dialogs.Kind)
 
 // The commands that the help sheet lists.
@@ -54,6 +55,7 @@ const unlisted: List<Command<Order>> = [
 // The workshop's own commands.
 pub const for_drafts: List<Command<Order>> = [
   Command { id: :trial, label: "Try the draft, or go back", keys: "t" },
+  Command { id: :check, label: "Check the draft", keys: "c" },
 ]
 
 const brushes = Brush.all.map(brush => Command {
@@ -85,6 +87,7 @@ fn obey_in_workshop(order: Order) {
     :step(direction) => easel.aim(direction)
     :choose(brush) => easel.take_up(brush)
     :trial => navigation.begin_trial()
+    :check => workshop.check()
     :undo => workshop.undo()
     :redo => workshop.redo()
     else => return

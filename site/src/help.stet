@@ -48,6 +48,13 @@ pub view Help(on.close) {
       "or a crate beside you to push it."
     </p>
     <shortcuts.Sheet commands={commands.listed}/>
+    <h3>"The workshop"</h3>
+    <p>
+      "Open it from the list of rooms, or copy a room into it. A draft that passes Check can be "
+      "saved, and sent as a link. To pass, it needs a keeper, a pad for each crate, and a shortest "
+      "way that uses a bent chain, in which a wheel passes its turned push on to another crate."
+    </p>
+    <shortcuts.Sheet commands={commands.for_drafts}/>
   </Dialog>
 }
 

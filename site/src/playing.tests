@@ -77,6 +77,13 @@ pub fn paste_draft(tab: BrowserTab, rows: Str) {
   tab.click("Use this text")
 }
 
+// Presses Check, and returns what it finds.
+pub fn check_draft(tab: BrowserTab) -> Text {
+  tab.click("Check")
+  expect becomes_true(60s, () => tab.count(css("#finding")) == 1)
+  text_of(tab, "#finding")
+}
+
 // Reads the draft back from its picture, with a space between its rows.
 pub fn draft_in(tab: BrowserTab) -> Text {
   [width, height] = tab.texts(css(".stepper output")).map(it => it.to_int() else panic("no size"))

@@ -1,6 +1,8 @@
 // The state of the draft that's being drawn.
 import storage
+import worker
 import extra/undo { History }
+import ./checks { Verdict }
 import ./drawings { Drawing, Height, Width, is_inside }
 import ./edits { Brush, painted }
 import ./geometry { cells_along }
@@ -18,6 +20,9 @@ var history = History<Drawing>.new(max_steps: Size.largest())
 var stroke: Stroke? = none
 var aim = Cell { x: 1, y: 1 }
 
+// What Check said about the draft as it is now.
+pub var verdict: Verdict? = none
+
 // The square that's pointed at, which stays inside the wall as the draft shrinks.
 pub live cursor = nearest_inside(@aim)
 pub live can_try = @draft.squares.any(square => square.has_keeper())
@@ -32,10 +37,12 @@ fn nearest_inside(cell: Cell) -> Cell {
   Cell { x: cell.x.clamp(1, @draft.width - 2), y: cell.y.clamp(1, @draft.height - 2) }
 }
 
-// Every change to the draft comes through here.
+// Every change to the draft comes through here, and withdraws the answer to any check.
 fn set_draft(drawing: Drawing) {
   if drawing == @draft { return }
   @draft = drawing
+  check.stop()
+  @verdict = none
   if @saved_text.value != drawing.text() { @saved_text.set(drawing.text()) }
 }
 
@@ -98,4 +105,13 @@ pub fn point(pointer: Int, cell: Cell) {
 pub fn end_stroke() {
   ended = @stroke.take() else return
   if ended.before != @draft { @history.record(ended.before) }
+}
+
+// A search can take seconds, so it's done off the page's own thread if it can be.
+pub action check() {
+  skip if running
+
+  @verdict = none
+  drawing = copy @draft
+  @verdict = (await worker.run(() => checks.check(drawing))) else checks.check(drawing)
 }

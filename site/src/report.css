@@ -1,0 +1,22 @@
+.report {
+  --tone: var(--faint);
+  display: grid;
+  grid-template-columns: minmax(0, 1fr);
+  gap: 10px;
+  padding: 14px 16px;
+  border: 1px solid var(--tone);
+  border-radius: 14px;
+  background: color-mix(in srgb, var(--tone) 9%, var(--panel));
+  scroll-margin: 12px;
+}
+.passed { --tone: var(--good) }
+.refused { --tone: var(--bad) }
+h3 {
+  display: flex;
+  align-items: center;
+  gap: 8px;
+  margin: 0;
+  color: var(--tone);
+  font: 700 1.4rem/1.2 var(--font-heading);
+}
+p { margin: 4px 0 0 }

@@ -1,0 +1,81 @@
+import test_tabs { BrowserTab, css, open_tab, wait }
+import ./helpers { ring_room, tied_room, unbent_room, vast_room }
+import ./playing { check_draft, open_draft, open_room, paste_draft, text_of }
+
+with test_tabs
+
+test "Check passes a draft with its shortest count, or gives the first reason that applies" {
+  set_time_limit(120s)
+  (rows, finding) = each(
+    (ring_room, "Its shortest way takes 1 move."),
+    (tied_room, "Its shortest way takes 3 moves."),
+    ("##### #.r_# #####", "There's no keeper."),
+    ("##### #+rr# #####", "The numbers of crates and pads differ: 2 crates and 1 pad."),
+    ("##### #@R.# #####", "There are no crates, or all are already on pads."),
+    ("##### #@..# #._.# #..o# #####", "It can't be cleared."),
+    (unbent_room, "No shortest way uses a bent chain. It can be cleared in 2 moves without one."),
+  )
+
+  expect check_draft(open_draft(rows)) == finding
+}
+
+test "Check says when there's too much to search" {
+  set_time_limit(120s)
+  expect check_draft(open_draft(vast_room)).starts_with("There's too much to search")
+}
+
+test "a copy of a room in the Vault passes" {
+  set_time_limit(120s)
+  tab = open_room("vault-3")
+  tab.click("Copy to the workshop")
+  expect check_draft(tab) == "Its shortest way takes 21 moves."
+}
+
+fn make_edit(tab: BrowserTab, kind: Str) {
+  match kind {
+    "keys" => for key in ["right", "space"] { tab.press(key) }
+    "mouse" => {
+      tab.point_at(css(".easel"), 350.0, 150.0)
+      tab.pointer_down()
+    }
+    "paste" => paste_draft(tab, tied_room)
+    "other tab" => open_tab("/?workshop=draw").click("Wider")
+    else => tab.click(kind)
+  }
+}
+
+test "any edit withdraws the answer, whether given or on its way" {
+  set_time_limit(120s)
+  tab = open_draft(ring_room)
+  for button in ["Wider", "Taller", "Undo"] { tab.click(button) }
+  if each(true, false) {
+    expect check_draft(tab) == "Its shortest way takes 1 move."
+  } else {
+    tab.press("c")
+    expect text_of(tab, ".report") == "Checking…"
+  }
+
+  make_edit(tab, each("keys", "mouse", "paste", "Wider", "Undo", "Redo", "New", "other tab"))
+  expect tab.count(css(".report")) == 0
+  wait(10s)
+  expect tab.count(css(".report")) == 0
+}
+
+test "a wall that's painted during a long check stops it, and the next check is of the new draft" {
+  set_time_limit(120s)
+  tab = open_draft(vast_room)
+  tab.press("c")
+  expect text_of(tab, ".report") == "Checking…"
+  tab.press("1")
+  tab.press("space")
+  wait(60s)
+  expect tab.count(css(".report")) == 0 and check_draft(tab) == "There's no keeper."
+}
+
+test "the answer outlasts what isn't an edit" {
+  tab = open_draft(ring_room)
+  tab.press("c")
+  for key in ["2", "right", "right", "space", "z", "t", "t"] { tab.press(key) }
+  wait(10s)
+  expect text_of(tab, "#finding") == "Its shortest way takes 1 move."
+}
