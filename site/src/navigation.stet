@@ -1,4 +1,5 @@
 // Keeps what the page shows in step with its address.
+import browser
 import router
 import worker
 import ./catalog
@@ -68,6 +69,12 @@ pub fn title_of(key: RoomKey) -> Text { key.id()?.title() else wording.room_name
 // The name goes first, so that a link that's cut short can't pass for a room with another name.
 fn link_to(key: RoomKey) -> Href {
   if key is :own(_) { "?room={key.slug()}" } else { "?name={name_of(key)}&room={key.slug()}" }
+}
+
+// The whole address of a room, to send to someone.
+pub fn full_link(key: RoomKey) -> Text {
+  (path, _) = router.url.cut('?')
+  "{window.origin}{path}{link_to(key)}"
 }
 
 pub fn go_to(key: RoomKey) {

@@ -1,6 +1,7 @@
 // The panel beside the board, with the room's name, its scores and the buttons.
 import icons { Icon }
 import ./coach
+import ./copying
 import ./edits
 import ./game
 import ./lessons
@@ -152,6 +153,11 @@ pub view RoomTools(room: Room) {
     <button class="ghost" on.click={copy_to_workshop(room)}>
       <Icon name={icons.pencil_ruler}/>"Copy to the workshop"
     </button>
+    if game.key is some(key) and key is :built(_) {
+      <button class="ghost" on.click={copying.copy_text(navigation.full_link(key))}>
+        <Icon name={icons.link}/>"Copy link"
+      </button>
+    }
   </div>
 }
 

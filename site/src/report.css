@@ -20,3 +20,11 @@ h3 {
   font: 700 1.4rem/1.2 var(--font-heading);
 }
 p { margin: 4px 0 0 }
+
+form { display: grid; grid-template-columns: minmax(0, 1fr) auto; gap: 6px }
+input { width: 100%; min-width: 0 }
+
+.sending { display: grid; grid-template-columns: 1fr 1fr; gap: 6px; scroll-margin: 28px }
+.sending p, .sending input { grid-column: span 2 }
+.sending p { margin: 0; color: var(--prose); font-size: 0.9rem; white-space: pre-wrap; overflow-wrap: anywhere }
+.sending input { color: var(--faint) }
