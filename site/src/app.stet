@@ -17,6 +17,7 @@ import ./result { Result, TrialResult }
 import ./topbar { TopBar }
 import ./trouble { Trouble }
 import ./wording
+import ./workshop
 
 const config = site.Config { base: "./" }
 
@@ -68,7 +69,14 @@ view PlayScreen(children: view()) {
 }
 
 view WorkshopScreen() {
-  <main>
+  // A drag withdraws the report. If the page got shorter then, it would scroll under the pointer.
+  var height_at_press = 0.0
+
+  <main
+    class="workshop"
+    style.min-height="{if workshop.is_dragging { @height_at_press } else { 0.0 }}px"
+    on.pointerdown={@height_at_press = event.height}
+  >
     <div class="floor">
       <div class="stage"><Easel/></div>
       <Inventory/>

@@ -1,6 +1,6 @@
 import test_tabs { BrowserTab, css, open_tab, wait }
 import ./helpers { ring_room, tied_room, unbent_room, vast_room }
-import ./playing { check_draft, open_draft, open_room, paste_draft, text_of }
+import ./playing { check_draft, open_draft, open_on_touch_screen, open_room, paste_draft, text_of }
 
 with test_tabs
 
@@ -78,4 +78,21 @@ test "the answer outlasts what isn't an edit" {
   for key in ["2", "right", "right", "space", "z", "t", "t"] { tab.press(key) }
   wait(10s)
   expect text_of(tab, "#finding") == "Its shortest way takes 1 move."
+}
+
+// The card is the last thing on a phone's page, which would scroll back as it went.
+test "withdrawing the answer doesn't move the draft from under a finger" {
+  set_time_limit(120s)
+  open_draft("##### #+r.# #RR.# #...# #...# #...# #...# #####").close()
+  tab = open_on_touch_screen()
+  tab.resize(375, 720)
+  tab.visit("/?workshop=draw")
+  _ = check_draft(tab)
+  wait(1s)
+
+  // A finger's step would scroll the whole draft into view by itself, so that's done first.
+  tab.point_at(css(".easel"), 250.0, 650.0)
+  before = tab.bounding_box(css(".easel"))
+  tab.finger_down(css(".easel"), 250.0, 650.0)
+  expect tab.count(css(".report")) == 0 and tab.bounding_box(css(".easel")) == before
 }

@@ -25,6 +25,7 @@ pub var verdict: Verdict? = none
 
 // The square that's pointed at, which stays inside the wall as the draft shrinks.
 pub live cursor = nearest_inside(@aim)
+pub live is_dragging = @stroke is not none
 pub live can_try = @draft.squares.any(square => square.has_keeper())
 pub live can_undo = @history.can_undo()
 pub live can_redo = @history.can_redo()
