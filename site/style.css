@@ -36,6 +36,9 @@ body {
   background: radial-gradient(ellipse at 38% 40%, #1f2739, var(--night) 70%) fixed var(--night);
 }
 
+/* A question may quote a room's name, which needn't have a space in it. */
+dialog.confirm { overflow-wrap: anywhere }
+
 @media (prefers-reduced-motion: reduce) {
   *, ::before, ::after { animation: none !important; transition: none !important }
 }

@@ -3,6 +3,7 @@
   align-content: start;
   gap: 20px;
   max-width: 1400px;
+  min-height: 100dvh;
   margin: 0 auto;
   padding: 18px 28px 20px;
   background: none;
@@ -22,10 +23,10 @@ main { display: grid; grid-template-columns: minmax(0, 1fr) 320px; gap: 28px }
 
 .stage { --tallest: 100cqh; container-type: size; display: grid; place-items: center }
 
-/* A board or a draft is as large as will fit, and keeps its shape. */
+/* A board or a draft is as large as will fit, up to 170px a square, and keeps its shape. */
 .stage > :global(svg) {
   display: block;
-  width: min(100cqw, var(--tallest) * var(--aspect), 820px * var(--aspect));
+  width: min(100cqw, var(--tallest) * var(--aspect), 820px * var(--aspect), 1.7px * var(--units));
   border-radius: 16px;
   touch-action: none;
   user-select: none;
@@ -46,4 +47,8 @@ aside { display: flex; flex-direction: column; gap: 16px }
   .floor { position: static; gap: 8px; height: auto }
   .stage { --tallest: 52svh; container-type: inline-size }
   .loading { min-height: 40svh }
+
+  /* The buttons below a draft stay where they are as it's resized. */
+  .workshop .stage { --tallest: 100cqh; container-type: size; height: min(44svh, 80vw) }
+  .workshop :global(.commentary) { min-height: 0 }
 }

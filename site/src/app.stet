@@ -11,7 +11,9 @@ import ./easel { Easel }
 import ./game
 import ./help { Legend }
 import ./navigation
-import ./panel { Briefing, Commentary, Inventory, RoomTools, Scoreboard, Tools, TrialBriefing, WorkshopBriefing }
+import ./panel {
+  Briefing, Commentary, Inventory, RoomTools, Scoreboard, Tools, TrialBriefing, WorkshopBriefing,
+}
 import ./report { Report }
 import ./result { Result, TrialResult }
 import ./topbar { TopBar }
@@ -26,7 +28,10 @@ view Page() {
     <title>"{navigation.title} · The Gyroscope Warehouse"</title>
     <TopBar/>
     match navigation.wanted {
-      :room(_) if navigation.refusal is some(refusal) => <Trouble title="This link's room was refused" reason={wording.refuse(refusal)}/>
+      :room(_) if navigation.refusal is some(refusal) => <Trouble
+        title="This link's room was refused"
+        reason={wording.refuse(refusal)}
+      />
       :room(key) => <PlayScreen><Briefing room={key}/></PlayScreen>
       :workshop => <WorkshopScreen/>
       :trial => <PlayScreen><TrialBriefing/></PlayScreen>

@@ -1,5 +1,8 @@
-import test_tabs { BrowserTab, css, open_tab, role }
-import ./playing { is_drawn, open_on_touch_screen, open_room, play, text_of }
+import test_tabs { BrowserTab, css, open_tab, role, wait }
+import ./helpers
+import ./playing {
+  check_draft, is_drawn, open_on_touch_screen, open_room, paste_draft, play, text_of,
+}
 
 with test_tabs
 
@@ -80,14 +83,53 @@ test "no screen is wider than its window, with a mouse or a finger" {
     else => {}
   }
 
-  // A layout is tightest just above the width at which it gives way to a narrower one.
+  expect widths_too_narrow(tab) == []
+}
+
+// A layout is tightest just above the width at which it gives way to a narrower one.
+fn widths_too_narrow(tab: BrowserTab) -> List<Int> {
   var too_narrow = List<Int>()
   for width in [320, 360, 375, 390, 412, 421, 481, 521, 541, 601, 641, 721, 901] {
     tab.resize(width, 700)
     if tab.overflows_horizontally(css("html, dialog")) { too_narrow.push(width) }
   }
 
-  expect too_narrow == []
+  too_narrow
+}
+
+test "no screen of the workshop or a built room is wider than its window" {
+  set_time_limit(120s)
+  tab = if each(true, false) { open_on_touch_screen() } else { open_tab("/") }
+  tab.visit("/?workshop=draw")
+  paste_draft(tab, "############ #+r........# #RR........# ############")
+  _ = check_draft(tab)
+  tab.type("Name", "W".repeat(40))
+  for button in [
+    "Save",
+    "Text",
+    "Close",
+    "Try",
+    "Back to drawing",
+    "Play it",
+    "Choose a room",
+    "Remove {"W".repeat(40)}",
+  ] {
+    tab.click(button)
+    wait(1s)
+    expect widths_too_narrow(tab) == []
+  }
+}
+
+test "a phone shows the whole draft with its brushes and Undo, which stay put as it's resized" {
+  set_time_limit(120s)
+  tab = open_on_touch_screen()
+  tab.resize(360, 740)
+  tab.visit("/?workshop=draw")
+  undo = tab.bounding_box("Undo")
+  button = each("Taller", "Shorter", "Wider", "Narrower")
+  for _ in 0..3 { tab.tap(button) }
+  expect tab.bounding_box("Undo") == undo and undo.y + undo.height <= 740.0
+  expect not tab.bounding_box(css(".easel")).overlaps(tab.bounding_box(css(".commentary")))
 }
 
 test "each crate within reach has a forecast, and the one that's faced stands out" {
@@ -117,4 +159,9 @@ test "a rub is forecast, and then the wheel is drawn reversed" {
 test "random clicks and reloads don't break the page" {
   set_time_limit(120s)
   open_tab("/").run_random_steps(40)
+}
+
+test "random clicks and reloads don't break the workshop" {
+  set_time_limit(120s)
+  playing.open_draft(helpers.ring_room).run_random_steps(80)
 }

@@ -21,6 +21,7 @@ pub view Board(pads: [Cell], attempt: Attempt) {
     class="board"
     class.cleared={is_done}
     viewBox="{frame.left} {frame.top} {frame.width} {frame.height}"
+    style.--units={frame.width}
     style.--aspect={F64(frame.width) / F64(frame.height)}
     role="img"
     aria-label="The room. The keeper is in column {layout.keeper.x}, row {layout.keeper.y}."

@@ -7,6 +7,7 @@ Entry is Json
 
 pub type Collection { pub readonly entries: List<Entry> = [] }
   // No drawing is listed twice.
+  // allow(slow-guard): a player adds rooms by hand, one at a time.
   claim every i, entry in @entries {
     every earlier in 0..i { @entries[earlier].slug != entry.slug }
   }

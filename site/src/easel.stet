@@ -16,6 +16,7 @@ pub view Easel() {
     id="easel"
     class="easel"
     viewBox="{frame.left} {frame.top} {frame.width} {frame.height}"
+    style.--units={frame.width}
     style.--aspect={F64(frame.width) / F64(frame.height)}
     role="application"
     aria-label="The draft"

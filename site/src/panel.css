@@ -66,7 +66,7 @@ dd small { color: var(--faint); font-size: 1rem }
 .tools .back { grid-column: span 6 }
 
 .room-tools { display: flex; flex-wrap: wrap; gap: 6px }
-.room-tools button { flex: auto; padding-inline: 8px; border-color: var(--line) }
+.room-tools button { flex: auto; padding-inline: 8px; box-shadow: inset 0 0 0 1px var(--line) }
 
 @media (max-width: 640px) {
   .briefing { gap: 2px }

@@ -1,5 +1,6 @@
 .picker { width: min(680px, 100vw - 20px); max-width: none; margin-top: min(6vh, 80px) }
-.to-workshop { margin-left: auto }
+header { flex-wrap: nowrap; gap: 6px }
+.to-workshop { flex: none; margin-left: auto }
 .shelf { display: grid; gap: 14px }
 p {
   display: flex;

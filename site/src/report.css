@@ -6,7 +6,7 @@
   padding: 14px 16px;
   border: 1px solid var(--tone);
   border-radius: 14px;
-  background: color-mix(in srgb, var(--tone) 9%, var(--panel));
+  background: var(--panel);
   scroll-margin: 12px;
 }
 .passed { --tone: var(--good) }

@@ -30,7 +30,7 @@ pub view Transcript(on.close) {
     </header>
     <form on.submit={use_text()}>
       <label>
-        "Copy this, or paste another drawing over it"
+        "Copy this, or paste over it"
         <textarea
           autofocus
           spellcheck="false"
