@@ -82,7 +82,9 @@ pub fn Attempt.step(edit self, direction: Direction) -> ignorable Chain {
 }
 
 // A draft that's being tried may start with no crate off a pad, and that isn't a clearance.
-pub fn Attempt.has_cleared(self, pads: [Cell]) -> Bool { @tally.pushes > 0 and is_clear(@layout, pads) }
+pub fn Attempt.has_cleared(self, pads: [Cell]) -> Bool {
+  @tally.pushes > 0 and is_clear(@layout, pads)
+}
 
 // Tries each of the moves in turn, and leaves out any that's blocked.
 pub fn replay(floor: Floor, start: Layout, moves: [Direction]) -> Attempt {

@@ -63,13 +63,33 @@ pub view Sizes() {
   </div>
 }
 
-view Stepper(label: Str, size: Int, less: Str, more: Str, can_shrink: Bool, can_grow: Bool, on.resize: Int) {
+view Stepper(
+  label: Str,
+  size: Int,
+  less: Str,
+  more: Str,
+  can_shrink: Bool,
+  can_grow: Bool,
+  on.resize: Int,
+) {
   <div class="stepper" role="group" aria-label={label}>
-    <button class="icon ghost" aria-label={less} data-tip={less} disabled={not can_shrink} on.click={on.resize(size - 1)}>
+    <button
+      class="icon ghost"
+      aria-label={less}
+      data-tip={less}
+      disabled={not can_shrink}
+      on.click={on.resize(size - 1)}
+    >
       <Icon name={icons.minus}/>
     </button>
     <p><small>{label}</small> <output>"{size}"</output></p>
-    <button class="icon ghost" aria-label={more} data-tip={more} disabled={not can_grow} on.click={on.resize(size + 1)}>
+    <button
+      class="icon ghost"
+      aria-label={more}
+      data-tip={more}
+      disabled={not can_grow}
+      on.click={on.resize(size + 1)}
+    >
       <Icon name={icons.plus}/>
     </button>
   </div>
@@ -77,10 +97,20 @@ view Stepper(label: Str, size: Int, less: Str, more: Str, can_shrink: Bool, can_
 
 pub view DraftTools() {
   <div class="draft-tools">
-    <button disabled={not workshop.can_undo} data-tip="Undo" data-tip-keys="Z" on.click={workshop.undo()}>
+    <button
+      disabled={not workshop.can_undo}
+      data-tip="Undo"
+      data-tip-keys="Z"
+      on.click={workshop.undo()}
+    >
       <Icon name={icons.undo_2}/>"Undo"
     </button>
-    <button disabled={not workshop.can_redo} data-tip="Redo" data-tip-keys="Y" on.click={workshop.redo()}>
+    <button
+      disabled={not workshop.can_redo}
+      data-tip="Redo"
+      data-tip-keys="Y"
+      on.click={workshop.redo()}
+    >
       <Icon name={icons.redo_2}/>"Redo"
     </button>
     <button data-tip="Copy or paste the draft as text" on.click={dialogs.open(:transcript)}>

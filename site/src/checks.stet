@@ -1,6 +1,7 @@
 // Decides whether a drawing is a room. It's the only way that a built room is made.
-import ./attempts { is_clear, replay }
+import ./attempts { Attempt, is_clear, replay }
 import ./drawings { Drawing }
+import ./plays { Move, clears, is_hopeless, never_bends_within, takes_at_least }
 import ./rooms { Room }
 import ./search { solve, solve_with_bend }
 import ./sketches { Sketch }
@@ -20,7 +21,32 @@ pub type Refusal =
 
 pub type Verdict = passed(Room) | refused(Refusal)
 
+// The verdict on a drawing that has a keeper is true, and no earlier reason applies. A Room has
+// claims of its own, that its solution is as short as any and uses a bent chain.
+spec fn is_true_of(sketch: Sketch, verdict: Verdict) -> Bool {
+  Sketch { floor, pads, layout } = sketch
+  is_matched = layout.crates.size == pads.size
+  is_puzzle = is_matched and not is_clear(layout, pads)
+  match verdict {
+    :passed(room) => room.floor == floor and room.pads == pads and room.start == layout
+    :refused(:no_keeper) => false
+    :refused(:unmatched(crates, count)) =>
+      not is_matched and crates == layout.crates.size and count == pads.size
+    :refused(:nothing_to_do) => is_matched and is_clear(layout, pads)
+    :refused(:impossible) => is_puzzle and is_hopeless(floor, pads, layout)
+    :refused(:unbent(shortest)) => is_puzzle
+      and (any play: List<Move> { clears(floor, pads, layout, play) and play.size == shortest })
+      and takes_at_least(floor, pads, layout, shortest)
+      and never_bends_within(floor, pads, layout, shortest)
+    :refused(:too_much) => is_puzzle
+  }
+}
+
 pub fn check(drawing: Drawing, limit: Int = search_limit) -> Verdict {
+  claim (result is :refused(:no_keeper))
+    == every square in drawing.squares { not square.has_keeper() }
+  claim if drawing.sketch() is some(sketch) { is_true_of(sketch, result) }
+
   sketch = drawing.sketch() else return :refused(:no_keeper)
   (crates, pads) = (sketch.layout.crates.size, sketch.pads.size)
   if crates != pads { return :refused(:unmatched(crates, pads)) }
@@ -29,6 +55,9 @@ pub fn check(drawing: Drawing, limit: Int = search_limit) -> Verdict {
 }
 
 fn search_for_room(sketch: Sketch, limit: Int) -> Verdict {
+  require sketch.layout.crates.size == sketch.pads.size and not is_clear(sketch.layout, sketch.pads)
+  claim is_true_of(sketch, result)
+
   Sketch { floor, pads, layout } = sketch
   shortest = match solve(floor, pads, layout, limit) {
     :solved(way) => way
@@ -44,5 +73,18 @@ fn search_for_room(sketch: Sketch, limit: Int) -> Verdict {
     :solved(way) => :passed(Room.checked(floor, pads, layout, way) else panic("a way doesn't work"))
     :impossible => :refused(:unbent(shortest.size))
     :too_far => :refused(:too_much)
+  }
+}
+
+// Nobody who has cleared a draft is told that it can't be cleared. Nor, if they used a bent chain,
+// are they told of a way without one unless that really is shorter.
+pub proof fn no_clearance_is_denied(drawing: Drawing, limit: Int, sketch: Sketch, played: Attempt) {
+  require drawing.sketch() == sketch
+    and played.floor == sketch.floor
+    and played.start == sketch.layout
+  require is_clear(played.layout, sketch.pads)
+  claim check(drawing, limit) is not :refused(:impossible)
+  claim if played.tally.bends > 0 and check(drawing, limit) is :refused(:unbent(shortest)) {
+    shortest < played.moves.size
   }
 }

@@ -21,7 +21,9 @@ pub fn Collection.keep(edit self, entry: Entry) {
   spec is_listed = any other in old @entries { other.slug == entry.slug }
   claim @entries.has(entry)
   claim @entries.size == (old @entries).size + (if is_listed { 0 } else { 1 })
-  claim every i, was in old @entries { @entries[i] == (if was.slug == entry.slug { entry } else { was }) }
+  claim every i, was in old @entries {
+    @entries[i] == (if was.slug == entry.slug { entry } else { was })
+  }
 
   if @entries.find_where(other => other.slug == entry.slug) is some(place) {
     @entries[place] = entry

@@ -36,6 +36,10 @@ pub fn is_inside(width: Width, height: Height, cell: Cell) -> Bool {
 }
 
 fn is_walled(width: Width, height: Height, squares: [Square]) -> Bool {
+  claim result == every i, square in squares {
+    square == :wall or is_inside(width, height, Cell { x: i % width, y: i / width })
+  }
+
   for i, square in squares {
     if square != :wall and not is_inside(width, height, Cell { x: i % width, y: i / width }) {
       return false
@@ -48,6 +52,11 @@ fn is_walled(width: Width, height: Height, squares: [Square]) -> Bool {
 // This is the only way to make a Drawing.
 pub fn Drawing.checked(width: Width, height: Height, squares: [Square]) -> Drawing {
   require squares.size == width * height
+  claim succeeds
+    == (is_walled(width, height, squares) and squares.count(it => it.has_keeper()) <= 1)
+  claim if succeeds {
+    result.width == width and result.height == height and result.squares == squares
+  }
 
   if not is_walled(width, height, squares) { fail Flaw.gap_in_wall }
   if squares.count(it => it.has_keeper()) > 1 { fail Flaw.several_keepers }

@@ -58,7 +58,7 @@ fn cell_of(event: PointerEvent) -> Cell {
 
 // Whatever is on a square of floor.
 pub view Contents(cell: Cell, square: Square) {
-  if square.has_pad { <Pad cell={cell} is_filled={square.piece is some(:crate(_))}/> }
+  if square.has_pad { <Pad cell={cell} is_filled={square.has_crate()}/> }
   if square.piece is some(piece) {
     <g class="piece" transform="translate({center(cell).text()})">
       match piece {

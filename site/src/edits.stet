@@ -5,14 +5,14 @@ import ./rooms { Room }
 import ./squares { Piece, Square }
 
 // `square` is what a brush leaves on bare floor.
-pub table Brush | label: Str | caption: Str | square: Square {
-  wall | "Wall" | "Wall" | Square.wall
-  floor | "Floor" | "Floor" | Square.floor
-  pad | "Pad" | "Pad" | Square.pad
-  keeper | "Keeper" | "Keeper" | Square.keeper
-  plain | "Plain crate" | "Crate" | Square.plain
-  clockwise | "Clockwise wheel, which turns right" | "Right" | Square.clockwise
-  counterclockwise | "Counterclockwise wheel, which turns left" | "Left" | Square.counterclockwise
+pub table Brush    | label: Str                                 | caption: Str | square: Square {
+  wall             | "Wall"                                     | "Wall"       | Square.wall
+  floor            | "Floor"                                    | "Floor"      | Square.floor
+  pad              | "Pad"                                      | "Pad"        | Square.pad
+  keeper           | "Keeper"                                   | "Keeper"     | Square.keeper
+  plain            | "Plain crate"                              | "Crate"      | Square.plain
+  clockwise        | "Clockwise wheel, which turns right"       | "Right"      | Square.clockwise
+  counterclockwise | "Counterclockwise wheel, which turns left" | "Left"       | Square.counterclockwise
 }
 
 // The digit that chooses it.

@@ -75,6 +75,9 @@ pub fn Floor.set_open(edit self, cell: Cell, is_open: Bool) {
 
 // Every square, wall or not, in reading order.
 pub fn Floor.cells(self) -> List<Cell> {
+  claim result.size == @width * @height
+  claim every i, cell in result { @contains(cell) and @index(cell) == i }
+
   List.filled_by(@width * @height, i => Cell { x: i % @width, y: i / @width })
 }
 

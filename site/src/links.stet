@@ -18,16 +18,29 @@ pub fn RoomKey.slug(self) -> Text {
 }
 
 fn spell(squares: [Square]) -> Text {
+  claim result.bytes == squares.map(square => square.letter)
+
   var letters = ""
   for square in squares { letters.push(square.letter) }
   letters
 }
 
-pub fn RoomKey.id(self) -> RoomId? { if self is :own(id) { id } else { none } }
+pub fn RoomKey.id(self) -> RoomId? {
+  if self is :own(id) { id } else { none }
+}
 
 pub fn parse_key(slug: Str) -> RoomKey? {
   if slug.strip_prefix(built_prefix) is some(rest) { return RoomKey.built(try unpack(rest)) }
   RoomKey.own(try zones.parse_slug(slug))
+}
+
+fn unspell(letters: Str) -> List<Square>? {
+  claim if result is some(squares) { letters.bytes == squares.map(square => square.letter) }
+  claim (result is none) == any letter in letters.bytes { Square.from_letter(letter) is none }
+
+  var squares = List<Square>()
+  for letter in letters.bytes { squares.push(try Square.from_letter(letter)) }
+  squares
 }
 
 fn unpack(packed: Str) -> Drawing? {
@@ -35,9 +48,7 @@ fn unpack(packed: Str) -> Drawing? {
   (down, some(letters)) = rest.cut('-') else return none
   (width, height) = (try Width.of(try across.to_int()), try Height.of(try down.to_int()))
   if letters.size != width * height { return none }
-  var squares = List<Square>()
-  for letter in letters.bytes { squares.push(try Square.from_letter(letter)) }
-  Drawing.checked(width, height, squares) catch _ { return none }
+  Drawing.checked(width, height, try unspell(letters)) catch _ { return none }
 }
 
 pub const max_name_length = 40
@@ -45,9 +56,9 @@ pub const max_name_length = 40
 pub type Name = Text where it.char_count() <= max_name_length
 
 // Why an address leads nowhere.
-pub table Fault | title: Str | advice: Str {
-  no_such_room | "There's no such room" | "Look for a slip in the address."
-  damaged | "This link is damaged" | "It may have been cut short. Ask for it again."
+pub table Fault | title: Str             | advice: Str {
+  no_such_room  | "There's no such room" | "Look for a slip in the address."
+  damaged       | "This link is damaged" | "It may have been cut short. Ask for it again."
 }
 
 // Reads the `room` and the `name` of an address. A built room's link has the name first, so one
@@ -68,4 +79,13 @@ pub fn read(room: Str?, name: Str?) -> RoomKey? {
 
   if key is :built(_) and Name.of(name else "") is none { fail Fault.damaged }
   key
+}
+
+// A built room's slug reads back as just that drawing, so no two drawings share a link or a score.
+pub proof fn slug_reads_back(drawing: Drawing) {
+  claim parse_key(RoomKey.built(drawing).slug()) == RoomKey.built(drawing)
+
+  spec letters = spell(drawing.squares)
+  prove unspell(letters) == drawing.squares
+  prove unpack("{drawing.width}x{drawing.height}-{letters}") == drawing
 }

@@ -41,7 +41,10 @@ pub live next_room = @wanted_room.map(key => room_after(key)) else none
 pub live previous_room = @wanted_room.map(key => room_before(key)) else none
 
 fn place_named(room: Str?, name: Str?, activity: Str?) -> Place? {
-  if activity is some(word) { return if word == "try" { Place.trial } else { Place.workshop } }
+  if activity is some(word) {
+    return if word == "try" { Place.trial } else { Place.workshop }
+  }
+
   key = links.read(room, name) catch fault { return Place.nowhere(fault) }
   Place.room(try key)
 }

@@ -46,7 +46,9 @@ pub view WorkshopBriefing() {
   <section class="briefing">
     <p class="kicker">"Workshop"</p>
     <h2>"Build a room"</h2>
-    <p class="advice">"Its shortest way has to use a bent chain, where a wheel hits another crate."</p>
+    <p class="advice">
+      "Its shortest way has to use a bent chain, where a wheel hits another crate."
+    </p>
   </section>
 }
 
@@ -117,7 +119,12 @@ pub view Tools() {
     if game.room is not none {
       <Helps/>
     } else {
-      <button class="back" data-tip="Back to drawing" data-tip-keys="T" on.click={navigation.end_trial()}>
+      <button
+        class="back"
+        data-tip="Back to drawing"
+        data-tip-keys="T"
+        on.click={navigation.end_trial()}
+      >
         <Icon name={icons.pencil_ruler}/>"Back to drawing"
       </button>
     }

@@ -46,7 +46,9 @@ pub view Picker(on.close) {
       selected={@section}
       on.select={@section = value}
     >
-      view label(tab) { if tab is :zone(zone) { {zone.title} } else { "My rooms" } }
+      view label(tab) {
+        if tab is :zone(zone) { {zone.title} } else { "My rooms" }
+      }
     </tabs.Tabs>
     <tabs.Panel id="zones">
       match @section {
@@ -57,12 +59,15 @@ pub view Picker(on.close) {
   </Dialog>
 }
 
-fn section_of(key: RoomKey) -> Section { if key is :own(id) { :zone(id.zone) } else { :mine } }
+fn section_of(key: RoomKey) -> Section {
+  if key is :own(id) { :zone(id.zone) } else { :mine }
+}
 
 // A zone's rooms, a page at a time.
 view Shelf(zone: Zone, on.pick: RoomId) {
-  var first =
-    first_on_page(if navigation.wanted_room is some(:own(id)) and id.zone == zone { id.number } else { 1 })
+  var first = first_on_page(
+    if navigation.wanted_room is some(:own(id)) and id.zone == zone { id.number } else { 1 }
+  )
   live last = min(@first + rooms_per_page - 1, zone.room_count())
 
   <div class="shelf">

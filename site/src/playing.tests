@@ -96,7 +96,9 @@ fn mark_in(tab: BrowserTab, x: Int, y: Int) -> Text {
   if tab.count(css("{here}.tile")) == 0 { return "#" }
   on_pad = tab.count(css("{here}.pad"))
   if tab.count(css("{here}.piece")) == 0 { return "._"[on_pad..=on_pad] }
-  for (art, marks) in [("vest", "@+"), ("timber", "oO"), ("clockwise", "rR"), ("counterclockwise", "lL")] {
+  for (art, marks) in [
+    ("vest", "@+"), ("timber", "oO"), ("clockwise", "rR"), ("counterclockwise", "lL"),
+  ] {
     if tab.count(css("{here} .{art}")) == 1 { return marks[on_pad..=on_pad] }
   }
 

@@ -24,7 +24,9 @@ pub live my_rooms = @saved_collection.value.entries.filter_map(entry => {
   (try parse_key(entry.slug), copy entry.name)
 })
 
-pub fn listed_name(key: RoomKey) -> Text? { @my_rooms.first_where(((listed, _)) => listed == key)?.1 }
+pub fn listed_name(key: RoomKey) -> Text? {
+  @my_rooms.first_where(((listed, _)) => listed == key)?.1
+}
 
 pub fn list_room(key: RoomKey, name: Str) {
   @saved_collection.change(it => it.keep(Entry { slug: key.slug(), name }))
@@ -38,7 +40,8 @@ pub fn record(key: RoomKey, moves: Int, stars: Stars) {
 }
 
 pub fn last_room() -> RoomKey {
-  if parse_key(@saved_room.value) is some(key) and (key is :own(_) or listed_name(key) is not none) {
+  if parse_key(@saved_room.value) is some(key)
+      and (key is :own(_) or listed_name(key) is not none) {
     return key
   }
 

@@ -19,13 +19,20 @@ pub view Result(room: Room) {
     <p id="feats" class="muted">{wording.feats(game.attempt.tally)}</p>
     if navigation.next_room is some(next) {
       <button class="primary" autofocus on.click={navigation.go_on()}>
-        <span class="onward">"On to {navigation.title_of(next)}"</span> <Icon name={icons.arrow_right}/>
+        <span class="onward">"On to {navigation.title_of(next)}"</span> <Icon
+          name={icons.arrow_right}
+        />
       </button>
     } else {
-      <button class="primary" autofocus on.click={dialogs.open(:picker)}>"See all the rooms"</button>
+      <button class="primary" autofocus on.click={dialogs.open(:picker)}>
+        "See all the rooms"
+      </button>
     }
     if game.key is some(:own(id)) and id.zone != :training and id.zone.harder() is some(zone) {
-      <button class="ghost" on.click={navigation.go_to(:own(progress.scores.first_uncleared(zone)))}>
+      <button
+        class="ghost"
+        on.click={navigation.go_to(:own(progress.scores.first_uncleared(zone)))}
+      >
         "Something harder: {zone.title}"
       </button>
     }

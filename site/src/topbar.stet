@@ -47,7 +47,12 @@ view RoomButtons() {
         <Icon name={icons.star}/><span id="total-stars">"{progress.scores.total_stars()}"</span>
       </span>
     </button>
-    <IconButton label="Skip to the next room" keys="N" disabled={navigation.next_room is none} on.click={navigation.go_on()}>
+    <IconButton
+      label="Skip to the next room"
+      keys="N"
+      disabled={navigation.next_room is none}
+      on.click={navigation.go_on()}
+    >
       <Icon name={icons.chevron_right}/>
     </IconButton>
   </nav>

@@ -61,7 +61,7 @@ pub fn advise(answer: Answer) -> Text {
 }
 
 pub fn inventory(drawing: Drawing) -> Text {
-  crates = drawing.squares.count(it => it.piece is some(:crate(_))).with_noun("crate", "crates")
+  crates = drawing.squares.count(it => it.has_crate()).with_noun("crate", "crates")
   pads = drawing.squares.count(it => it.has_pad).with_noun("pad", "pads")
   "{crates}, {pads} and {if drawing.squares.any(it => it.has_keeper()) { "a" } else { "no" }} keeper."
 }
@@ -72,8 +72,10 @@ pub fn reject(flaw: Flaw) -> Text {
     :unknown_mark(' ', row) => "Row {row} has a space in it. Put each row on a line of its own."
     :unknown_mark(mark, row) => "Row {row} has “{mark}”, which isn't in the key."
     :uneven(row) => "Row {row} isn't the same length as the first."
-    :too_wide_or_narrow(width) => "A draft is {min_width} to {max_width} squares wide, and this is {width}."
-    :too_high_or_low(height) => "A draft is {min_height} to {max_height} squares high, and this is {height}."
+    :too_wide_or_narrow(width) =>
+      "A draft is {min_width} to {max_width} squares wide, and this is {width}."
+    :too_high_or_low(height) =>
+      "A draft is {min_height} to {max_height} squares high, and this is {height}."
     :gap_in_wall => "There's a gap in the outer wall."
     :several_keepers => "There's more than one keeper."
   }
