@@ -87,5 +87,17 @@ pub proof fn slug_reads_back(drawing: Drawing) {
 
   spec letters = spell(drawing.squares)
   prove unspell(letters) == drawing.squares
-  prove unpack("{drawing.width}x{drawing.height}-{letters}") == drawing
+  spec rest = "{drawing.height}-{letters}"
+  spec packed = "{drawing.width}x{rest}"
+  prove RoomKey.built(drawing).slug().strip_prefix(built_prefix) == packed
+  prove packed.cut('x').0 == "{drawing.width}" and packed.cut('x').1 == rest
+  prove rest.cut('-').0 == "{drawing.height}" and rest.cut('-').1 == letters
+  prove unpack(packed) == drawing
+}
+
+// No name that a room can be saved under spoils its link.
+pub proof fn link_opens_its_room(drawing: Drawing, name: Name) {
+  claim read(RoomKey.built(drawing).slug(), name) == RoomKey.built(drawing)
+
+  slug_reads_back(drawing)
 }
