@@ -129,3 +129,14 @@ test "a shortest way with no bent chain earns three stars too" {
 test "a room with a blank name is untitled" {
   expect text_of(open_link(ring_room, each("", "%20")), "h2") == "Untitled room"
 }
+
+test "a cleared room starts afresh when it's played again from the workshop" {
+  set_time_limit(120s)
+  tab = open_link(ring_room, "Ring")
+  play(tab, "R")
+  tab.click("Copy to the workshop")
+  _ = check_draft(tab)
+  tab.click("Play it")
+  expect text_of(tab, ".scoreboard dd") == "0 | 4 | 1 | 2/3"
+    and text_of(tab, "#best") == "Best: 1 move"
+}
