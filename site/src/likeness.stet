@@ -89,6 +89,7 @@ pub proof fn stay_alike(floor: Floor, a: Move, b: Move) {
     lands_in_both(floor, a, b, i)
   }
 
+  // And the same the other way round.
   prove every i, crate in b.after.crates { a.after.crates.has(crate) } by {
     lands_in_both(floor, b, a, i)
   }

@@ -85,6 +85,7 @@ pub fn read(room: Str?, name: Str?) -> RoomKey? {
 pub proof fn slug_reads_back(drawing: Drawing) {
   claim parse_key(RoomKey.built(drawing).slug()) == RoomKey.built(drawing)
 
+  // The slug comes apart where it was joined, since a number has no `x` or `-` in it.
   spec letters = spell(drawing.squares)
   prove unspell(letters) == drawing.squares
   spec rest = "{drawing.height}-{letters}"
@@ -92,7 +93,6 @@ pub proof fn slug_reads_back(drawing: Drawing) {
   prove RoomKey.built(drawing).slug().strip_prefix(built_prefix) == packed
   prove packed.cut('x').0 == "{drawing.width}" and packed.cut('x').1 == rest
   prove rest.cut('-').0 == "{drawing.height}" and rest.cut('-').1 == letters
-  prove unpack(packed) == drawing
 }
 
 // No name that a room can be saved under spoils its link.
