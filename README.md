@@ -4,7 +4,8 @@ A crate puzzle in which spinning wheels turn every shove through a right angle, 
 snakes around the room. Get every crate onto a pad, in as few moves as you can.
 
 There are six hand-drawn lessons, and then four zones of generated rooms. A room's address, such as
-`?room=snakepit-3`, gives the same room to anyone you send it to.
+`?room=snakepit-3`, gives the same room to anyone you send it to. There's also a workshop, where you
+can build a room of your own and send it as a link.
 
     stet run --watch    # serves it at http://127.0.0.1:8080
     stet release        # writes the site to site/dist
@@ -69,6 +70,7 @@ It opens from the list of rooms with the last draft, or from any room with a cop
 
 **Drawing.** A draft is 4 to 12 squares wide and 3 to 10 high, counting its fixed outer wall. Choose
 a brush, and click, tap or drag. Or choose with 1 to 7, aim with the arrow keys and press Space.
+Z undoes, Y redoes, T tries the draft and C checks it.
 
 - A pad goes under a crate or the keeper, and they go on top of a pad. Wall and floor replace all
   that's on a square. Placing the keeper moves the one that's there.
@@ -91,10 +93,11 @@ remembered. One that starts with no crate off a pad doesn't count as cleared bef
 5. No shortest way uses a bent chain. Where ways tie, one with a bent chain is enough, and is the one
    recorded.
 
-If there's too much to search, it says so. The limit is 300,000 positions on every machine, which
-takes a desktop two to four seconds. If the first shortest way that it finds has no bent chain, a
-second search with the same limit looks for one that has. The game's own rooms need at most a tenth
-of that. An edit withdraws the answer, whether given or on its way.
+If there's too much to search, it says so. The limit is 300,000 positions, on every machine. A fast
+desktop gets there in half a second with ten crates and under two with sixty, using 180 to 300 MB.
+If the first shortest way that it finds has no bent chain, a second search with the same limit looks
+for one that has. The game's own rooms need at most a tenth of the limit. Never lower it, since links
+that have been sent would be refused. An edit withdraws the answer, whether given or on its way.
 
 **Sending.** A draft that passes can be saved, with a name of up to 40 characters, and gets a link
 that holds the whole room. It plays like any other, but its stars don't count toward the total.
@@ -137,8 +140,8 @@ doesn't rule out a panic. plays.stet says what a legal move is, and most of the 
 
 **Searches and scores**
 
-- No run of moves clears a room in fewer than its recorded solution. That covers the lessons and
-  every generated room.
+- No run of moves clears a room in fewer than its recorded solution. That covers the lessons, every
+  generated room and every built one.
 - Three stars mean no more moves than the recorded solution, so nobody can do it in fewer. Two or
   more mean fewer than the count to beat, which is worked out as above.
 - The search for a hint only answers that a room can't be cleared if no run of moves would clear it.
@@ -146,12 +149,27 @@ doesn't rule out a panic. plays.stet says what a legal move is, and most of the 
 - Recording a score keeps a room's best unless the new one has fewer moves, and changes no other
   room's. That the page records the right count and stars is only tested.
 
+**Built rooms**
+
+- Check never gives a reason that's untrue, or one that comes after another that applies. It only
+  says that a draft can't be cleared if no run of moves clears it. It only says that no shortest way
+  bends if the count that it gives is the shortest, and no way of that length has a bent chain.
+- A room that passes has the drawing's walls, pads, crates and keeper, each on its square.
+- These allow Check to say that there's too much to search whenever it has to search. That it
+  doesn't say so too soon is only tested, as are its words and what each mark of the text stands for.
+- The room's part of a link reads back as the drawing that it was made from, under any name that can
+  be saved, so no two drawings share a link or a score. That the address carries it and the name
+  unchanged, and that a link that's cut short is refused, are only tested.
+- "My rooms" never lists a drawing twice. Adding one puts it last, renaming one keeps its place, and
+  neither those nor removing one changes any other. When the page does each is only tested.
+
 ## What's checked on every room as it's made
 
 Its recorded solution is played through. The room is refused unless no move is blocked, every crate
-ends on a pad, and some push has a bent chain. A lesson is also searched, and refused if it has a
-shorter solution. It's proved that no room can skip these checks, and that a bend is counted only
-where a wheel passed the push on to another crate at a right angle.
+ends on a pad, and some push has a bent chain. That goes for a built room too, whether it was saved
+or came by link. A lesson is also searched, and refused if it has a shorter solution. It's proved
+that no room can skip these checks, and that a bend is counted only where a wheel passed the push on
+to another crate at a right angle.
 
 ## What's only tested
 
@@ -169,6 +187,11 @@ where a wheel passed the push on to another crate at a right angle.
 - **That a hint finds a way, and that following it clears the room.** It finds one wherever a walk
   leads back to the recorded solution, and positions that look the same get the same hint. Its
   search is limited, so after a stray push it may advise you to undo though a long way remains.
+- **That Check passes what it should.** It's compared with a slow model on 400 small drawings, and
+  passes copies of the lessons and of six rooms from each other zone, with a tenth of its limit.
+- **The workshop:** what each brush and a resize leave, reading text, undo, trials, and that an edit
+  withdraws Check's answer. That a draft keeps its outer wall and has at most one keeper is checked
+  at every edit.
 - **That the page fits its window,** at widths from 320 pixels, with a mouse or a finger.
 - Reading a lesson from its drawing, walking by click, saving, and all else that the page draws and
   says.
@@ -187,13 +210,18 @@ It's all in site/src, apart from one test in test/.
 | search, walks, hints | Finding ways |
 | plays, likeness, proofs/search | What legal play is, and why the search misses none of it |
 | drafts, generator, sketches, lessons, zones, catalog | Making and naming rooms |
-| game, navigation, progress, coach, commands, pointing, sounds | The state, and the input |
+| squares, drawings, edits, checks, links, collections | Built rooms: drawing, checking, naming and listing them |
+| game, workshop, navigation, progress, coach, commands, pointing, sounds, copying | The state, and the input |
 | board, scenery, pieces, trails, geometry | The picture of a room |
-| app, topbar, panel, result, wording, dialogs, picker, help | The rest of the page |
+| easel, bench, report, transcript | The workshop's picture, controls, verdict and text |
+| app, topbar, panel, result, trouble, wording, dialogs, picker, my_rooms, help | The rest of the page |
 
 Scores and links name a room by its seed, so a change to the generator or a recipe changes the rooms
-that they refer to.
+that they refer to. A built room is named by its size and a letter for each square, as in
+`?name=Ring&room=built-5x4-wwwwwwKrfwwRRfwwwwww`, and squares.stet has the letters.
 
-The page uses Stet's look, icons, dialog, tabs, tooltips, shortcuts, extra/undo and extra/gestures.
-It leaves out toasts, since what it says about a push belongs under the board and changes with each
-one.
+The page uses Stet's look, icons, dialog, tabs, toasts, tooltips, shortcuts, extra/undo and
+extra/gestures. What it says about a push isn't a toast, since that belongs under the board and
+changes with each one. It leaves out extra/data_table, since "My rooms" is a list of buttons in a
+fixed order, and extra/zoomable, since a drag on the draft has to paint and the largest one fits a
+phone.
