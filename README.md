@@ -12,6 +12,12 @@ can build a room of your own and send it as a link.
 
 It's written in Stet, whose pages are experimental. It has only been tried in Chromium.
 
+## A question for the owner
+
+**Should a perfect way with no bent chain become the solution?** The brief says that every room's
+recorded solution uses a bent chain, and the ticket that keeps a player's perfect way doesn't lift
+that. So for now such a way earns its three stars, and leaves the solution as it was.
+
 ## The owner's decisions
 
 The brief left these open, and the owner has settled them. Changing any of the first three would
@@ -39,6 +45,18 @@ The browser remembers your best scores, the room that you were in, and your move
 you haven't finished. When you come back to one, its last 200 moves can be undone one at a time, and
 there's nothing to redo. A cleared room starts afresh. If two tabs play the same room, the one that
 moved last is remembered.
+
+**Your own solution.** Clear a room in its perfect count, with a bent chain, and your counted moves
+become its recorded solution in that browser, at once and in every tab. Solution plays them and says
+that they're yours, and hints lead along them. That goes for lessons, generated rooms and built ones.
+
+- A later such way replaces it. Nothing else does: not a slower clearance, a perfect one with no bent
+  chain, a trial, the playback, or an undo or redo that brings back an earlier clearance.
+- A hint is withdrawn when the solution changes. A playback that's under way goes on as it began.
+- A built room keeps its way when it's renamed or removed, and its link doesn't carry it.
+- A kept way is played through before it's used. If it's damaged, or isn't such a way, the game's
+  solution is shown. No score is lost, and nor is any other room's way.
+- If the browser won't save a way, the page says so, and it's lost at the next reload if not before.
 
 ## The rules
 
