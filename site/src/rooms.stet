@@ -38,6 +38,28 @@ pub fn Room.checked(floor: Floor, pads: [Cell], start: Layout, solution: [Direct
   Room { floor, pads, start, solution }
 }
 
+// The same room with a player's way as its solution. Like any other solution, that has to use a
+// bent chain, which not every perfect way does.
+pub fn Room.with_solution(self, way: [Direction]) -> Room? {
+  spec end = replay(@floor, @start, way)
+  claim (result is not none)
+    == (way.size == @solution.size
+      and end.moves == way
+      and is_clear(end.layout, @pads)
+      and any move in end.play { is_bent(move) })
+  claim if result is some(room) {
+    room.floor == @floor and room.pads == @pads and room.start == @start and room.solution == way
+  }
+
+  // Nobody's way makes a star easier or harder to earn.
+  claim if result is some(room) {
+    room.target() == @target() and every moves: Int { room.stars(moves) == @stars(moves) }
+  }
+
+  if way.size != @solution.size { return none }
+  Room.checked(@floor, @pads, @start, way)
+}
+
 // The count to beat. It leaves some slack, since the recorded solution is as short as can be.
 pub fn Room.target(self) -> Int {
   claim result > @solution.size + 1

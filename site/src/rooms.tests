@@ -1,5 +1,5 @@
 import ./grid { parse_moves }
-import ./helpers { sketch }
+import ./helpers { sketch, tied_room }
 
 fn room_of(rows: Str, solution: Str) -> Room? {
   drawn = sketch(rows)
@@ -28,4 +28,21 @@ test "a second star takes fewer moves than the target, and a third takes the few
   room = room_of("@.r ..O .._", "RR") else panic("the room is sound")
   expect room.target() == 5
   expect [2, 3, 4, 5, 60].map(moves => room.stars(moves)) == [3, 2, 2, 1, 1]
+}
+
+test "only a perfect way with a bent chain can take the solution's place" {
+  room = room_of(tied_room, "DRD") else panic("the room is sound")
+  expect room.with_solution(parse_moves("DRD")) == room
+
+  // One has no bend, one is slower, one is blocked, and the others don't clear the room.
+  for way in ["RDD", "LRDRD", "UDRD", "UDR", "DRU", "DR", ""] {
+    expect room.with_solution(parse_moves(way)) is none
+  }
+}
+
+test "another perfect way changes the solution, and not the counts" {
+  room = room_of("##### #.rR# #.@_# #_r.# #...# #####", "UDD") else panic("the room is sound")
+  own = room.with_solution(parse_moves("DUU")) else panic("the way is sound")
+  expect own.solution == parse_moves("DUU") and own.target() == 6
+  expect own.with_solution(room.solution) == room
 }
