@@ -14,7 +14,8 @@ import ./zones
 // A push that was tried, for its animation. Each has a new `serial`.
 pub data Shove { serial: Int, chain: Chain }
 
-// A trial has no score, hint or solution, and its moves aren't remembered.
+// A room here has the game's solution. A trial has no score, hint or solution, and its moves aren't
+// remembered.
 type Setting = room(RoomKey, Room) | trial(Sketch)
 
 const undo_limit = 10000
@@ -28,9 +29,15 @@ const demo_pause = 900ms
 
 var setting = Setting.room(:own(zones.first_room), catalog.room_for(zones.first_room))
 
-// These two are none in a trial.
+live own_room: Room? = if @setting is :room(its_key, its_room) {
+  progress.with_own_way(its_key, its_room)
+} else {
+  none
+}
+
+// These two are none in a trial. The room's solution is the player's own, if they've kept one.
 pub live key: RoomKey? = if @setting is :room(its_key, _) { its_key } else { none }
-pub live room: Room? = if @setting is :room(_, its_room) { its_room } else { none }
+pub live room: Room? = if @setting is :room(_, its_room) { @own_room else its_room } else { none }
 
 // The floor, the pads and the start.
 pub live sketch = match @setting {
@@ -47,6 +54,9 @@ var history = history_of(@attempt.moves)
 // The recorded solution, as far as it has been shown. The player's own attempt waits meanwhile.
 var demo: Attempt? = none
 
+// Whose solution that is. It's noted as it begins, since another tab may keep a way meanwhile.
+pub var is_own_demo = false
+
 pub live shown = @demo else @attempt
 pub live is_watching = @demo is not none
 pub live is_cleared = @attempt.has_cleared(@sketch.pads)
@@ -57,6 +67,8 @@ pub live can_restart = not @attempt.moves.is_empty()
 pub fn enter(new_key: RoomKey, new_room: Room) { begin(:room(new_key, new_room)) }
 
 pub fn try_out(draft: Sketch) { begin(:trial(draft)) }
+
+pub fn reenter() { begin(copy @setting) }
 
 fn begin(new_setting: Setting) {
   stand_still()
@@ -121,6 +133,7 @@ fn celebrate() {
   moves = @attempt.moves.size
   stars = cleared.stars(moves)
   progress.record(played_in, moves, stars)
+  progress.keep_way(played_in, cleared, @attempt.moves)
   sounds.play_fanfare(stars)
 }
 
@@ -159,7 +172,9 @@ pub fn toggle_demo() {
   solution = copy (@room else return).solution
   was_watching = @is_watching
   stand_still()
-  if not was_watching { run_demo(solution) }
+  if was_watching { return }
+  @is_own_demo = @own_room is not none
+  run_demo(solution)
 }
 
 // Ends any walk or demo that's under way.

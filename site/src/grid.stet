@@ -83,9 +83,20 @@ pub fn Floor.cells(self) -> List<Cell> {
 
 pub fn Floor.open_cells(self) -> List<Cell> { @cells().filter(cell => @is_open(cell)) }
 
-// Reads moves that are written as letters, such as "UURD".
+// Writes moves as letters, such as "UURD".
+pub fn spell_moves(moves: [Direction]) -> Text { moves.map(move => "{move.letter}").join("") }
+
+// Returns none if any letter isn't a move.
+pub fn read_moves(letters: Str) -> List<Direction>? {
+  var moves = List<Direction>()
+  for letter in letters.chars {
+    moves.push(try Direction.all.first_where(it => it.letter == letter))
+  }
+
+  moves
+}
+
+// This is for letters that are written in the source.
 pub fn parse_moves(letters: Str) -> List<Direction> {
-  letters.chars.map(letter => {
-    Direction.all.first_where(it => it.letter == letter) else panic("that isn't a move")
-  })
+  read_moves(letters) else panic("that isn't a move")
 }

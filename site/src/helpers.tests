@@ -59,5 +59,8 @@ pub const ring_room = "##### #+r.# #RR.# #####"
 // RDD and DRD both clear it, and only the second has a bent chain.
 pub const tied_room = "###### #.@..# #._r.# #._r.# #....# ######"
 
+// UDD and DUU both clear it, each with a bent chain, and Check finds the first.
+pub const two_way_room = "##### #.rR# #.@_# #_r.# #...# #####"
+
 // DD clears it with no bent chain. LDRD has one, but is longer.
 pub const unbent_room = "###### #..@.# #._r.# #._r.# #....# ######"

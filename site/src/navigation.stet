@@ -141,9 +141,9 @@ task open_wanted_place {
         return
       }
     }
-  } else if game.is_cleared and game.room is some(room) {
+  } else if game.is_cleared {
     // It's still the game's room after a visit to the workshop, and has to start afresh.
-    game.enter(key, copy room)
+    game.reenter()
   }
 
   if key is :built(_) { adopt(key) }

@@ -85,7 +85,9 @@ pub view Scoreboard() {
 
 pub view Commentary() {
   <p class="commentary" role="status">
-    if game.is_watching {
+    if game.is_watching and game.is_own_demo {
+      <span class="aside">"This is your own solution. Your moves so far are kept."</span>
+    } else if game.is_watching {
       <span class="aside">"This is the recorded solution. Your own moves are kept."</span>
     } else if coach.ask.running {
       <span class="aside">"Thinking…"</span>

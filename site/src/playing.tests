@@ -84,6 +84,20 @@ pub fn check_draft(tab: BrowserTab) -> Text {
   text_of(tab, "#finding")
 }
 
+// Checks and saves the draft, and returns its link without the site's name.
+pub fn save_as(tab: BrowserTab, name: Str) -> Text {
+  _ = check_draft(tab)
+  tab.type("Name", name)
+  tab.click("Save")
+  tab.click("Copy link")
+  link = tab.value("Link")
+  expect link.starts_with("http") and tab.copied() == link
+  without_site(link)
+}
+
+// A test serves each browser from a site of its own.
+pub fn without_site(link: Str) -> Text { link[link.find_last('/') else panic("it has no path")..] }
+
 // Reads the draft back from its picture, with a space between its rows.
 pub fn draft_in(tab: BrowserTab) -> Text {
   [width, height] = tab.texts(css(".stepper output")).map(it => it.to_int() else panic("no size"))

@@ -1,10 +1,11 @@
 // What the browser remembers between visits.
 import json { Json }
 import storage
+import widgets/toasts
 import ./collections { Collection, Entry }
-import ./grid { Direction }
+import ./grid { Direction, read_moves, spell_moves }
 import ./links { RoomKey, parse_key }
-import ./rooms { Stars }
+import ./rooms { Room, Stars }
 import ./scores { Best, Scores }
 import ./zones
 
@@ -16,6 +17,13 @@ live saved_scores = storage.slot("gyroscope-scores", Scores {})
 live saved_room = storage.slot("gyroscope-room", Text())
 live saved_moves = storage.slot("gyroscope-moves", Unfinished {})
 live saved_collection = storage.slot("gyroscope-my-rooms", Collection())
+
+// Each of the player's perfect ways is stored under a name of its own, and not in a slot, so that
+// one that's damaged can't spoil another, or a score.
+const way_prefix = "gyroscope-way-"
+
+var saved_ways = read_ways()
+live other_tabs = storage.watch(way_prefix, on.outside_change: @saved_ways = read_ways())
 
 pub live scores = @saved_scores.value
 
@@ -37,6 +45,34 @@ pub fn unlist_room(key: RoomKey) { @saved_collection.change(it => it.remove(key.
 
 pub fn record(key: RoomKey, moves: Int, stars: Stars) {
   @saved_scores.change(it => it.record(key.slug(), Best { moves, stars }))
+}
+
+fn way_name(key: RoomKey) -> Text { way_prefix + key.slug() }
+
+fn read_ways() -> Map<Text, Text> {
+  var ways = Map<Text, Text>()
+  for name in Storage.keys(:local) {
+    if name.starts_with(way_prefix) and Storage.get(:local, name) is some(letters) {
+      ways[name] = letters
+    }
+  }
+
+  ways
+}
+
+// The room with the player's way as its solution, or none if they've kept no way that's sound.
+pub fn with_own_way(key: RoomKey, room: Room) -> Room? {
+  room.with_solution(try read_moves(try @saved_ways.get(way_name(key))))
+}
+
+// Moves that can't be the room's solution leave any earlier way as it is.
+pub fn keep_way(key: RoomKey, room: Room, moves: [Direction]) {
+  if room.with_solution(moves) is none { return }
+  (name, letters) = (way_name(key), spell_moves(moves))
+  @saved_ways[name] = letters
+  if not Storage.set(:local, name, letters) {
+    toasts.show("This browser wouldn't save your solution.", kind: :error)
+  }
 }
 
 pub fn last_room() -> RoomKey {

@@ -1,5 +1,5 @@
 import ./grid { parse_moves }
-import ./helpers { sketch, tied_room }
+import ./helpers { sketch, tied_room, two_way_room }
 
 fn room_of(rows: Str, solution: Str) -> Room? {
   drawn = sketch(rows)
@@ -41,7 +41,7 @@ test "only a perfect way with a bent chain can take the solution's place" {
 }
 
 test "another perfect way changes the solution, and not the counts" {
-  room = room_of("##### #.rR# #.@_# #_r.# #...# #####", "UDD") else panic("the room is sound")
+  room = room_of(two_way_room, "UDD") else panic("the room is sound")
   own = room.with_solution(parse_moves("DUU")) else panic("the way is sound")
   expect own.solution == parse_moves("DUU") and own.target() == 6
   expect own.with_solution(room.solution) == room

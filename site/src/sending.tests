@@ -1,26 +1,12 @@
 // Built rooms, from the workshop to someone who's sent one.
-import test_tabs { BrowserTab, becomes_true, css, open_tab }
+import test_tabs { becomes_true, css, open_tab }
 import ./helpers { ring_room, tied_room, unbent_room }
 import ./playing {
   check_draft, draft_in, is_drawn, my_rooms_in, open_draft, open_link, open_room, paste_draft, play,
-  text_of, wait_for_room,
+  save_as, text_of, wait_for_room, without_site,
 }
 
 with test_tabs
-
-// Checks and saves the draft, and returns its link without the site's name.
-fn save_as(tab: BrowserTab, name: Str) -> Text {
-  _ = check_draft(tab)
-  tab.type("Name", name)
-  tab.click("Save")
-  tab.click("Copy link")
-  link = tab.value("Link")
-  expect link.starts_with("http") and tab.copied() == link
-  without_site(link)
-}
-
-// A test serves each browser from a site of its own.
-fn without_site(link: Str) -> Text { link[link.find_last('/') else panic("it has no path")..] }
 
 test "a saved room's link opens it under its exact name, in a browser that's new to the game" {
   set_time_limit(120s)
