@@ -1,6 +1,7 @@
 // The hint that the player has asked for.
 import worker
 import ./game
+import ./grid { Direction }
 import ./hints { find_way, layouts_along, through_first_push }
 import ./layouts { Layout }
 import ./links { RoomKey }
@@ -9,8 +10,8 @@ import ./search { Answer }
 // The number of layouts that a search may look at.
 const patience = 60000
 
-// An answer, and the position that it's for.
-data Hint { key: RoomKey, layout: Layout, answer: Answer }
+// An answer, with the position that it's for and the solution that it was worked out from.
+data Hint { key: RoomKey, solution: List<Direction>, layout: Layout, answer: Answer }
 
 var hint: Hint? = none
 
@@ -19,7 +20,10 @@ pub live advice = current_advice()
 
 fn current_advice() -> Answer? {
   given = try @hint
-  if given.key != game.key or game.is_watching { return none }
+  if given.key != game.key or given.solution != game.room?.solution or game.is_watching {
+    return none
+  }
+
   :solved(way) = given.answer else {
     return if given.layout == game.attempt.layout { given.answer } else { none }
   }
@@ -37,5 +41,6 @@ pub action ask() {
   if game.is_cleared { return }
   layout = game.attempt.layout
   found = await worker.run(() => find_way(room, layout, patience))
-  @hint = Hint { key, layout, answer: found else find_way(room, layout, patience) }
+  answer = found else find_way(room, layout, patience)
+  @hint = Hint { key, solution: room.solution, layout, answer }
 }

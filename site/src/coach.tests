@@ -87,3 +87,31 @@ test "a hint's arrows are put away while the solution plays" {
   tab.click("Stop")
   expect tab.count(css(".signpost")) == 1
 }
+
+test "hints lead along the player's own way, and one for the way before it is withdrawn" {
+  set_time_limit(120s)
+  tab = open_room("dock-11")
+  expect ask_for_hint(tab) == "Follow the green arrows, and push up."
+  play(tab, "DUURRDDL")
+  tab.press("r")
+  expect tab.count(css(".signpost")) == 0 and text_of(tab, ".commentary") == ""
+  expect ask_for_hint(tab) == "Follow the green arrows, and push down."
+  tab.reload()
+  wait_for_room(tab)
+  expect ask_for_hint(tab) == "Follow the green arrows, and push down."
+  for key in ["n", "p"] {
+    tab.press(key)
+    wait_for_room(tab)
+  }
+
+  expect ask_for_hint(tab) == "Follow the green arrows, and push down."
+}
+
+test "a hint is withdrawn when another tab keeps a way, even while it's being worked out" {
+  set_time_limit(120s)
+  tab = open_room("dock-11")
+  if each(true, false) { _ = ask_for_hint(tab) } else { tab.press("h") }
+  tab.store(:local, "gyroscope-way-dock-11", "DUURRDDL")
+  expect becomes_true(30s, () => text_of(tab, ".commentary") == "")
+  expect ask_for_hint(tab) == "Follow the green arrows, and push down."
+}
