@@ -84,19 +84,29 @@ pub fn Floor.cells(self) -> List<Cell> {
 pub fn Floor.open_cells(self) -> List<Cell> { @cells().filter(cell => @is_open(cell)) }
 
 // Writes moves as letters, such as "UURD".
-pub fn spell_moves(moves: [Direction]) -> Text { moves.map(move => "{move.letter}").join("") }
+pub fn spell_moves(moves: [Direction]) -> Text {
+  claim result.bytes == moves.map(move => u8(move.letter))
+
+  var letters = ""
+  for move in moves { letters.push(u8(move.letter)) }
+  letters
+}
 
 // Returns none if any letter isn't a move.
 pub fn read_moves(letters: Str) -> List<Direction>? {
-  var moves = List<Direction>()
-  for letter in letters.chars {
-    moves.push(try Direction.all.first_where(it => it.letter == letter))
-  }
+  claim if result is some(moves) { letters.bytes == moves.map(move => u8(move.letter)) }
+  claim (result is none) == any letter in letters.bytes { move_for(letter) is none }
 
+  var moves = List<Direction>()
+  for letter in letters.bytes { moves.push(try move_for(letter)) }
   moves
 }
+
+fn move_for(letter: u8) -> Direction? { Direction.all.first_where(it => u8(it.letter) == letter) }
 
 // This is for letters that are written in the source.
 pub fn parse_moves(letters: Str) -> List<Direction> {
   read_moves(letters) else panic("that isn't a move")
 }
+
+pub proof fn moves_read_back(moves: [Direction]) { claim read_moves(spell_moves(moves)) == moves }

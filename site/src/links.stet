@@ -95,6 +95,16 @@ pub proof fn slug_reads_back(drawing: Drawing) {
   prove rest.cut('-').0 == "{drawing.height}" and rest.cut('-').1 == letters
 }
 
+// No two rooms have the same slug, whether they're the game's or built.
+pub proof fn slugs_differ(a: RoomKey, b: RoomKey) {
+  claim if a.slug() == b.slug() { a == b }
+
+  if a is :built(drawing) { slug_reads_back(drawing) }
+  if b is :built(drawing) { slug_reads_back(drawing) }
+  prove parse_key(a.slug()) == a
+  prove parse_key(b.slug()) == b
+}
+
 // No name that a room can be saved under spoils its link.
 pub proof fn link_opens_its_room(drawing: Drawing, name: Name) {
   claim read(RoomKey.built(drawing).slug(), name) == RoomKey.built(drawing)

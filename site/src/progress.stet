@@ -49,6 +49,13 @@ pub fn record(key: RoomKey, moves: Int, stars: Stars) {
 
 fn way_name(key: RoomKey) -> Text { way_prefix + key.slug() }
 
+// Keeping one room's way never overwrites another's.
+pub proof fn ways_are_apart(a: RoomKey, b: RoomKey) {
+  claim if way_name(a) == way_name(b) { a == b }
+
+  links.slugs_differ(a, b)
+}
+
 fn read_ways() -> Map<Text, Text> {
   var ways = Map<Text, Text>()
   for name in Storage.keys(:local) {
@@ -67,6 +74,12 @@ pub fn with_own_way(key: RoomKey, room: Room) -> Room? {
 
 // Moves that can't be the room's solution leave any earlier way as it is.
 pub fn keep_way(key: RoomKey, room: Room, moves: [Direction]) {
+  claim before Storage.set(_, name, letters) {
+    name == way_name(key)
+      and letters == spell_moves(moves)
+      and room.with_solution(moves) is not none
+  }
+
   if room.with_solution(moves) is none { return }
   (name, letters) = (way_name(key), spell_moves(moves))
   @saved_ways[name] = letters
