@@ -101,3 +101,31 @@ test "no walk from the recorded route leaves a player without a hint" {
     }
   }
 }
+
+// Every way to clear the room in its perfect count, found by trying each run of moves.
+fn perfect_ways(room: Room) -> List<Attempt> {
+  var attempts: List<Attempt> = [Attempt(room.floor, room.start)]
+  for _ in room.solution {
+    attempts = attempts.flat_map(attempt => Direction.all.filter_map(direction => {
+      var next = copy attempt
+      if next.step(direction).moves() { next } else { none }
+    }))
+  }
+
+  attempts.filter(attempt => is_clear(attempt.layout, room.pads))
+}
+
+test "each perfect way with a bent chain can be the solution, and hints then keep to it" {
+  set_time_limit(120s)
+  (zone, number) = each((zones.Zone.training, 1), (:dock, 11), (:dock, 13), (:dock, 40))
+  room = room_for(RoomId { zone, number })
+  ways = perfect_ways(room)
+  expect ways.size > 1
+  for way in ways {
+    expect (room.with_solution(way.moves) is not none) == (way.tally.bends > 0)
+    own = room.with_solution(way.moves) else continue
+    for done, layout in layouts_along(room.floor, room.start, way.moves) {
+      expect find_way(own, layout, 60000) == :solved(way.moves[done..])
+    }
+  }
+}
