@@ -16,7 +16,8 @@ It's written in Stet, whose pages are experimental. It has only been tried in Ch
 
 **Should a perfect way with no bent chain become the solution?** The brief says that every room's
 recorded solution uses a bent chain, and the ticket that keeps a player's perfect way doesn't lift
-that. So for now such a way earns its three stars, and leaves the solution as it was.
+that. So for now such a way earns its three stars, and leaves the solution as it was. In Loading
+Dock 13, that's three of the four perfect ways, such as RRDDLRULU.
 
 ## The owner's decisions
 
@@ -167,6 +168,16 @@ doesn't rule out a panic. plays.stet says what a legal move is, and most of the 
 - Recording a score keeps a room's best unless the new one has fewer moves, and changes no other
   room's. That the page records the right count and stars is only tested.
 
+**Your own solution**
+
+- A way can take the solution's place just when it has the perfect count, none of its moves is
+  blocked, it clears the room and it has a bent chain. The room's floor, pads and start, its count
+  to beat and the stars for each count stay as they were.
+- Keeping a way only writes such a way, and only under that room's name, which no other room has. Its
+  letters read back as the same moves.
+- When the page keeps a way, that it's then saved and found again, and that Solution and hints use
+  it, are only tested.
+
 **Built rooms**
 
 - Check never gives a reason that's untrue, or one that comes after another that applies. It only
@@ -185,9 +196,9 @@ doesn't rule out a panic. plays.stet says what a legal move is, and most of the 
 
 Its recorded solution is played through. The room is refused unless no move is blocked, every crate
 ends on a pad, and some push has a bent chain. That goes for a built room too, whether it was saved
-or came by link. A lesson is also searched, and refused if it has a shorter solution. It's proved
-that no room can skip these checks, and that a bend is counted only where a wheel passed the push on
-to another crate at a right angle.
+or came by link, and for a player's own way, where a refusal leaves the game's. A lesson is also
+searched, and refused if it has a shorter solution. It's proved that no room can skip these checks,
+and that a bend is counted only where a wheel passed the push on to another crate at a right angle.
 
 ## What's only tested
 
@@ -205,6 +216,8 @@ to another crate at a right angle.
 - **That a hint finds a way, and that following it clears the room.** It finds one wherever a walk
   leads back to the recorded solution, and positions that look the same get the same hint. Its
   search is limited, so after a stray push it may advise you to undo though a long way remains.
+- **That a damaged way costs nothing else,** that tabs share their ways, and what the line under the
+  board calls each. Every perfect way of four rooms is tried as the solution, with its hints.
 - **That Check passes what it should.** It's compared with a slow model on 400 small drawings, and
   passes copies of the lessons and of six rooms from each other zone, with a tenth of its limit.
 - **The workshop:** what each brush and a resize leave, reading text, undo, trials, and that an edit
@@ -236,7 +249,8 @@ It's all in site/src, apart from one test in test/.
 
 Scores and links name a room by its seed, so a change to the generator or a recipe changes the rooms
 that they refer to. A built room is named by its size and a letter for each square, as in
-`?name=Ring&room=built-5x4-wwwwwwKrfwwRRfwwwwww`, and squares.stet has the letters.
+`?name=Ring&room=built-5x4-wwwwwwKrfwwRRfwwwwww`, and squares.stet has the letters. A player's
+way is stored as letters, such as `DUURRDDL`, under `gyroscope-way-` and the room's name.
 
 The page uses Stet's look, icons, dialog, tabs, toasts, tooltips, shortcuts, extra/undo and
 extra/gestures. What it says about a push isn't a toast, since that belongs under the board and
