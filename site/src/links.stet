@@ -101,8 +101,6 @@ pub proof fn slugs_differ(a: RoomKey, b: RoomKey) {
 
   if a is :built(drawing) { slug_reads_back(drawing) }
   if b is :built(drawing) { slug_reads_back(drawing) }
-  prove parse_key(a.slug()) == a
-  prove parse_key(b.slug()) == b
 }
 
 // No name that a room can be saved under spoils its link.
