@@ -132,14 +132,15 @@ that holds the whole room. It plays like any other, but its stars don't count to
 
 ## What's proved
 
-These hold for every floor and every layout of crates. A proof covers the calls that return, and
-doesn't rule out a panic. plays.stet says what a legal move is, and most of the claims rest on it.
+These hold for every floor and every layout of crates. They're about the game's rules: what the page
+draws and says, when it applies each rule, and what the browser saves and gives back are only tested.
+Nor do the proofs rule out that the game stops with an error. plays.stet says what a legal move is,
+and most of the claims rest on it.
 
 **A push**
 
 - A wheel turns the push by exactly one quarter turn in the direction of its spin, a plain crate
-  doesn't turn it, and each crate is shoved the way that the one before it goes. That the mark on
-  the screen shows the spin is only tested.
+  doesn't turn it, and each crate is shoved the way that the one before it goes.
 - A push moves the keeper and every crate in the chain by one square, or changes nothing. It's
   refused just when the chain ends at a wall or at one of its own crates. Following a chain always
   ends, even if it loops.
@@ -152,10 +153,9 @@ doesn't rule out a panic. plays.stet says what a legal move is, and most of the 
 **The board and the count**
 
 - A move adds one to the count, and a blocked one adds nothing.
-- The board, with its spins, is always the one that the counted moves lead to from where they began,
-  whatever undo, redo, restart, a walk or the playback has done. So are the numbers of pushes and
-  bends. Which moves those commands should leave, and that they began at this room's start, are only
-  tested.
+- The board, its spins and the numbers of pushes and bends always match the counted moves, whatever
+  undo, redo, restart, a walk or the playback has done. It's only tested that those commands leave
+  the right moves, and that the moves are played from this room's start.
 
 **Searches and scores**
 
@@ -163,34 +163,32 @@ doesn't rule out a panic. plays.stet says what a legal move is, and most of the 
   generated room and every built one.
 - Three stars mean no more moves than the recorded solution, so nobody can do it in fewer. Two or
   more mean fewer than the count to beat, which is worked out as above.
-- The search for a hint only answers that a room can't be cleared if no run of moves would clear it.
-  Putting these answers into words, and showing them for the right position, are only tested.
+- A hint says that a room can't be cleared only if no run of moves would clear it. The moves that a
+  hint suggests are only tested.
 - Recording a score keeps a room's best unless the new one has fewer moves, and changes no other
-  room's. That the page records the right count and stars is only tested.
+  room's.
 
 **Your own solution**
 
-- A way can take the solution's place just when it has the perfect count, none of its moves is
-  blocked, it clears the room and it has a bent chain. The room's floor, pads and start, its count
-  to beat and the stars for each count stay as they were.
-- Keeping a way only writes such a way, and only under that room's name, which no other room has. Its
-  letters read back as the same moves.
-- When the page keeps a way, that it's then saved and found again, and that Solution and hints use
-  it, are only tested.
+- Your way becomes the solution only if it clears the room in the perfect count, with a bent chain
+  and no move blocked. That every such way is accepted is only tested.
+- It changes nothing else about the room: not its floor, pads or start, its count to beat, or the
+  stars that a count earns.
+- Only such a way is saved, under a name that no other room has, and its letters read back as the
+  same moves. That Solution and hints then follow it is only tested.
 
 **Built rooms**
 
-- Check never gives a reason that's untrue, or one that comes after another that applies. It only
-  says that a draft can't be cleared if no run of moves clears it. It only says that no shortest way
-  bends if the count that it gives is the shortest, and no way of that length has a bent chain.
+- When Check gives one of its five reasons, that reason is true, and is the first that applies. Any
+  count that it gives is the shortest.
+- Check may instead say that there's too much to search. That it doesn't give up too soon is only
+  tested.
 - A room that passes has the drawing's walls, pads, crates and keeper, each on its square.
-- These allow Check to say that there's too much to search whenever it has to search. That it
-  doesn't say so too soon is only tested, as are its words and what each mark of the text stands for.
 - The room's part of a link reads back as the drawing that it was made from, under any name that can
-  be saved, so no two drawings share a link or a score. That the address carries it and the name
-  unchanged, and that a link that's cut short is refused, are only tested.
+  be saved, so no two drawings share a link or a score. It's only tested that a link arrives with its
+  room and name unchanged, and is refused if it's cut short.
 - "My rooms" never lists a drawing twice. Adding one puts it last, renaming one keeps its place, and
-  neither those nor removing one changes any other. When the page does each is only tested.
+  neither those nor removing one changes any other.
 
 ## What's checked on every room as it's made
 
