@@ -83,3 +83,62 @@ score or a kept way.
   crates, 25 withdrawn checks, and a reload after 3,000 moves.
 
 I didn't try touch, sound or any other browser.
+
+## 2027-01-09, a second review, at 18e39de
+
+I looked where the review above didn't: touch, sound, display settings, hosting and failures. I found
+two more bugs in the built site, in Chromium. Neither costs a score or a kept way, but the first can
+cost a draft. The code hasn't changed since that review, so its four bugs are still open.
+
+### Bugs, worst first
+
+**5. On a phone, the tap that clears a room can also press a button, which may replace the draft.**
+
+- Input: emulate a touch screen with a window of 360 by 640. Open `?room=training-4`, and play UURR
+  by tapping the square beside the keeper each time.
+- Right: the room stays cleared, and shows "Room cleared" with three stars. The player only tapped
+  the board, and README.md says that such a tap walks or pushes.
+- Seen: the page jumps down, and the last tap presses Restart too. The board is back at its start
+  with 0 moves, and the result is gone. The score is saved, but is scrolled out of sight, so it looks
+  as if the winning move had failed. This happened in all 20 tries, with taps of 30 to 200 ms. It
+  also happens at 393 by 659, and in Training 3 at 360 by 640.
+- At 375 by 553, tapping RDRDR in Training 1 presses "On to Training 2". So a new player never sees
+  their first result.
+- The worst case is in a shorter window, such as 360 by 512, 375 by 500 or 320 by 480. Draw a draft,
+  open `?room=training-1` and tap RDRDR. The last tap presses "Copy to the workshop", and the draft
+  is replaced by Training 1. After a reload, Undo can't bring it back.
+- The button depends on the window and the square. I saw none pressed at 375 by 667, 390 by 844 or
+  412 by 780, or by a swipe or a mouse.
+- To repeat it in a script, use `Input.dispatchTouchEvent` or `Emulation.setEmitTouchEventsForMouse`.
+  `Input.synthesizeTapGesture` hides it, since in headless Chromium that didn't even click a button.
+
+**6. In high-contrast mode, a room shows three stars whatever it has earned.**
+
+- Input: start Chromium with `--force-high-contrast`, or emulate `forced-colors: active`, which is
+  what Windows' contrast themes turn on. Clear Training 1 by DURDRDR, and open Rooms.
+- Right: Training 1 shows two stars, since 7 moves beats 9 but isn't the shortest way. The lessons
+  that haven't been played show none.
+- Seen: the result and "Best" each show three solid stars, all alike, while the total says 2. In the
+  list, the five unplayed lessons show three solid stars each. Only the open room's button is right.
+
+### For the owner to decide
+
+- **The letter keys do nothing on a Russian keyboard layout.** The keys in the places of A and Z,
+  which send ф and я, neither move nor undo. Ctrl+Z works. Should the letters go by their places?
+
+### What else I tried, and found right
+
+- The ticket's cases 3 to 6.
+- Touch: swipes, one that leaves the board, two fingers, a canceled touch, a tap on each square of
+  the largest draft at 320 pixels wide, and a tap on a draft that has just been checked and saved.
+- Sound, by the notes that are started and not by ear: it starts at the first key or swipe, a chain
+  plays a rising note for each crate, and muting outlasts a reload.
+- The site served from a subfolder, and its links. A worker script that's missing or slow, and going
+  offline after the page has loaded.
+- Full storage, which the page reports, and closing the tab just after a clearance. Going Back to a
+  cached page after another tab had saved scores, ways, a room and a draft lost none of those.
+- Holding N or T, double-clicking "Back to drawing", keys after the focused button is disabled, and
+  shortcut letters and Ctrl+Z in a room's name. 2,800 random keys, clicks and Backs gave no error.
+- About 8,000 more generated rooms, from all four zones. All were made, the slowest in a second.
+
+Touch and high contrast were emulated. I didn't try a real phone, a screen reader or another browser.
