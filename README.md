@@ -12,13 +12,6 @@ can build a room of your own and send it as a link.
 
 It's written in Stet, whose pages are experimental. It has only been tried in Chromium.
 
-## A question for the owner
-
-**Should a perfect way with no bent chain become the solution?** The brief says that every room's
-recorded solution uses a bent chain, and the ticket that keeps a player's perfect way doesn't lift
-that. So for now such a way earns its three stars, and leaves the solution as it was. In Loading
-Dock 13, that's three of the four perfect ways, such as RRDDLRULU.
-
 ## The owner's decisions
 
 The brief left these open, and the owner has settled them. Changing any of the first three would
@@ -32,6 +25,13 @@ change the generated rooms and what Check passes, and so what people's scores an
 - **Scores get no more care than this.** A browser that's killed can lose the last minute's scores
   and moves. If the saved scores are damaged, the game starts with none, and keeps the old text under
   another key that the page never shows.
+- **A damaged "My rooms" gets the same care** as damaged scores.
+- **A perfect way with no bent chain** earns three stars, and doesn't become the solution.
+- **"Copy to the workshop" doesn't ask first,** though it replaces the draft.
+- **Check's limit stands,** though it gives up on some modest drafts.
+- **Going Back to a removed room may list it again.**
+- **Another tab may undo a drag a square at a time.**
+- **Letter keys go by the letter,** and not by its place on the keyboard.
 
 ## Playing
 
