@@ -1,9 +1,9 @@
 // A player's perfect way becomes the room's solution.
 import test_tabs { BrowserTab, becomes_true, css, open_tab, role, wait }
-import ./grid { Cell, Direction }
+import ./grid { Direction }
 import ./helpers { tied_room, two_way_room }
 import ./playing {
-  check_draft, click_square, my_rooms_in, open_draft, open_link, open_room, play, save_as, text_of,
+  check_draft, click_square, keeper_in, my_rooms_in, open_draft, open_link, open_room, play, save_as, text_of,
   wait_for_room,
 }
 
@@ -13,13 +13,6 @@ type Solution = game(Text) | own(Text)
 
 const own_line = "This is your own solution. Your moves so far are kept."
 const game_line = "This is the recorded solution. Your own moves are kept."
-
-fn keeper_in(tab: BrowserTab) -> Cell {
-  label = tab.name_of(css(".board"))
-  [x, y] = label.words().list().filter_map(word => word[..word.size - 1].to_int())
-    else panic("the board doesn't say where the keeper is")
-  Cell { x, y }
-}
 
 // Follows a playback that has just begun to its end, and reads its moves off the board.
 fn watch(tab: BrowserTab) -> Solution {

@@ -1,7 +1,7 @@
 // What the page tests share.
 import json
 import test_tabs { BrowserTab, becomes_true, css, open_blank_tab, open_tab, role }
-import ./grid { parse_moves }
+import ./grid { Cell, parse_moves }
 import ./helpers { drawing }
 import ./layouts { Layout }
 import ./links { RoomKey }
@@ -19,6 +19,13 @@ pub fn click_square(tab: BrowserTab, x: Int, y: Int) {
 }
 
 pub fn text_of(tab: BrowserTab, selector: Str) -> Text { tab.texts(css(selector)).join(" | ") }
+
+pub fn keeper_in(tab: BrowserTab) -> Cell {
+  label = tab.name_of(css(".board"))
+  [x, y] = label.words().list().filter_map(word => word[..word.size - 1].to_int())
+    else panic("the board doesn't say where the keeper is")
+  Cell { x, y }
+}
 
 // Whether the picture has this piece in the middle of that square.
 pub fn is_drawn(tab: BrowserTab, piece: Str, x: Int, y: Int) -> Bool {
