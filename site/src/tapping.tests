@@ -1,28 +1,43 @@
 // In a small window, a tap can make the page scroll under the finger.
+import random
 import test_tabs { BrowserTab, css, open_blank_tab, wait }
 import ./grid { Cell, parse_moves }
 import ./helpers { tied_room }
-import ./playing { draft_in, keeper_in, open_draft, text_of, wait_for_room }
+import ./playing {
+  check_draft, draft_in, keeper_in, open_draft, paste_draft, text_of, wait_for_room,
+}
 
 with test_tabs
 
-fn open_on_phone(address: Str, width: Int, height: Int) -> BrowserTab {
-  tab = open_blank_tab()
+fn open_on_phone(address: Str, width: Int, height: Int, browser: Str = "tab") -> BrowserTab {
+  tab = open_blank_tab(browser)
   tab.add_touch_screen()
   tab.resize(width, height)
   tab.visit(address)
   tab
 }
 
-// Taps the square beside the keeper for each letter, and lets the page settle.
-fn tap_moves(tab: BrowserTab, letters: Str) {
-  wait_for_room(tab)
-  for direction in parse_moves(letters) {
-    cell = keeper_in(tab).next(direction)
-    tab.finger_down(css(".board"), F64(cell.x * 100 + 50), F64(cell.y * 100 + 50))
+type Pointer = finger | mouse
+
+// Presses a square of the board or the draft, and lets the page settle.
+fn press(tab: BrowserTab, cell: Cell, pointer: Pointer) {
+  (picture, x, y) = (css(".board, .easel"), F64(cell.x * 100 + 50), F64(cell.y * 100 + 50))
+  if pointer == :finger {
+    tab.finger_down(picture, x, y)
     tab.finger_up()
-    wait(1s)
+  } else {
+    tab.point_at(picture, x, y)
+    tab.pointer_down()
+    tab.pointer_up()
   }
+
+  wait(1s)
+}
+
+// Presses the square beside the keeper for each letter.
+fn press_moves(tab: BrowserTab, letters: Str, pointer: Pointer) {
+  wait_for_room(tab)
+  for direction in parse_moves(letters) { press(tab, keeper_in(tab).next(direction), pointer) }
 }
 
 // A scroll is by whole pixels, so it may leave a fraction of one out of sight.
@@ -35,7 +50,7 @@ test "the winning tap doesn't press Restart, and a tap of its own does" {
   set_time_limit(120s)
   (width, height) = each((360, 640), (393, 659))
   tab = open_on_phone("/?room=training-4", width, height)
-  tap_moves(tab, "UURR")
+  press_moves(tab, "UURR", :finger)
   expect text_of(tab, "#moves") == "4" and text_of(tab, ".result h3") == "Room cleared"
   expect tab.count(css(".result .earned")) == 3 and is_in_view(tab, ".result header", height)
   tab.tap("Restart")
@@ -47,10 +62,58 @@ test "the winning tap doesn't skip the result or replace the draft" {
   open_draft(tied_room).close()
   (width, height) = each((360, 512), (375, 553))
   tab = open_on_phone("/?room=training-1", width, height)
-  tap_moves(tab, "RDRDR")
+  press_moves(tab, "RDRDR", :finger)
   expect tab.address() == "/?room=training-1" and is_in_view(tab, ".result header", height)
   tab.tap("On to Training 2")
   expect tab.address() == "/?room=training-2"
   tab.visit("/?workshop=draw")
   expect draft_in(tab) == tied_room
+}
+
+// A mouse's click goes to what it was pressed on, however the page moves. So it's the measure of a
+// tap, whichever button might come under the finger.
+test "in any window, taps on the board do just what clicks do, and bring the result into view" {
+  set_time_limit(120s)
+  (address, letters) = each(
+    ("/?workshop=try", "DRD"),
+    ("/?room=training-1", "RDRDR"),
+    ("/?room=training-4", "UURR"),
+    ("/?room=dock-11", "DUURRDDL"),
+  )
+
+  // These run from a phone on its side to a tall one that's upright.
+  band = each(0..5)
+  var rng = random.new(band * 100 + letters.size)
+  (width, height) =
+    (320 + rng.below(if band == 0 { 600 } else { 120 }), 300 + band * 90 + rng.below(90))
+  var screens = List<Text>()
+  for pointer in Pointer.all {
+    tab = open_on_phone("/?workshop=draw", width, height, browser: pointer.name)
+    paste_draft(tab, tied_room)
+    tab.visit(address)
+    press_moves(tab, letters, pointer)
+    expect is_in_view(tab, ".result", height)
+    screens.push(tab.screen())
+  }
+
+  expect screens[0] == screens[1]
+}
+
+// A stroke withdraws Check's answer, and the page scrolls back as it gets shorter.
+test "in any window, a tap on the draft does just what a click does" {
+  set_time_limit(120s)
+  (width, height) = each((360, 740), (390, 844), (412, 915), (800, 360))
+  cell = each(Cell { x: 5, y: 1 }, Cell { x: 6, y: 1 }, Cell { x: 1, y: 2 })
+  var screens = List<Text>()
+  for pointer in Pointer.all {
+    tab = open_on_phone("/?workshop=draw", width, height, browser: pointer.name)
+    paste_draft(tab, "######## #+r....# #RR....# #......# #......# #......# ########")
+    _ = check_draft(tab)
+    tab.click("Save")
+    press(tab, cell, pointer)
+    expect tab.count(css(".report")) == 0 and tab.is_focused(css(".easel"))
+    screens.push(tab.screen())
+  }
+
+  expect screens[0] == screens[1]
 }
