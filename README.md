@@ -37,6 +37,8 @@ change the generated rooms and what Check passes, and so what people's scores an
 
 Move with the arrow keys, W, A, S and D, or a swipe. Click or tap a square to walk there, or a crate
 beside you to push it. A dotted line shows where each push would go, and is red if it would jam.
+When a room or a trial is cleared, its result scrolls into view. A tap on the board or the draft
+never presses a button, even one that the page scrolls under the finger.
 
 Z undoes, Y redoes and R restarts. H shows the next push, V plays the recorded solution, and ? has
 the rest. A room gives one star for clearing it, two for taking fewer moves than its count to beat,
@@ -221,6 +223,8 @@ and that a bend is counted only where a wheel passed the push on to another crat
 - **The workshop:** what each brush and a resize leave, reading text, undo, trials, and that an edit
   withdraws Check's answer. That a draft keeps its outer wall and has at most one keeper is checked
   at every edit.
+- **That a tap presses no button.** Taps are compared with clicks, in 20 small windows for rooms and
+  trials and in four for the draft. The touch screen is emulated.
 - **That the page fits its window,** at widths from 320 pixels, with a mouse or a finger.
 - Reading a lesson from its drawing, walking by click, saving, and all else that the page draws and
   says.

@@ -30,6 +30,8 @@ pub view Board(pads: [Cell], attempt: Attempt) {
     on.pointermove={pointing.move(event)}
     on.pointerup={pointing.lift(event)}
     on.pointercancel={pointing.cancel(event)}
+    // Otherwise a click follows each tap, on whatever has scrolled under the finger by then.
+    on.touchstart={event.prevent_default()}
   >
     <Ground floor={floor}/>
     for i, pad in pads key i { <Pad cell={pad} is_filled={layout.has_crate(pad)}/> }

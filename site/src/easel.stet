@@ -1,4 +1,5 @@
 // Draws the draft, and paints on it by mouse, finger or keyboard.
+import browser
 import ./edits { Brush }
 import ./geometry { cell_under, center }
 import ./grid { Cell, Direction }
@@ -27,6 +28,11 @@ pub view Easel() {
     on.pointermove={workshop.point(event.id, cell_of(event))}
     on.pointerup={workshop.end_stroke()}
     on.pointercancel={workshop.end_stroke()}
+    on.touchstart={
+      // As on the board, no click may follow a tap. It was the click that gave the draft the focus.
+      event.prevent_default()
+      document.get_element_by_id("easel")?.focus(prevent_scroll: true)
+    }
     on.keydown.space.prevent={workshop.paint_at_cursor()}
     on.keydown.enter.prevent={workshop.paint_at_cursor()}
   >

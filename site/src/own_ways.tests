@@ -3,8 +3,8 @@ import test_tabs { BrowserTab, becomes_true, css, open_tab, role, wait }
 import ./grid { Direction }
 import ./helpers { tied_room, two_way_room }
 import ./playing {
-  check_draft, click_square, keeper_in, my_rooms_in, open_draft, open_link, open_room, play, save_as, text_of,
-  wait_for_room,
+  check_draft, click_square, keeper_in, my_rooms_in, open_draft, open_link, open_room, play,
+  save_as, text_of, wait_for_room,
 }
 
 with test_tabs

@@ -10,7 +10,7 @@ import ./wording
 pub view Result(room: Room) {
   moves = game.attempt.moves.size
 
-  <section class="result" aria-label="Result">
+  <Card>
     <header>
       <h3>"Room cleared"</h3>
       <StarRow count={room.stars(moves)}/>
@@ -36,14 +36,25 @@ pub view Result(room: Room) {
         "Something harder: {zone.title}"
       </button>
     }
-  </section>
+  </Card>
 }
 
 pub view TrialResult() {
-  <section class="result" aria-label="Result">
+  <Card>
     <h3>"Draft cleared"</h3>
     <p id="verdict" role="status">"It took {wording.moves(game.attempt.moves.size)}."</p>
     <p id="feats" class="muted">{wording.feats(game.attempt.tally)}</p>
+  </Card>
+}
+
+view Card(children: view()) {
+  <section
+    id="result"
+    class="result"
+    aria-label="Result"
+    on.mount={Window.scroll_into_view("result")}
+  >
+    children()
   </section>
 }
 

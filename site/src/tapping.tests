@@ -14,6 +14,7 @@ fn open_on_phone(address: Str, width: Int, height: Int, browser: Str = "tab") ->
   tab.add_touch_screen()
   tab.resize(width, height)
   tab.visit(address)
+  tab.set_frame_rate(4)
   tab
 }
 
