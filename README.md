@@ -45,9 +45,10 @@ the rest. A room gives one star for clearing it, two for taking fewer moves than
 and three for the shortest way. Hints cost nothing.
 
 The browser remembers your best scores, the room that you were in, and your moves in each room that
-you haven't finished. When you come back to one, its last 200 moves can be undone one at a time, and
-there's nothing to redo. A cleared room starts afresh. If two tabs play the same room, the one that
-moved last is remembered.
+you haven't finished. However you come to one, it shows the moves that any tab last saved. The last
+200 can be undone one at a time, and there's nothing to redo. A cleared room starts afresh. If two
+tabs play the same room, the one that moved last is remembered. Choosing the room that's already
+open takes up any moves that another tab has saved, and otherwise changes nothing.
 
 **Your own solution.** Clear a room in its perfect count, with a bent chain, and your counted moves
 become its recorded solution in that browser, at once and in every tab. Solution plays them and says
@@ -212,6 +213,8 @@ and that a bend is counted only where a wheel passed the push on to another crat
   after each step of twelve random mixes of them with keys, click-walks, the playback, reloads and
   changes of room. Undo goes back at most 10,000 steps, which no test reaches. Its memory grows with
   the square of the moves: about 7 MB for 1,000 in one room, and 330 MB for 10,000.
+- **That a room has the moves that any tab last saved.** Eleven routes into it are each tried with a
+  second tab. test/returning.py has the two that need a browser's real history.
 - **That the generator finds a room.** It drafts until one suits, and nothing proves that one will.
 - **That a hint finds a way, and that following it clears the room.** It finds one wherever a walk
   leads back to the recorded solution, and positions that look the same get the same hint. Its
@@ -235,7 +238,7 @@ No test listens to the sounds, or watches any animation but the rotor's.
 
 ## The code
 
-It's all in site/src, apart from one test in test/.
+It's all in site/src, apart from the scripts in test/, which try the built site in Chromium.
 
 | Files | What they have |
 |-|-|

@@ -70,8 +70,15 @@ pub fn try_out(draft: Sketch) { begin(:trial(draft)) }
 
 pub fn reenter() { begin(copy @setting) }
 
+// Enters the room again only if another tab has played it since this one did.
+pub fn catch_up() {
+  progress.read_moves_again()
+  if @key is some(played_in) and progress.moves_in(played_in) != moves_to_save() { reenter() }
+}
+
 fn begin(new_setting: Setting) {
   stand_still()
+  progress.read_moves_again()
   @setting = new_setting
   @attempt = resume()
   @history = history_of(@attempt.moves)
@@ -98,9 +105,11 @@ fn history_of(moves: [Direction]) -> History<Attempt> {
 }
 
 // A cleared room is left to start afresh, since its score has been recorded.
+fn moves_to_save() -> List<Direction> { if @is_cleared { [] } else { @attempt.moves } }
+
 fn save_moves() {
   played_in = @key else return
-  progress.remember_moves(played_in, if @is_cleared { [] } else { @attempt.moves })
+  progress.remember_moves(played_in, moves_to_save())
 }
 
 pub fn step(direction: Direction) { walk([direction]) }

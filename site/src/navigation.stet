@@ -81,7 +81,7 @@ pub fn full_link(key: RoomKey) -> Text {
 }
 
 pub fn go_to(key: RoomKey) {
-  if key != @wanted_room { router.push(link_to(key)) }
+  if key != @wanted_room { router.push(link_to(key)) } else if @is_playing { game.catch_up() }
 }
 
 pub fn open_workshop() {
@@ -141,12 +141,20 @@ task open_wanted_place {
         return
       }
     }
-  } else if game.is_cleared {
-    // It's still the game's room after a visit to the workshop, and has to start afresh.
+  } else {
     game.reenter()
   }
 
   if key is :built(_) { adopt(key) }
+}
+
+// Back and Forward can come to a room with no change in what's wanted: the browser may have kept
+// the whole page, or both entries may be for that room.
+task come_back {
+  loop {
+    await Window.wait_for(["pageshow", "popstate"])
+    if @is_playing and @wanted_room is not none { game.reenter() }
+  }
 }
 
 // Lists a built room that has passed. A link that has just been opened gives it its latest name,

@@ -99,6 +99,9 @@ pub fn last_room() -> RoomKey {
 
 pub fn remember_room(key: RoomKey) { @saved_room.set(key.slug()) }
 
+// A page that the browser has frozen doesn't hear what other tabs save.
+pub fn read_moves_again() { @saved_moves.read_again() }
+
 pub fn moves_in(key: RoomKey) -> List<Direction> {
   @saved_moves.value.moves.get(key.slug()) else []
 }
