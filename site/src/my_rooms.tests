@@ -1,6 +1,6 @@
 import test_tabs { BrowserTab, css, open_tab, role }
 import ./helpers { ring_room, tied_room }
-import ./playing { link_for, my_rooms_in, open_link, play, text_of, wait_for_room }
+import ./playing { link_for, my_rooms_in, open_link, play, save_as, text_of, wait_for_room }
 
 with test_tabs
 
@@ -65,6 +65,40 @@ test "going back to an address with an older name doesn't rename the room" {
   tab.back()
   wait_for_room(tab)
   expect text_of(tab, "h2") == "Loop" and tab.address() == link_for(ring_room, "Loop")
+}
+
+fn visit(tab: BrowserTab, address: Str) {
+  tab.visit(address)
+  wait_for_room(tab)
+}
+
+fn go_back(tab: BrowserTab, entries: Int) {
+  for _ in 0..entries { tab.back() }
+  wait_for_room(tab)
+}
+
+test "going back to a link that has to be loaded again doesn't rename the room" {
+  set_time_limit(120s)
+  link = "/?name=Old&room=built-5x6-wwwwwwfrRwwfkpwwprfwwfffwwwwww"
+  tab = open_tab(link)
+  wait_for_room(tab)
+  if each("by link", "by saving") == "by link" {
+    visit(tab, link.replace("Old", "New"))
+    for lesson in 1..=6 { visit(tab, "/?room=training-{lesson}") }
+    go_back(tab, 7)
+  } else {
+    tab.click("Copy to the workshop")
+    _ = save_as(tab, "New")
+    visit(tab, "/?room=dock-1")
+    go_back(tab, 2)
+  }
+
+  expect text_of(tab, "h2") == "New" and my_rooms_in(tab) == ["New"]
+  tab.reload()
+  wait_for_room(tab)
+  expect text_of(tab, "h2") == "New" and my_rooms_in(tab) == ["New"]
+  visit(tab, link)
+  expect text_of(tab, "h2") == "Old" and my_rooms_in(tab) == ["Old"]
 }
 
 test "a drawing that differs by one square is another room" {
