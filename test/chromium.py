@@ -79,6 +79,18 @@ class Tab:
         self.call("Page.navigate", url=f"{self.browser.origin}/{query}")
         self.wait_for_screen()
 
+    def reload(self):
+        self.evaluate("window.isStale = true")
+        self.call("Page.reload")
+        self.wait_until("!window.isStale")
+        self.wait_for_screen()
+
+    def steps_in_history(self):
+        """Every number of steps by which `go` would reach another of the site's entries."""
+        return self.evaluate(
+            "navigation.entries().map(it => it.index - navigation.currentEntry.index).filter(Boolean)"
+        )
+
     def go(self, steps):
         """Goes this many entries forward in the history at once, or back if that's negative."""
         history = self.call("Page.getNavigationHistory")
@@ -104,6 +116,12 @@ class Tab:
           it => (it.ariaLabel ?? it.textContent.trim()) == {json.dumps(label)})"""
         self.wait_until(button)
         self.evaluate(f"{button}.click()")
+
+    def type(self, label, text):
+        field = f"""document.querySelector('input[aria-label="{label}"]')"""
+        self.wait_until(field)
+        self.evaluate(f"{field}.focus(); {field}.select()")
+        self.call("Input.insertText", text=text)
 
     def play(self, letters):
         for letter in letters:
