@@ -129,8 +129,11 @@ that holds the whole room. It plays like any other, but its stars don't count to
 - Rooms that are saved or opened by link are listed under "My rooms", oldest first. Next and previous
   follow that list, and stop at its ends.
 - The same drawing is one room with one score, under its latest name. Saving it or opening a link
-  renames it, and going Back doesn't. A name's characters are Unicode code points, and a blank one
-  shows as "Untitled room".
+  renames it, and Back and Forward never do. A name's characters are Unicode code points, and a blank
+  one shows as "Untitled room".
+- The page relies on the browser to say that a link was opened. Where it doesn't, the listed name
+  stays. So a link doesn't rename its room if the browser calls it a reload or a restored tab, or
+  doesn't say how the page was reached. Saving the room in the workshop always does.
 - Removing a room asks first. Its score and moves are kept, in case its link is opened again.
 
 ## What's proved
@@ -191,7 +194,8 @@ and most of the claims rest on it.
   be saved, so no two drawings share a link or a score. It's only tested that a link arrives with its
   room and name unchanged, and is refused if it's cut short.
 - "My rooms" never lists a drawing twice. Adding one puts it last, renaming one keeps its place, and
-  neither those nor removing one changes any other.
+  neither those nor removing one changes any other. The step that lists a room as you come to it
+  never renames one.
 
 ## What's checked on every room as it's made
 
@@ -215,6 +219,8 @@ and that a bend is counted only where a wheel passed the push on to another crat
   the square of the moves: about 7 MB for 1,000 in one room, and 330 MB for 10,000.
 - **That a room has the moves that any tab last saved.** Eleven routes into it are each tried with a
   second tab. test/returning.py has the two that need a browser's real history.
+- **That only a link or a save renames a room.** test/naming.py mixes those with reloads and jumps
+  through the history, with and without the browser's cache of pages.
 - **That the generator finds a room.** It drafts until one suits, and nothing proves that one will.
 - **That a hint finds a way, and that following it clears the room.** It finds one wherever a walk
   leads back to the recorded solution, and positions that look the same get the same hint. Its

@@ -93,10 +93,9 @@ class Tab:
 
     def go(self, steps):
         """Goes this many entries forward in the history at once, or back if that's negative."""
-        history = self.call("Page.getNavigationHistory")
-        place = history["currentIndex"] + steps
-        self.call("Page.navigateToHistoryEntry", entryId=history["entries"][place]["id"])
-        self.wait_until(f"navigation.currentEntry.index == {place - 1}")  # It omits about:blank.
+        key = self.evaluate(f"navigation.entries()[navigation.currentEntry.index + {steps}].key")
+        self.evaluate(f"setTimeout(() => history.go({steps}))")
+        self.wait_until(f"navigation.currentEntry.key == '{key}'")
         self.wait_for_screen()
 
     def wait_for_screen(self):

@@ -20,6 +20,7 @@ def open_link_in_another_tab(tab, name):
     other = Tab(tab.browser)
     open_link(other, name)
     other.close()
+    tab.wait_until(f"localStorage['gyroscope-my-rooms'].includes('{name}')")
 
 
 def save_in_workshop(tab, name):

@@ -32,6 +32,14 @@ pub fn Collection.keep(edit self, entry: Entry) {
   }
 }
 
+// A new room goes at the end, and one that's listed already keeps its name.
+pub fn Collection.add(edit self, entry: Entry) {
+  spec is_listed = any other in old @entries { other.slug == entry.slug }
+  claim @entries == (if is_listed { old @entries } else { old @entries + [entry] })
+
+  if not @entries.any(other => other.slug == entry.slug) { @entries.push(entry) }
+}
+
 pub fn Collection.remove(edit self, slug: Str) {
   claim @entries == (old @entries).filter(entry => entry.slug != slug)
 

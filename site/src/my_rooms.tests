@@ -101,6 +101,19 @@ test "going back to a link that has to be loaded again doesn't rename the room" 
   expect text_of(tab, "h2") == "Old" and my_rooms_in(tab) == ["Old"]
 }
 
+// A tab that's frozen misses what the others save.
+test "neither Back nor a reload undoes a renaming that this tab never heard of" {
+  set_time_limit(120s)
+  tab = open_link(ring_room, "Ring")
+  is_away = each(true, false)
+  if is_away { tab.click("Copy to the workshop") }
+  saved = tab.stored(:local, "gyroscope-my-rooms") else panic("the room isn't listed")
+  tab.store(:local, "gyroscope-my-rooms", saved.replace("Ring", "Loop"), is_heard: false)
+  if is_away { tab.back() } else { tab.reload() }
+  wait_for_room(tab)
+  expect text_of(tab, "h2") == "Loop" and tab.address() == link_for(ring_room, "Loop")
+}
+
 test "a drawing that differs by one square is another room" {
   open_link(ring_room, "Ring").close()
   expect my_rooms_in(open_link("##### #+r## #RR.# #####", "Ring")) == ["Ring", "Ring"]

@@ -157,15 +157,27 @@ task come_back {
   }
 }
 
-// Lists a built room that has passed. A link that has just been opened gives it its latest name,
-// but an address that Back leads to may have an older one.
+// Lists a built room that has passed. It never renames one, since the address may be an old one.
 fn adopt(key: RoomKey) {
-  given = if router.arrival == :loaded { router.query("name") } else { none }
-  progress.list_room(key, given else name_of(key))
+  progress.list_if_new(key, name_of(key))
   progress.remember_room(key)
 }
 
-// Otherwise a reload would bring back a name that has been changed since.
+// Opening a link renames a room that's listed. That doesn't wait for the check, since the page may
+// be left during it, and finish it only when Back returns there.
+task take_name_from_link {
+  (some(key), some(name)) = (@wanted_room, router.query("name")) else return
+  if progress.listed_name(key) is not none and is_opened_afresh() { progress.list_room(key, name) }
+}
+
+// Back, Forward and a reload can load the page too, and only the browser can say which did.
+fn is_opened_afresh() -> Bool {
+  window.performance.get_entries_by_type("navigation").any(entry => {
+    entry.as<PerformanceNavigationTiming>()?.type == NavigationTimingType.navigate
+  })
+}
+
+// Otherwise an address that's copied or bookmarked would bring back a name that has been changed.
 task keep_name_in_address {
   run while @is_playing and @wanted_room is some(:built(_))
   restart on @title, router.query("name")

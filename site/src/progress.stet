@@ -40,6 +40,10 @@ pub fn list_room(key: RoomKey, name: Str) {
   @saved_collection.change(it => it.keep(Entry { slug: key.slug(), name }))
 }
 
+pub fn list_if_new(key: RoomKey, name: Str) {
+  @saved_collection.change(it => it.add(Entry { slug: key.slug(), name }))
+}
+
 // Its score and moves stay, in case its link is opened again.
 pub fn unlist_room(key: RoomKey) { @saved_collection.change(it => it.remove(key.slug())) }
 
