@@ -1,17 +1,21 @@
 #!/usr/bin/env python3
-"""Looks at the stars in high-contrast mode, which a page test can't turn on."""
+"""Wherever stars are shown, just the earned ones look solid, in every theme.
+
+It reads them from pictures of the built site, since a page test can't turn on high contrast.
+"""
 import json
 
 from chromium import Tab, open_browser
 
-# A star is solid if its middle stands out from the corner of its box, where there's only background.
+# A star is solid if its middle has a contrast of 3 to 1 with the background in its box's corner.
 COUNT_SOLID = """async (picture, selector) => {
-  const bitmap = await createImageBitmap(new Blob([Uint8Array.from(atob(picture), it => it.charCodeAt())]));
+  const bytes = Uint8Array.from(atob(picture), it => it.charCodeAt());
+  const bitmap = await createImageBitmap(new Blob([bytes]));
   const pen = new OffscreenCanvas(bitmap.width, bitmap.height).getContext("2d");
   pen.drawImage(bitmap, 0, 0);
   const brightness = (x, y) => {
-    const [red, green, blue] = [...pen.getImageData(x * devicePixelRatio, y * devicePixelRatio, 1, 1).data]
-      .map(it => (it / 255) ** 2.2);
+    const pixel = pen.getImageData(x * devicePixelRatio, y * devicePixelRatio, 1, 1).data;
+    const [red, green, blue] = [...pixel].map(it => (it / 255) ** 2.2);
     return 0.2126 * red + 0.7152 * green + 0.0722 * blue + 0.05;
   };
   const isSolid = star => {
@@ -33,25 +37,42 @@ def solid_stars(tab, selector):
     return tab.evaluate(f"({COUNT_SOLID})({json.dumps(picture)}, '{selector}')")
 
 
-def open_tab(browser, scheme):
+def open_tab(browser, forced_colors, scheme):
     tab = Tab(browser)
-    tab.call(
-        "Emulation.setDeviceMetricsOverride", width=1280, height=900, deviceScaleFactor=2, mobile=False
-    )
-    media = {"forced-colors": "active", "prefers-color-scheme": scheme}
+    window = {"width": 1280, "height": 900, "deviceScaleFactor": 2, "mobile": False}
+    tab.call("Emulation.setDeviceMetricsOverride", **window)
+    media = {"forced-colors": forced_colors, "prefers-color-scheme": scheme}
     features = [{"name": name, "value": value} for name, value in media.items()]
     tab.call("Emulation.setEmulatedMedia", features=features)
     return tab
 
 
-for scheme in ["light", "dark"]:
+def look_everywhere(tab):
+    """Yields the solid stars of each place that has any, with what has been earned there."""
+    tab.visit("?room=training-1")
+    for letters, stars in [("UDUDRDRDR", 1), ("DURDRDR", 2)]:
+        tab.click("Restart")
+        tab.play(letters)
+        yield solid_stars(tab, "main .stars"), [stars, stars]
+
+    # The open room's button has colors of its own.
+    for button in ["Choose a room", "Close", "On to Training 2", "Choose a room"]:
+        tab.click(button)
+        if button == "Choose a room":
+            yield solid_stars(tab, "dialog .stars"), [2, 0, 0, 0, 0, 0]
+
+    tab.visit("?name=Ring&room=built-5x4-wwwwwwKrfwwRRfwwwwww")
+    tab.play("R")
+    yield solid_stars(tab, "main .stars"), [3, 3]
+    tab.visit("?name=New&room=built-5x6-wwwwwwfrRwwfkpwwprfwwfffwwwwww")
+    for letters, stars in [("", 0), ("LRUDD", 2)]:
+        tab.play(letters)
+        tab.click("Choose a room")
+        yield solid_stars(tab, "dialog .stars"), [3, stars]
+        tab.click("Close")
+
+
+for theme in [("active", "light"), ("active", "dark"), ("none", "dark")]:
     with open_browser() as browser:
-        tab = open_tab(browser, scheme)
-        tab.visit("?room=training-1")
-        tab.play("DURDRDR")
-        shown = solid_stars(tab, ".result .stars, .best .stars")
-        assert shown == [2, 2], (scheme, shown)
-        for button in ["On to Training 2", "Choose a room"]:
-            tab.click(button)
-        shown = solid_stars(tab, ".door .stars")
-        assert shown == [2, 0, 0, 0, 0, 0], (scheme, shown)
+        for shown, earned in look_everywhere(open_tab(browser, *theme)):
+            assert shown == earned, (theme, shown, earned)
