@@ -42,7 +42,8 @@ never presses a button, even one that the page scrolls under the finger.
 
 Z undoes, Y redoes and R restarts. H shows the next push, V plays the recorded solution, and ? has
 the rest. A room gives one star for clearing it, two for taking fewer moves than its count to beat,
-and three for the shortest way. Hints cost nothing.
+and three for the shortest way. In high-contrast mode, a star that isn't earned is hollow. Hints cost
+nothing.
 
 The browser remembers your best scores, the room that you were in, and your moves in each room that
 you haven't finished. However you come to one, it shows the moves that any tab last saved. The last
@@ -209,6 +210,8 @@ and that a bend is counted only where a wheel passed the push on to another crat
 
 - **A wheel's mark.** Its arrows are measured in Chromium, on the board, after a rub and in the
   legend. test/wheels.py also measures its color, its arrowheads and its rotor on the built site.
+- **That just the earned stars look solid.** test/stars.py reads them from pictures of the built
+  site, in the usual colors and in emulated light and dark contrast themes.
 - **That an address keeps its room.** The walls, crates, pads, keeper and shortest count are pinned
   for every lesson, and for the first 24 rooms and the last of each other zone. So are the recipes.
   The first room of each zone is read back from the page. A change to the generator that spared all

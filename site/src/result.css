@@ -25,5 +25,8 @@ button.primary { min-height: 44px; margin-top: 4px; font-weight: 700 }
 .earned { color: var(--safety) }
 .result .earned { animation: pop 0.4s calc(0.35s + var(--order) * 0.16s) backwards }
 
+/* A contrast theme gives every star the same color, so there one that isn't earned is hollow. */
+@media (forced-colors: active) { .stars span:not(.earned) :global(svg) { fill: none } }
+
 @keyframes rise { from { opacity: 0; translate: 0 10px } }
 @keyframes pop { from { scale: 0; rotate: -120deg } 70% { scale: 1.35 } }
