@@ -115,3 +115,17 @@ test "a hint is withdrawn when another tab keeps a way, even while it's being wo
   expect becomes_true(30s, () => text_of(tab, ".commentary") == "")
   expect ask_for_hint(tab) == "Follow the green arrows, and push down."
 }
+
+test "a hint that walks back onto the recorded solution leads along it, however one gets there" {
+  set_time_limit(120s)
+  tab = open_room("dock-11")
+  (kept, push, arrow) = each(("DUURRDDL", "down", "rotate(180)"), ("", "up", "rotate(0)"))
+  play(tab, kept)
+  for key in ["r", "left"] { tab.press(key) }
+  line = "Follow the green arrows, and push {push}."
+  expect ask_for_hint(tab) == line and tab.count(css(".signpost")) == 2
+  expect tab.count(css(".signpost:not(.push)[transform$='rotate(90)']")) == 1
+  tab.press(each("right", "r", "z"))
+  expect text_of(tab, ".commentary") == line and tab.count(css(".signpost")) == 1
+  expect tab.count(css(".signpost.push[transform$='{arrow}']")) == 1
+}
