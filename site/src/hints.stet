@@ -12,6 +12,7 @@ import ./walks
 // back onto the recorded solution, which is often only a short walk.
 pub fn find_way(room: Room, layout: Layout, limit: Int) -> Answer {
   claim if result == :impossible { is_hopeless(room.floor, room.pads, layout) }
+  claim if result is :solved(way) { keeps_to_solution(room, layout, way) }
 
   waypoints = layouts_along(room.floor, room.start, room.solution)
   if place_among(waypoints, layout) is some(done) { return :solved(room.solution[done..]) }
@@ -26,6 +27,29 @@ pub fn find_way(room: Room, layout: Layout, limit: Int) -> Answer {
   }
 
   walk_back(room, waypoints, layout)
+}
+
+// The way is at the position that the recorded solution is at after `done` moves.
+spec fn meets_solution(room: Room, layout: Layout, way: [Direction], at: Int, done: Int) -> Bool {
+  0 <= at < way.size
+    and 0 <= done < room.solution.size
+    and are_alike(
+      replay(room.floor, room.start, room.solution[..done]).layout,
+      replay(room.floor, layout, way[..at]).layout,
+    )
+}
+
+// If a way meets the recorded solution, then from there or sooner it's the rest of that solution.
+spec fn keeps_to_solution(room: Room, layout: Layout, way: [Direction]) -> Bool {
+  every at in 0..way.size {
+    if any done in 0..room.solution.size { meets_solution(room, layout, way, at, done) } {
+      any joined in 0..=at {
+        any done in 0..room.solution.size {
+          meets_solution(room, layout, way, joined, done) and way[joined..] == room.solution[done..]
+        }
+      }
+    }
+  }
 }
 
 // Among many crates, a search can spend its limit on pushes before it has retraced a long walk. So

@@ -129,3 +129,27 @@ test "each perfect way with a bent chain can be the solution, and hints then kee
     }
   }
 }
+
+// A hint goes on showing at each position of its way, so each has to agree with the solution.
+test "wherever a hint's way is on the solution, the rest of it is the rest of the solution" {
+  set_time_limit(120s)
+  (zone, number) = each((zones.Zone.training, 1), (:dock, 11), (:dock, 13), (:dock, 40))
+
+  // The smaller limits make it search for the solution, or walk back to it, and not for the goal.
+  limit = each(1, 30, 2000)
+  room = room_for(RoomId { zone, number })
+  for own in perfect_ways(room).filter_map(way => room.with_solution(way.moves)) {
+    waypoints = layouts_along(own.floor, own.start, own.solution)
+    for waypoint in waypoints {
+      for stray in "U D L R UU UL UR DD DL DR LU LD LL RU RD RR".words() {
+        asked_at = replay(own.floor, waypoint, parse_moves(stray)).layout
+        :solved(way) = find_way(own, asked_at, limit) else continue
+        expect is_clear(replay(own.floor, asked_at, way).layout, own.pads)
+        for at, layout in layouts_along(own.floor, asked_at, way) {
+          done = waypoints.find_where(it => are_alike(it, layout)) else continue
+          expect way[at..] == own.solution[done..]
+        }
+      }
+    }
+  }
+}
