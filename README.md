@@ -57,6 +57,8 @@ that they're yours, and hints lead along them. That goes for lessons, generated 
 
 - A later such way replaces it. Nothing else does: not a slower clearance, a perfect one with no bent
   chain, a trial, the playback, or an undo or redo that brings back an earlier clearance.
+- On the recorded solution, a hint leads along it, wherever it was asked for. So does one that walks
+  back onto it.
 - A hint is withdrawn when the solution changes. A playback that's under way goes on as it began.
 - A built room keeps its way when it's renamed or removed, and its link doesn't carry it.
 - A kept way is played through before it's used. If it's damaged, or isn't such a way, the game's
@@ -170,8 +172,9 @@ and most of the claims rest on it.
   generated room and every built one.
 - Three stars mean no more moves than the recorded solution, so nobody can do it in fewer. Two or
   more mean fewer than the count to beat, which is worked out as above.
-- A hint says that a room can't be cleared only if no run of moves would clear it. The moves that a
-  hint suggests are only tested.
+- A hint says that a room can't be cleared only if no run of moves would clear it.
+- Once the way that's found for a hint meets the recorded solution, the rest of it is the rest of
+  that solution. That it clears the room, and which part of it the page shows, are only tested.
 - Recording a score keeps a room's best unless the new one has fewer moves, and changes no other
   room's.
 
@@ -182,7 +185,7 @@ and most of the claims rest on it.
 - It changes nothing else about the room: not its floor, pads or start, its count to beat, or the
   stars that a count earns.
 - Only such a way is saved, under a name that no other room has, and its letters read back as the
-  same moves. That Solution and hints then follow it is only tested.
+  same moves. That Solution and hints are then given it is only tested.
 
 **Built rooms**
 

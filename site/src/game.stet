@@ -105,7 +105,9 @@ fn history_of(moves: [Direction]) -> History<Attempt> {
 }
 
 // A cleared room is left to start afresh, since its score has been recorded.
-fn moves_to_save() -> List<Direction> { if @is_cleared { [] } else { @attempt.moves } }
+fn moves_to_save() -> List<Direction> {
+  if @is_cleared { [] } else { @attempt.moves }
+}
 
 fn save_moves() {
   played_in = @key else return

@@ -8,25 +8,34 @@ import ./rooms { Room }
 import ./search { Answer, solve, survey }
 import ./walks
 
-// Looks for a way to clear the room. If the goal is too far off to search for, it looks for a way
-// back onto the recorded solution, which is often only a short walk.
+// Looks for a way to clear the room, which follows the recorded solution from wherever it meets it.
 pub fn find_way(room: Room, layout: Layout, limit: Int) -> Answer {
   claim if result == :impossible { is_hopeless(room.floor, room.pads, layout) }
   claim if result is :solved(way) { keeps_to_solution(room, layout, way) }
 
-  waypoints = layouts_along(room.floor, room.start, room.solution)
-  if place_among(waypoints, layout) is some(done) { return :solved(room.solution[done..]) }
-  direct = solve(room.floor, room.pads, layout, limit)
-  if direct != :too_far { return direct }
+  answer = find_any_way(room, layout, limit)
+  if answer is :solved(way) { :solved(rejoined(room, layout, way)) } else { answer }
+}
 
-  found =
-    survey(room.floor, layout, limit, visit => place_among(waypoints, visit.layout) is not none)
-  last = found.visits.size - 1
-  if place_among(waypoints, found.visits[last].layout) is some(done) {
-    return :solved(found.way_to(last) + room.solution[done..])
+// A search may cross the recorded solution and go on by another way, which is never a shorter one.
+fn rejoined(room: Room, layout: Layout, way: [Direction]) -> List<Direction> {
+  claim keeps_to_solution(room, layout, result)
+
+  waypoints = layouts_along(room.floor, room.start, room.solution)
+  for at, passed in layouts_along(room.floor, layout, way) {
+    invariant every earlier in 0..at {
+      every done in 0..room.solution.size { not meets_solution(room, layout, way, earlier, done) }
+    }
+
+    if place_among(waypoints, passed) is some(done) {
+      joined = way[..at] + room.solution[done..]
+      prove every earlier in 0..=at { joined[..earlier] == way[..earlier] }
+      prove meets_solution(room, layout, joined, at, done) and joined[at..] == room.solution[done..]
+      return joined
+    }
   }
 
-  walk_back(room, waypoints, layout)
+  way
 }
 
 // The way is at the position that the recorded solution is at after `done` moves.
@@ -50,6 +59,24 @@ spec fn keeps_to_solution(room: Room, layout: Layout, way: [Direction]) -> Bool 
       }
     }
   }
+}
+
+// If the goal is too far off to search for, this looks for a way back onto the recorded solution,
+// which is often only a short walk.
+fn find_any_way(room: Room, layout: Layout, limit: Int) -> Answer {
+  waypoints = layouts_along(room.floor, room.start, room.solution)
+  if place_among(waypoints, layout) is some(done) { return :solved(room.solution[done..]) }
+  direct = solve(room.floor, room.pads, layout, limit)
+  if direct != :too_far { return direct }
+
+  found =
+    survey(room.floor, layout, limit, visit => place_among(waypoints, visit.layout) is not none)
+  last = found.visits.size - 1
+  if place_among(waypoints, found.visits[last].layout) is some(done) {
+    return :solved(found.way_to(last) + room.solution[done..])
+  }
+
+  walk_back(room, waypoints, layout)
 }
 
 // Among many crates, a search can spend its limit on pushes before it has retraced a long walk. So
