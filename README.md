@@ -132,8 +132,8 @@ that holds the whole room. It plays like any other, but its stars don't count to
 - Rooms that are saved or opened by link are listed under "My rooms", oldest first. Next and previous
   follow that list, and stop at its ends.
 - The same drawing is one room with one score, under its latest name. Saving it or opening a link
-  renames it, and Back and Forward never do. A name's characters are Unicode code points, and a blank
-  one shows as "Untitled room".
+  renames it, and Back and Forward never do. A name's characters are Unicode code points, and a
+  blank one shows as "Untitled room".
 - The page relies on the browser to say that a link was opened. Where it doesn't, the listed name
   stays. So a link doesn't rename its room if the browser calls it a reload or a restored tab, or
   doesn't say how the page was reached. Saving the room in the workshop always does.

@@ -87,9 +87,8 @@ class Tab:
 
     def steps_in_history(self):
         """Every number of steps by which `go` would reach another of the site's entries."""
-        return self.evaluate(
-            "navigation.entries().map(it => it.index - navigation.currentEntry.index).filter(Boolean)"
-        )
+        here, count = self.evaluate("[navigation.currentEntry.index, navigation.entries().length]")
+        return [index - here for index in range(count) if index != here]
 
     def go(self, steps):
         """Goes this many entries forward in the history at once, or back if that's negative."""

@@ -1,6 +1,6 @@
 import test_tabs { BrowserTab, css, open_tab, role }
 import ./helpers { ring_room, tied_room }
-import ./playing { link_for, my_rooms_in, open_link, play, save_as, text_of, wait_for_room }
+import ./playing { link_for, my_rooms_in, open_link, play, save_as, text_of, visit, wait_for_room }
 
 with test_tabs
 
@@ -65,11 +65,6 @@ test "going back to an address with an older name doesn't rename the room" {
   tab.back()
   wait_for_room(tab)
   expect text_of(tab, "h2") == "Loop" and tab.address() == link_for(ring_room, "Loop")
-}
-
-fn visit(tab: BrowserTab, address: Str) {
-  tab.visit(address)
-  wait_for_room(tab)
 }
 
 fn go_back(tab: BrowserTab, entries: Int) {

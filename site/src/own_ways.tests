@@ -4,7 +4,7 @@ import ./grid { Direction }
 import ./helpers { tied_room, two_way_room }
 import ./playing {
   check_draft, click_square, keeper_in, my_rooms_in, open_draft, open_link, open_room, play,
-  save_as, text_of, wait_for_room,
+  save_as, text_of, visit, wait_for_room,
 }
 
 with test_tabs
@@ -47,11 +47,6 @@ fn clear(tab: BrowserTab, letters: Str) -> Int {
 
 fn reload(tab: BrowserTab) {
   tab.reload()
-  wait_for_room(tab)
-}
-
-fn visit(tab: BrowserTab, address: Str) {
-  tab.visit(address)
   wait_for_room(tab)
 }
 

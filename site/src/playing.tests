@@ -49,6 +49,11 @@ pub fn open_room(slug: Str) -> BrowserTab {
   tab
 }
 
+pub fn visit(tab: BrowserTab, address: Str) {
+  tab.visit(address)
+  wait_for_room(tab)
+}
+
 // The address of a built room. `name` has to be percent-encoded already.
 pub fn link_for(rows: Str, name: Str) -> Text {
   "/?name={name}&room={RoomKey.built(drawing(rows)).slug()}"
