@@ -1,8 +1,8 @@
 import test_tabs { BrowserTab, css, open_tab, role, wait }
-import ./helpers
-import ./playing {
+import ./page_helpers {
   check_draft, is_drawn, open_on_touch_screen, open_room, paste_draft, play, text_of,
 }
+import ./rooms_as_text
 
 with test_tabs
 
@@ -163,5 +163,5 @@ test "random clicks and reloads don't break the page" {
 
 test "random clicks and reloads don't break the workshop" {
   set_time_limit(120s)
-  playing.open_draft(helpers.ring_room).run_random_steps(80)
+  page_helpers.open_draft(rooms_as_text.ring_room).run_random_steps(80)
 }

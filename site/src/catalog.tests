@@ -1,9 +1,9 @@
 import codec
 import sha256
 import ./attempts { replay }
-import ./helpers { draw_room }
+import ./rooms_as_text { draw_room }
 import ./search { solve }
-import ./zones { parse_slug }
+import ./zones { lesson_count, parse_slug }
 
 // Plays the solution without the room's own tally, and looks for a corner in a chain.
 fn is_solved_with_a_bend(room: Room) -> Bool {
@@ -20,9 +20,10 @@ fn is_solved_with_a_bend(room: Room) -> Bool {
   has_bend and room.pads.all(pad => layout.has_crate(pad))
 }
 
+// This takes in every lesson, and as many rooms of each other zone.
 test "a room's solution clears it with a bent chain, and none is shorter" {
   set_time_limit(120s)
-  room = room_for(RoomId { zone: each(Zone.all), number: each(1..=6) })
+  room = room_for(RoomId { zone: each(Zone.all), number: each(1..=lesson_count) })
   expect is_solved_with_a_bend(room)
   :solved(way) = solve(room.floor, room.pads, room.start, 100000) else panic("it can be solved")
   expect way.size == room.solution.size

@@ -2,8 +2,8 @@ import random
 import ./catalog
 import ./edits { Brush, copy_of }
 import ./grid { Cell, Direction }
-import ./helpers { drawing }
 import ./layouts { Layout }
+import ./rooms_as_text { drawing }
 import ./zones { RoomId, Zone }
 
 fn outcome(verdict: Verdict) -> Text {
@@ -38,7 +38,7 @@ test outcome_of {
 
 test "a room that can be cleared by a long way is too much to search, and not impossible" {
   set_time_limit(120s)
-  expect outcome_of(helpers.vast_room) == "too much"
+  expect outcome_of(rooms_as_text.vast_room) == "too much"
 }
 
 test "whatever its limit, a check gives the same answer or none" {

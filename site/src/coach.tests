@@ -1,5 +1,5 @@
 import test_tabs { BrowserTab, becomes_true, css, open_tab, wait }
-import ./playing { is_drawn, open_room, play, text_of, wait_for_room }
+import ./page_helpers { is_drawn, open_room, play, text_of, wait_for_room }
 
 with test_tabs
 

@@ -1,5 +1,5 @@
 import test_tabs { open_tab, wait }
-import ./playing { is_drawn, play, text_of }
+import ./page_helpers { is_drawn, play, text_of }
 
 test "no command reaches the player's own moves while the solution hides them" with test_tabs {
   set_time_limit(120s)

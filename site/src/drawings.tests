@@ -1,5 +1,5 @@
 import ./crates { Crate, Spin }
-import ./helpers { draw, drawing, rows_of }
+import ./rooms_as_text { draw, drawing, rows_of }
 
 fn flaw_in(rows: Str) -> Flaw? {
   _ = parse(rows.replace(" ", "\n")) catch flaw { return flaw }

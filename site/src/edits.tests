@@ -1,5 +1,5 @@
 import ./catalog
-import ./helpers { draw_room, drawing, rows_of }
+import ./rooms_as_text { draw_room, drawing, rows_of }
 import ./zones { RoomId, Zone }
 
 // Paints each of the eleven kinds of square in turn, and gives their marks afterward.

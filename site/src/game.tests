@@ -1,5 +1,5 @@
 import test_tabs { css, open_tab }
-import ./playing { is_drawn, play, text_of }
+import ./page_helpers { is_drawn, play, text_of }
 
 with test_tabs
 

@@ -1,4 +1,4 @@
-import ./helpers { sketch }
+import ./rooms_as_text { sketch }
 
 fn trail_of(rows: Str) -> Text {
   room = sketch(rows)

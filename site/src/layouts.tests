@@ -1,5 +1,5 @@
 import ./chains { Ending }
-import ./helpers { draw, sketch }
+import ./rooms_as_text { draw, sketch }
 
 fn after(rows: Str, direction: Direction) -> (Text, Ending) {
   var room = sketch(rows)

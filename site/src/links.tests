@@ -1,5 +1,5 @@
 import ./edits
-import ./helpers { drawing }
+import ./rooms_as_text { drawing }
 
 // People keep links, so this spelling has to go on working.
 test "a built room's slug stays as it is" {
@@ -14,13 +14,14 @@ test "the game's own rooms keep their slugs" (id: RoomId) {
 }
 
 test "a slug of any size reads back" (width: Width, height: Height) {
-  key = RoomKey.built(edits.resized(drawing(helpers.vast_room), width, height))
+  key = RoomKey.built(edits.resized(drawing(rooms_as_text.vast_room), width, height))
   expect parse_key(key.slug()) == key
 }
 
 // The second has a row of wall across it, where a shorter room could seem to end.
 test "no slug that's cut short names a room" {
-  rows = each("##### #+r.# #RR.# #####", "##### #+r.# #RR.# ##### #...# #####", helpers.vast_room)
+  rows =
+    each("##### #+r.# #RR.# #####", "##### #+r.# #RR.# ##### #...# #####", rooms_as_text.vast_room)
   slug = RoomKey.built(drawing(rows)).slug()
   for size in 0..slug.size { expect read(slug[..size], "Ring") fails Fault.damaged }
 }

@@ -1,6 +1,8 @@
 import test_tabs { BrowserTab, css, open_tab, role }
-import ./helpers { ring_room, tied_room }
-import ./playing { link_for, my_rooms_in, open_link, play, save_as, text_of, visit, wait_for_room }
+import ./page_helpers {
+  link_for, my_rooms_in, open_link, play, save_as, text_of, visit, wait_for_room,
+}
+import ./rooms_as_text { ring_room, tied_room }
 
 with test_tabs
 

@@ -1,6 +1,6 @@
 import test_tabs { BrowserTab, css, open_tab, wait }
 import ./grid { Cell }
-import ./playing { click_square, open_room, play, shows, text_of, wait_for_room }
+import ./page_helpers { click_square, open_room, play, shows, text_of, wait_for_room }
 import ./zones { RoomId, Zone }
 
 with test_tabs

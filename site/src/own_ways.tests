@@ -1,11 +1,11 @@
 // A player's perfect way becomes the room's solution.
 import test_tabs { BrowserTab, becomes_true, css, open_tab, role, wait }
 import ./grid { Direction }
-import ./helpers { tied_room, two_way_room }
-import ./playing {
+import ./page_helpers {
   check_draft, click_square, keeper_in, my_rooms_in, open_draft, open_link, open_room, play,
   save_as, text_of, visit, wait_for_room,
 }
+import ./rooms_as_text { tied_room, two_way_room }
 
 with test_tabs
 

@@ -1,5 +1,5 @@
 import test_tabs { BoundingBox, BrowserTab, becomes_true, css }
-import ./playing { open_room, play }
+import ./page_helpers { open_room, play }
 
 with test_tabs
 

@@ -1,7 +1,7 @@
 import test_tabs { css, open_tab, wait }
 import ./catalog
 import ./grid { Cell }
-import ./playing { click_square, is_drawn, open_on_touch_screen, text_of }
+import ./page_helpers { click_square, is_drawn, open_on_touch_screen, text_of }
 import ./zones
 
 with test_tabs

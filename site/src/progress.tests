@@ -1,6 +1,5 @@
 import test_tabs { css, open_tab, role }
-import ./catalog { room_for }
-import ./playing { is_drawn, open_room, play, text_of, wait_for_room }
+import ./page_helpers { is_drawn, open_room, play, text_of, wait_for_room }
 
 with test_tabs
 
@@ -90,47 +89,4 @@ test "scores that can't be read don't stop the game" {
   tab.reload()
   play(tab, "RDRDR")
   expect text_of(tab, "#total-stars") == "3"
-}
-
-test "the picker shows each room's stars, and opens the one that's chosen" {
-  tab = open_tab("/")
-  play(tab, "UDRDRDR")
-  tab.click("Choose a room")
-  expect tab.count(css(".door")) == 6 and tab.count(css(".door .earned")) == 2
-  expect tab.is_visible("Training 1, 2 stars") and text_of(tab, "#zone-stars") == "2 stars"
-  tab.click(role(:tab, "Loading Dock"))
-  expect tab.is_disabled("Earlier") and text_of(tab, "#zone-stars") == "0 stars"
-  tab.click("Later")
-  tab.click("Loading Dock 48, 0 stars")
-  wait_for_room(tab)
-  expect tab.count(role(:dialog)) == 0 and tab.address() == "/?room=dock-48"
-}
-
-test "the picker opens at the current room, and stops at the last" {
-  tab = open_room("dock-99999")
-  tab.press("l")
-  expect text_of(tab, ".door[aria-current] strong") == "99999" and tab.is_disabled("Later")
-  expect tab.count(css(".door")) == 15
-}
-
-test "keys don't move the keeper behind a dialog, and do again once it's closed" {
-  tab = open_tab("/")
-  tab.press("l")
-  tab.press("d")
-  tab.press("escape")
-  expect text_of(tab, "#moves") == "0"
-  tab.press("d")
-  expect text_of(tab, "#moves") == "1"
-}
-
-test "a cleared room offers the first uncleared one of the next zone" {
-  tab = open_room("dock-1")
-  tab.store(:local, "gyroscope-scores", `{"bests": {"stockroom-1": {"moves": 30, "stars": 1}}}`)
-  for direction in room_for(zones.RoomId { zone: :dock, number: 1 }).solution {
-    tab.press(direction.name)
-  }
-
-  expect tab.is_visible("On to Loading Dock 2")
-  tab.click("Something harder: Stockroom")
-  expect tab.address() == "/?room=stockroom-2"
 }

@@ -1,6 +1,8 @@
 import test_tabs { BrowserTab, css, open_tab, wait }
-import ./helpers { ring_room, tied_room, unbent_room, vast_room }
-import ./playing { check_draft, open_draft, open_on_touch_screen, open_room, paste_draft, text_of }
+import ./page_helpers {
+  check_draft, open_draft, open_on_touch_screen, open_room, paste_draft, text_of,
+}
+import ./rooms_as_text { ring_room, tied_room, unbent_room, vast_room }
 
 with test_tabs
 

@@ -3,7 +3,7 @@ import test_tabs { BrowserTab, css, open_tab, role }
 import ./attempts { replay }
 import ./catalog
 import ./grid { parse_moves }
-import ./playing { open_room, play, shows, text_of, wait_for_room }
+import ./page_helpers { open_room, play, shows, text_of, wait_for_room }
 import ./zones
 
 with test_tabs

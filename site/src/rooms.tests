@@ -1,5 +1,5 @@
 import ./grid { parse_moves }
-import ./helpers { sketch, tied_room, two_way_room }
+import ./rooms_as_text { sketch, tied_room, two_way_room }
 
 fn room_of(rows: Str, solution: Str) -> Room? {
   drawn = sketch(rows)

@@ -1,7 +1,7 @@
 import ./attempts { replay }
 import ./crates { Crate, Spin }
 import ./grid { parse_moves }
-import ./helpers { sketch }
+import ./rooms_as_text { sketch }
 
 fn answer(rows: Str, limit: Int = 1000) -> Answer {
   room = sketch(rows)

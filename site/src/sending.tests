@@ -1,10 +1,10 @@
 // Built rooms, from the workshop to someone who's sent one.
 import test_tabs { becomes_true, css, open_tab }
-import ./helpers { ring_room, tied_room, unbent_room }
-import ./playing {
+import ./page_helpers {
   check_draft, draft_in, is_drawn, my_rooms_in, open_draft, open_link, open_room, paste_draft, play,
   save_as, text_of, wait_for_room, without_site,
 }
+import ./rooms_as_text { ring_room, tied_room, unbent_room }
 
 with test_tabs
 

@@ -2,10 +2,10 @@
 import random
 import test_tabs { BrowserTab, css, open_blank_tab, wait }
 import ./grid { Cell, parse_moves }
-import ./helpers { tied_room }
-import ./playing {
+import ./page_helpers {
   check_draft, draft_in, keeper_in, open_draft, paste_draft, text_of, wait_for_room,
 }
+import ./rooms_as_text { tied_room }
 
 with test_tabs
 

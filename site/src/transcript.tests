@@ -1,6 +1,6 @@
 import test_tabs { css, role }
-import ./helpers { ring_room, tied_room }
-import ./playing { draft_in, open_draft, paste_draft, text_of }
+import ./page_helpers { draft_in, open_draft, paste_draft, text_of }
+import ./rooms_as_text { ring_room, tied_room }
 
 with test_tabs
 

@@ -1,6 +1,6 @@
 import test_tabs { becomes_true, css, open_tab }
-import ./helpers { ring_room, unbent_room, vast_room }
-import ./playing { link_for, my_rooms_in, play, text_of, wait_for_room }
+import ./page_helpers { link_for, my_rooms_in, play, text_of, wait_for_room }
+import ./rooms_as_text { ring_room, unbent_room, vast_room }
 
 with test_tabs
 

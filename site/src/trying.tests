@@ -1,9 +1,9 @@
 // Playing a draft from the workshop.
 import test_tabs { css, open_tab, wait }
-import ./helpers { ring_room, unbent_room }
-import ./playing {
+import ./page_helpers {
   click_square, draft_in, is_drawn, my_rooms_in, open_draft, paste_draft, play, text_of,
 }
+import ./rooms_as_text { ring_room, unbent_room }
 
 with test_tabs
 
@@ -78,6 +78,6 @@ test "trying a copy of a room leaves that room's moves and score alone" {
   expect text_of(tab, "#verdict") == "It took 5 moves." and text_of(tab, "#total-stars") == "0"
   tab.click("Back to drawing")
   tab.back()
-  playing.wait_for_room(tab)
+  page_helpers.wait_for_room(tab)
   expect text_of(tab, ".scoreboard dd") == "1 | 9 | 5 | 11/13"
 }

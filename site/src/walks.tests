@@ -1,7 +1,7 @@
 import ./attempts { replay }
 import ./crates { Crate, Spin }
 import ./grid { parse_moves }
-import ./helpers { sketch }
+import ./rooms_as_text { sketch }
 
 test "a walk goes round crates and walls, and can't get behind them" {
   room = sketch("@o.#. ...o.")

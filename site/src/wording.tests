@@ -1,4 +1,4 @@
-import ./helpers { sketch }
+import ./rooms_as_text { sketch }
 
 fn pushing_right(rows: Str) -> Text {
   room = sketch(rows)

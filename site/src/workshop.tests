@@ -1,6 +1,6 @@
 import test_tabs { BrowserTab, css, open_blank_tab, open_tab }
-import ./helpers { ring_room, tied_room }
-import ./playing { draft_in, open_draft, open_link, open_room, play, text_of, wait_for_room }
+import ./page_helpers { draft_in, open_draft, open_link, open_room, play, text_of, wait_for_room }
+import ./rooms_as_text { ring_room, tied_room }
 
 with test_tabs
 

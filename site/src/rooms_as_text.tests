@@ -1,3 +1,4 @@
+// Sample rooms, and helpers that read and write a room as text. Nothing here opens a page.
 import ./drawings { Drawing }
 import ./grid { Cell, Floor }
 import ./layouts { Layout }

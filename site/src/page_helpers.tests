@@ -1,10 +1,10 @@
-// What the page tests share.
+// Opens, drives and reads the page, for any test that has a browser tab.
 import json
 import test_tabs { BrowserTab, becomes_true, css, open_blank_tab, open_tab, role }
 import ./grid { Cell, parse_moves }
-import ./helpers { drawing }
 import ./layouts { Layout }
 import ./links { RoomKey }
+import ./rooms_as_text { drawing }
 
 // Presses an arrow key for each letter, as in "UURD".
 pub fn play(tab: BrowserTab, letters: Str) {
