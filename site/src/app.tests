@@ -122,9 +122,7 @@ test "no screen of the workshop or a built room is wider than its window" {
 
 test "a phone shows the whole draft with its brushes and Undo, which stay put as it's resized" {
   set_time_limit(120s)
-  tab = open_on_touch_screen()
-  tab.resize(360, 740)
-  tab.visit("/?workshop=draw")
+  tab = open_on_touch_screen("/?workshop=draw", size: (360, 740))
   undo = tab.bounding_box("Undo")
   button = each("Taller", "Shorter", "Wider", "Narrower")
   for _ in 0..3 { tab.tap(button) }

@@ -1,5 +1,5 @@
 import test_tabs { BrowserTab, becomes_true, css, open_tab, wait }
-import ./page_helpers { is_drawn, open_room, play, text_of, wait_for_room }
+import ./page_helpers { is_drawn, open_room, play, reload, text_of, wait_for_room }
 
 with test_tabs
 
@@ -96,8 +96,7 @@ test "hints lead along the player's own way, and one for the way before it is wi
   tab.press("r")
   expect tab.count(css(".signpost")) == 0 and text_of(tab, ".commentary") == ""
   expect ask_for_hint(tab) == "Follow the green arrows, and push down."
-  tab.reload()
-  wait_for_room(tab)
+  reload(tab)
   expect ask_for_hint(tab) == "Follow the green arrows, and push down."
   for key in ["n", "p"] {
     tab.press(key)

@@ -1,6 +1,6 @@
 import test_tabs { BrowserTab, css, open_tab, role }
 import ./page_helpers {
-  link_for, my_rooms_in, open_link, play, save_as, text_of, visit, wait_for_room,
+  link_for, my_rooms_in, open_link, play, reload, save_as, text_of, visit, wait_for_room,
 }
 import ./rooms_as_text { ring_room, tied_room }
 
@@ -12,8 +12,7 @@ const mirrored_room = "###### #..@.# #.l_.# #.l_.# #....# ######"
 fn open_three() -> BrowserTab {
   tab = open_link(ring_room, "Ring")
   for (rows, name) in [(tied_room, "Tie"), (mirrored_room, "Mirror")] {
-    tab.visit(link_for(rows, name))
-    wait_for_room(tab)
+    visit(tab, link_for(rows, name))
   }
 
   tab
@@ -53,8 +52,7 @@ test "a link with another name renames the room, which keeps its place and its s
 
   // The tab that had the old name doesn't bring it back.
   expect text_of(first, "h2") == "Loop"
-  first.reload()
-  wait_for_room(first)
+  reload(first)
   expect my_rooms_in(first) == ["Loop", "Tie"]
 }
 
@@ -91,8 +89,7 @@ test "going back to a link that has to be loaded again doesn't rename the room" 
   }
 
   expect text_of(tab, "h2") == "New" and my_rooms_in(tab) == ["New"]
-  tab.reload()
-  wait_for_room(tab)
+  reload(tab)
   expect text_of(tab, "h2") == "New" and my_rooms_in(tab) == ["New"]
   visit(tab, link)
   expect text_of(tab, "h2") == "Old" and my_rooms_in(tab) == ["Old"]
@@ -136,8 +133,7 @@ test "removing the open room leaves it, so that a reload doesn't bring it back" 
     tab.click("Choose a room")
     tab.click("Remove {name}")
     tab.click("Remove")
-    tab.reload()
-    wait_for_room(tab)
+    reload(tab)
     expect text_of(tab, "h2") == next and not my_rooms_in(tab).has(name)
   }
 }
@@ -170,7 +166,6 @@ test "two tabs that open links at once both add to the list" {
 test "a link opens under its name though nothing can be saved" {
   tab = open_tab("/")
   tab.set_storage_full(true)
-  tab.visit(link_for(ring_room, "Ring"))
-  wait_for_room(tab)
+  visit(tab, link_for(ring_room, "Ring"))
   expect text_of(tab, "h2") == "Ring"
 }

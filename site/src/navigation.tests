@@ -1,6 +1,6 @@
 import test_tabs { BrowserTab, css, open_tab, wait }
 import ./grid { Cell }
-import ./page_helpers { click_square, open_room, play, shows, text_of, wait_for_room }
+import ./page_helpers { click_square, on_square, open_room, play, shows, text_of, wait_for_room }
 import ./zones { RoomId, Zone }
 
 with test_tabs
@@ -29,7 +29,7 @@ test "a generated room is cleared on the page by its recorded solution" {
 
 // Whether there's one of these for each square, and no other.
 fn covers(tab: BrowserTab, piece: Str, squares: [Cell]) -> Bool {
-  places = squares.map(it => "[transform='translate({it.x * 100 + 50} {it.y * 100 + 50})']")
+  places = squares.map(it => on_square(it.x, it.y))
   tab.count(css(piece)) == squares.size
     and tab.count(css("{piece}:is({places.join(", ")})")) == squares.size
 }

@@ -2,7 +2,7 @@
 import test_tabs { BrowserTab, becomes_true, css, open_tab, role, wait }
 import ./grid { Direction }
 import ./page_helpers {
-  check_draft, click_square, keeper_in, my_rooms_in, open_draft, open_link, open_room, play,
+  check_draft, click_square, keeper_in, my_rooms_in, open_draft, open_link, open_room, play, reload,
   save_as, text_of, visit, wait_for_room,
 }
 import ./rooms_as_text { tied_room, two_way_room }
@@ -43,11 +43,6 @@ fn clear(tab: BrowserTab, letters: Str) -> Int {
   tab.press("r")
   play(tab, letters)
   tab.count(css(".result .earned"))
-}
-
-fn reload(tab: BrowserTab) {
-  tab.reload()
-  wait_for_room(tab)
 }
 
 test "a perfect way is the solution at once, after a reload and after another room" {

@@ -11,9 +11,30 @@ pub fn play(tab: BrowserTab, letters: Str) {
   for direction in parse_moves(letters) { tab.press(direction.name) }
 }
 
-// Clicks near a square's corner, where a slip in the scaling would hit its neighbor.
+// The picture of whichever room or draft is on the screen.
+pub fn picture() -> Text { css(".board, .easel") }
+
+// A point of a square, in the picture's units. Unless told otherwise, it's the middle. This doesn't
+// call geometry.stet, so that a slip there can't hide itself.
+pub fn point_in(x: Int, y: Int, across: Int = 50, down: Int = 50) -> (F64, F64) {
+  (F64(x * 100 + across), F64(y * 100 + down))
+}
+
+// A selector for what's drawn in the middle of a square. Things that slide are placed by a style.
+pub fn on_square(x: Int, y: Int) -> Text {
+  (across, down) = point_in(x, y)
+  (left, top) = (across.to_fixed(0), down.to_fixed(0))
+  ":is([transform='translate({left} {top})'], [style*='translate({left}px, {top}px)'])"
+}
+
+// Moves the mouse near a square's corner, where a slip in the scaling would hit its neighbor.
+pub fn point_at_square(tab: BrowserTab, x: Int, y: Int) {
+  (across, down) = point_in(x, y, across: 90, down: 10)
+  tab.point_at(picture(), across, down)
+}
+
 pub fn click_square(tab: BrowserTab, x: Int, y: Int) {
-  tab.point_at(css(".board"), F64(x * 100 + 90), F64(y * 100 + 10))
+  point_at_square(tab, x, y)
   tab.pointer_down()
   tab.pointer_up()
 }
@@ -29,7 +50,7 @@ pub fn keeper_in(tab: BrowserTab) -> Cell {
 
 // Whether the picture has this piece in the middle of that square.
 pub fn is_drawn(tab: BrowserTab, piece: Str, x: Int, y: Int) -> Bool {
-  tab.count(css("{piece}[style*='translate({x * 100 + 50}px, {y * 100 + 50}px)']")) == 1
+  tab.count(css(piece + on_square(x, y))) == 1
 }
 
 // Whether the picture has the keeper and just these crates, each on its square and with its spin.
@@ -51,6 +72,11 @@ pub fn open_room(slug: Str) -> BrowserTab {
 
 pub fn visit(tab: BrowserTab, address: Str) {
   tab.visit(address)
+  wait_for_room(tab)
+}
+
+pub fn reload(tab: BrowserTab) {
+  tab.reload()
   wait_for_room(tab)
 }
 
@@ -118,7 +144,7 @@ pub fn draft_in(tab: BrowserTab) -> Text {
 }
 
 fn mark_in(tab: BrowserTab, x: Int, y: Int) -> Text {
-  here = ".easel > [transform='translate({x * 100 + 50} {y * 100 + 50})']"
+  here = ".easel > {on_square(x, y)}"
   if tab.count(css("{here}.tile")) == 0 { return "#" }
   on_pad = tab.count(css("{here}.pad"))
   if tab.count(css("{here}.piece")) == 0 { return "._"[on_pad..=on_pad] }
@@ -135,10 +161,15 @@ pub fn wait_for_room(tab: BrowserTab) {
   expect becomes_true(30s, () => tab.count(css(".board")) == 1)
 }
 
-// Opens the first room as a phone or a tablet would, where the buttons are larger.
-pub fn open_on_touch_screen() -> BrowserTab {
-  tab = open_blank_tab()
+// Opens the page as a phone or a tablet would, where the buttons are larger.
+pub fn open_on_touch_screen(
+  address: Str = "/",
+  size: (Int, Int)? = none,
+  browser: Str = "tab",
+) -> BrowserTab {
+  tab = open_blank_tab(browser)
   tab.add_touch_screen()
-  tab.visit("/")
+  if size is some((width, height)) { tab.resize(width, height) }
+  tab.visit(address)
   tab
 }

@@ -1,5 +1,5 @@
 import test_tabs { BoundingBox, BrowserTab, becomes_true, css }
-import ./page_helpers { open_room, play }
+import ./page_helpers { on_square, open_room, play }
 
 with test_tabs
 
@@ -23,9 +23,7 @@ fn is_marked(tab: BrowserTab, place: Str, way: Str) -> Bool {
   becomes_true(5s, () => arrows_in(tab, place) == [way, way, way, way])
 }
 
-fn crate_at(x: Int, y: Int) -> Text {
-  ".crate[style*='translate({x * 100 + 50}px, {y * 100 + 50}px)']"
-}
+fn crate_at(x: Int, y: Int) -> Text { ".crate{on_square(x, y)}" }
 
 test "a wheel turns a push the way that its arrows run" {
   tab = open_room("training-2")

@@ -1,7 +1,7 @@
 import test_tabs { css, open_tab, wait }
 import ./catalog
 import ./grid { Cell }
-import ./page_helpers { click_square, is_drawn, open_on_touch_screen, text_of }
+import ./page_helpers { click_square, is_drawn, on_square, open_on_touch_screen, point_in, text_of }
 import ./zones
 
 with test_tabs
@@ -85,12 +85,13 @@ test "the square that's lit is the one that a click would go to" {
 
   // These are just inside each corner of each square of a column that has no crates or pads.
   for row in 0..floor.height {
-    for (x, y) in [(903, 3), (997, 3), (903, 97), (997, 97)] {
-      if not (60 < row * 100 + y < 740) { continue }
-      tab.point_at(css(".board"), F64(x), F64(row * 100 + y))
+    for (across, down) in [(3, 3), (97, 3), (3, 97), (97, 97)] {
+      (x, y) = point_in(9, row, across: across, down: down)
+      if not (60.0 < y < 740.0) { continue }
+      tab.point_at(css(".board"), x, y)
       lit = if floor.is_open(Cell { x: 9, y: row }) { 1 } else { 0 }
       expect tab.count(css(".tile:hover")) == lit
-      expect tab.count(css(".tile:hover[transform='translate(950 {row * 100 + 50})']")) == lit
+      expect tab.count(css(".tile:hover{on_square(9, row)}")) == lit
     }
   }
 }

@@ -1,5 +1,5 @@
 import test_tabs { css, open_tab, role }
-import ./page_helpers { is_drawn, open_room, play, text_of, wait_for_room }
+import ./page_helpers { is_drawn, open_room, play, reload, text_of, wait_for_room }
 
 with test_tabs
 
@@ -56,10 +56,7 @@ test "two tabs keep the moves of their own rooms, and one that only looks on era
   play(first, "R")
   play(second, "L")
   for key in ["left", "z", "y", "r", "n"] { onlooker.press(key) }
-  for tab in [first, second] {
-    tab.reload()
-    wait_for_room(tab)
-  }
+  for tab in [first, second] { reload(tab) }
 
   expect text_of(first, "#moves") == "3" and text_of(second, "#moves") == "4"
 }

@@ -86,9 +86,7 @@ test "the answer outlasts what isn't an edit" {
 test "withdrawing the answer doesn't move the draft from under a finger" {
   set_time_limit(120s)
   open_draft("##### #+r.# #RR.# #...# #...# #...# #...# #####").close()
-  tab = open_on_touch_screen()
-  tab.resize(375, 720)
-  tab.visit("/?workshop=draw")
+  tab = open_on_touch_screen("/?workshop=draw", size: (375, 720))
   _ = check_draft(tab)
   wait(1s)
 

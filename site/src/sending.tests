@@ -2,7 +2,7 @@
 import test_tabs { becomes_true, css, open_tab }
 import ./page_helpers {
   check_draft, draft_in, is_drawn, my_rooms_in, open_draft, open_link, open_room, paste_draft, play,
-  save_as, text_of, wait_for_room, without_site,
+  reload, save_as, text_of, wait_for_room, without_site,
 }
 import ./rooms_as_text { ring_room, tied_room, unbent_room }
 
@@ -65,8 +65,7 @@ test "saved rooms keep their order, moves and scores, and saving one again renam
   tab.click("Play it")
   wait_for_room(tab)
   play(tab, "D")
-  tab.reload()
-  wait_for_room(tab)
+  reload(tab)
   expect text_of(tab, "#moves") == "1"
   for key in ["z", "n"] { tab.press(key) }
   expect text_of(tab, "#moves") == "0" and text_of(tab, "h2") == "Tie"
@@ -87,8 +86,7 @@ test "a built room earns stars and a best score, which don't count toward the to
   play(tab, "R")
   expect text_of(tab, ".commentary").starts_with("A ring of 3 crates turned as one.")
   expect text_of(tab, "#verdict") == "1 move. It can't be done in fewer."
-  tab.reload()
-  wait_for_room(tab)
+  reload(tab)
   expect text_of(tab, "#best") == "Best: 1 move" and text_of(tab, "#total-stars") == "0"
 }
 

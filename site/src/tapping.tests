@@ -3,17 +3,16 @@ import random
 import test_tabs { BrowserTab, css, open_blank_tab, wait }
 import ./grid { Cell, parse_moves }
 import ./page_helpers {
-  check_draft, draft_in, keeper_in, open_draft, paste_draft, text_of, wait_for_room,
+  check_draft, draft_in, keeper_in, open_draft, open_on_touch_screen, paste_draft, picture,
+  point_in, text_of, wait_for_room,
 }
 import ./rooms_as_text { tied_room }
 
 with test_tabs
 
+// These tests wait after every press, which is quicker with few frames.
 fn open_on_phone(address: Str, width: Int, height: Int, browser: Str = "tab") -> BrowserTab {
-  tab = open_blank_tab(browser)
-  tab.add_touch_screen()
-  tab.resize(width, height)
-  tab.visit(address)
+  tab = open_on_touch_screen(address, size: (width, height), browser: browser)
   tab.set_frame_rate(4)
   tab
 }
@@ -22,12 +21,12 @@ type Pointer = finger | mouse
 
 // Presses a square of the board or the draft, and lets the page settle.
 fn press(tab: BrowserTab, cell: Cell, pointer: Pointer) {
-  (picture, x, y) = (css(".board, .easel"), F64(cell.x * 100 + 50), F64(cell.y * 100 + 50))
+  (x, y) = point_in(cell.x, cell.y)
   if pointer == :finger {
-    tab.finger_down(picture, x, y)
+    tab.finger_down(picture(), x, y)
     tab.finger_up()
   } else {
-    tab.point_at(picture, x, y)
+    tab.point_at(picture(), x, y)
     tab.pointer_down()
     tab.pointer_up()
   }

@@ -5,7 +5,7 @@ import ./attempts { is_clear, replay }
 import ./catalog
 import ./grid { Cell, Direction }
 import ./layouts { Layout }
-import ./page_helpers { click_square, open_room, shows, text_of, wait_for_room }
+import ./page_helpers { click_square, open_room, reload, shows, text_of, wait_for_room }
 import ./rooms { Room }
 import ./walks { moves_for_tap }
 import ./zones { RoomId }
@@ -108,10 +108,7 @@ fn perform(tab: BrowserTab, act: Act, is_watching: Bool) {
       tab.press(key)
       wait_for_room(tab)
     }
-    :reload => {
-      tab.reload()
-      wait_for_room(tab)
-    }
+    :reload => reload(tab)
   }
 }
 

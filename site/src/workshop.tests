@@ -1,5 +1,8 @@
 import test_tabs { BrowserTab, css, open_blank_tab, open_tab }
-import ./page_helpers { draft_in, open_draft, open_link, open_room, play, text_of, wait_for_room }
+import ./page_helpers {
+  draft_in, open_draft, open_link, open_on_touch_screen, open_room, play, point_at_square, text_of,
+  visit, wait_for_room,
+}
 import ./rooms_as_text { ring_room, tied_room }
 
 with test_tabs
@@ -7,7 +10,7 @@ with test_tabs
 // Presses the mouse near the corner of the first square, and drags it to each of the others.
 fn drag(tab: BrowserTab, squares: [(Int, Int)]) {
   for i, (x, y) in squares {
-    tab.point_at(css(".easel"), F64(x * 100 + 90), F64(y * 100 + 10))
+    point_at_square(tab, x, y)
     if i == 0 { tab.pointer_down() }
   }
 
@@ -64,9 +67,7 @@ test "dragging the keeper over crates leaves them be" {
 test "a finger paints, and what it painted can be undone though the touch was canceled" {
   set_time_limit(120s)
   open_draft("###### #....# #....# ######").close()
-  tab = open_blank_tab()
-  tab.add_touch_screen()
-  tab.visit("/?workshop=draw")
+  tab = open_on_touch_screen("/?workshop=draw")
   tab.tap("Pad")
   tab.finger_down(css(".easel"), 150.0, 150.0)
   tab.finger_move(css(".easel"), 350.0, 150.0)
@@ -112,8 +113,7 @@ test "a room's start is copied to the workshop as one change, and the room keeps
     == "######### #.._r.OR# #...o@#O# #.#.#.#_# #...#..O# #.......# #......## #########"
   tab.click("Undo")
   expect draft_in(tab) == tied_room
-  tab.visit("/?room=vault-3")
-  wait_for_room(tab)
+  visit(tab, "/?room=vault-3")
   expect text_of(tab, "#moves") == "2"
 }
 
