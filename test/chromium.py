@@ -75,6 +75,10 @@ class Tab:
             time.sleep(0.02)
         sys.exit(f"This never came true: {script}")
 
+    def resize(self, width, height, pixel_ratio=1):
+        window = {"width": width, "height": height, "deviceScaleFactor": pixel_ratio}
+        self.call("Emulation.setDeviceMetricsOverride", mobile=False, **window)
+
     def visit(self, query):
         self.call("Page.navigate", url=f"{self.browser.origin}/{query}")
         self.wait_for_screen()

@@ -39,8 +39,7 @@ def solid_stars(tab, selector):
 
 def open_tab(browser, forced_colors, scheme):
     tab = Tab(browser)
-    window = {"width": 1280, "height": 900, "deviceScaleFactor": 2, "mobile": False}
-    tab.call("Emulation.setDeviceMetricsOverride", **window)
+    tab.resize(1280, 900, pixel_ratio=2)
     media = {"forced-colors": forced_colors, "prefers-color-scheme": scheme}
     features = [{"name": name, "value": value} for name, value in media.items()]
     tab.call("Emulation.setEmulatedMedia", features=features)

@@ -4,21 +4,9 @@
 The help says that orange turns a push right, and blue turns it left. So on an orange wheel the
 arrowheads have to point clockwise and the rotor has to spin that way, and on a blue one the other.
 """
-import functools
-import http.server
-import json
-import os
-import re
-import shutil
-import subprocess
-import sys
-import tempfile
-import threading
+from chromium import Tab, open_browser
 
-PROBE = b"""<!doctype html>
-<iframe src="/" width="1280" height="800"></iframe>
-<pre></pre>
-<script>
+MEASURE_WHEELS = """
 const onScreen = (shape, { x, y }) => new DOMPoint(x, y).matrixTransform(shape.getScreenCTM());
 const way = turn => turn > 0 ? "clockwise" : turn < 0 ? "counterclockwise" : "neither";
 
@@ -63,54 +51,15 @@ function describe(wheel) {
   };
 }
 
-const timer = setInterval(() => {
-  if (!frames[0].document.querySelector(".board")) return;
-  clearInterval(timer);
-  const wheels = [...frames[0].document.querySelectorAll(".wheeled")];
-  document.querySelector("pre").textContent = JSON.stringify(wheels.map(describe));
-}, 100);
-</script>
+[...document.querySelectorAll(".wheeled")].map(describe);
 """
 
+with open_browser() as browser:
+    tab = Tab(browser)
+    tab.resize(1280, 800)
+    tab.visit("")
+    wheels = tab.evaluate(MEASURE_WHEELS)
 
-class Site(http.server.SimpleHTTPRequestHandler):
-    def do_GET(self):
-        if self.path != "/probe":
-            return super().do_GET()
-        self.send_response(200)
-        self.send_header("Content-Type", "text/html")
-        self.end_headers()
-        self.wfile.write(PROBE)
-
-    def log_message(self, *_):
-        pass
-
-
-def measure_wheels():
-    chromium = os.environ.get("CHROME_PATH") or os.environ.get("CHROME") or shutil.which("chromium")
-    if not chromium:
-        sys.exit("Chromium isn't on PATH, and CHROME_PATH isn't set.")
-
-    handler = functools.partial(Site, directory=os.environ["SITE"])
-    server = http.server.ThreadingHTTPServer(("127.0.0.1", 0), handler)
-    threading.Thread(target=server.serve_forever, daemon=True).start()
-
-    # Chromium keeps its sandbox unless Stet has been told to start it without one.
-    flags = ["--no-sandbox"] if os.environ.get("STET_NO_BROWSER_SANDBOX") else []
-    with tempfile.TemporaryDirectory(ignore_cleanup_errors=True) as profile:
-        flags += ["--headless", f"--user-data-dir={profile}", "--virtual-time-budget=20000"]
-        address = f"http://127.0.0.1:{server.server_port}/probe"
-        run = subprocess.run(
-            [chromium, *flags, "--dump-dom", address], capture_output=True, text=True, timeout=50
-        )
-
-    found = re.search(r"<pre>(.+?)</pre>", run.stdout)
-    if not found:
-        sys.exit(f"The page drew no board.\n{run.stderr}")
-    return json.loads(found[1])
-
-
-wheels = measure_wheels()
 assert {wheel["spin"] for wheel in wheels} == {"clockwise", "counterclockwise"}, wheels
 for wheel in wheels:
     spin = wheel["spin"]
