@@ -1,5 +1,7 @@
 import test_tabs { BrowserTab, becomes_true, css, open_tab, wait }
-import ./page_helpers { is_drawn, open_room, play, reload, text_of, wait_for_room }
+import ./geometry { footprints }
+import ./grid { parse_moves }
+import ./page_helpers { is_drawn, keeper_in, open_room, play, reload, text_of, wait_for_room }
 
 with test_tabs
 
@@ -127,4 +129,17 @@ test "a hint that walks back onto the recorded solution leads along it, however 
   tab.press(each("right", "r", "z"))
   expect text_of(tab, ".commentary") == line and tab.count(css(".signpost")) == 1
   expect tab.count(css(".signpost.push[transform$='{arrow}']")) == 1
+}
+
+test "a hint says when it finds no short way, and finds one after an undo" {
+  set_time_limit(120s)
+  tab = open_room("vault-1")
+  play(tab, "LRLDD")
+  expect ask_for_hint(tab) == "There's no short way out from here. Undo a few moves, or restart."
+  expect tab.count(css(".signpost")) == 0
+  tab.press("z")
+  expect ask_for_hint(tab) == "Follow the green arrows, and push down."
+  arrows = footprints(keeper_in(tab), parse_moves("URRRDDLLD"))
+  expect tab.count(css(".signpost")) == 9
+  for arrow in arrows { expect tab.count(css(".signpost[transform='{arrow}']")) == 1 }
 }

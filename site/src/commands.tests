@@ -15,3 +15,13 @@ test "no command reaches the player's own moves while the solution hides them" w
   expect text_of(tab, "#moves") == "2" and is_drawn(tab, ".keeper", 1, 2)
   expect tab.is_enabled("Redo")
 }
+
+test "W, A, S and D move the keeper, Ctrl+Z undoes and Ctrl+Shift+Z redoes" with test_tabs {
+  tab = open_tab("/")
+  for key in ["w", "s", "d", "s", "a"] { tab.press(key) }
+  expect text_of(tab, "#moves") == "5" and is_drawn(tab, ".keeper", 1, 5)
+  tab.press("ctrl+z")
+  expect text_of(tab, "#moves") == "4"
+  tab.press("ctrl+shift+z")
+  expect text_of(tab, "#moves") == "5"
+}

@@ -1,5 +1,5 @@
 import test_tabs { css, open_tab }
-import ./page_helpers { is_drawn, play, text_of }
+import ./page_helpers { is_drawn, open_room, play, text_of }
 
 with test_tabs
 
@@ -58,4 +58,16 @@ test "a count below the target earns two stars, and one that only equals it earn
   play(tab, "UDUDRDRDR")
   expect text_of(tab, "#verdict") == "9 moves. Do it in fewer than 9 for a second star."
   expect tab.count(css(".result .earned")) == 1 and tab.count(css(".count.over")) == 1
+}
+
+test "the line under the board says how to move, but only at the start of the first room" {
+  tab = open_tab("/")
+  advice = "Use the arrow keys, or click where you want to go."
+  expect text_of(tab, ".commentary") == advice
+  for key in ["w", "s", "d", "s", "a"] { tab.press(key) }
+  for _ in 0..4 { tab.press("z") }
+  expect text_of(tab, ".commentary") == ""
+  tab.press("z")
+  expect text_of(tab, ".commentary") == advice
+  expect text_of(open_room("training-2"), ".commentary") == ""
 }

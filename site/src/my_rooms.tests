@@ -56,6 +56,19 @@ test "a link with another name renames the room, which keeps its place and its s
   expect my_rooms_in(first) == ["Loop", "Tie"]
 }
 
+test "a link with no name doesn't rename its room, and a numbered room takes no name" {
+  set_time_limit(120s)
+  room = "room=built-5x4-wwwwwwKrfwwRRfwwwwww"
+  tab = open_tab("/?{room}")
+  wait_for_room(tab)
+  expect text_of(tab, "h2") == "Untitled room"
+  visit(tab, "/?name=Ring&{room}")
+  visit(tab, "/?{room}")
+  expect text_of(tab, "h2") == "Ring" and tab.address() == "/?name=Ring&{room}"
+  visit(tab, "/?name=Ring&room=dock-2")
+  expect tab.title() == "Loading Dock 2 · The Gyroscope Warehouse" and my_rooms_in(tab) == ["Ring"]
+}
+
 test "going back to an address with an older name doesn't rename the room" {
   tab = open_link(ring_room, "Ring")
   tab.click("Choose a room")

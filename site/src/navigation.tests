@@ -95,3 +95,19 @@ test "whatever is under way in a room ends as the player leaves it" {
   wait(10s)
   expect tab.screen() == at_once and text_of(tab, "#moves") == moves
 }
+
+test "there's no room before the first of a zone" {
+  tab = open_room("dock-1")
+  expect tab.is_disabled("Go back a room")
+  tab.press("p")
+  expect tab.address() == "/?room=dock-1" and tab.count(css(".board")) == 1
+}
+
+test "the last room of a zone leads on to the next zone, and the Vault's to the Loading Dock" {
+  set_time_limit(120s)
+  (last, next) = each(("dock-99999", "Stockroom 1"), ("vault-99999", "Loading Dock 1"))
+  tab = open_room(last)
+  tab.press("n")
+  wait_for_room(tab)
+  expect tab.title() == "{next} · The Gyroscope Warehouse"
+}

@@ -33,3 +33,15 @@ test "keys don't move the keeper behind a dialog, and do again once it's closed"
   tab.press("d")
   expect text_of(tab, "#moves") == "1"
 }
+
+test "Surprise me opens a room of the zone that's shown, and Training has no such button" {
+  set_time_limit(120s)
+  tab = open_tab("/")
+  tab.click("Choose a room")
+  expect not tab.is_visible("Surprise me")
+  tab.click(role(:tab, "Stockroom"))
+  tab.click("Surprise me")
+  wait_for_room(tab)
+  expect tab.count(role(:dialog)) == 0 and tab.address().starts_with("/?room=stockroom-")
+  expect tab.title().starts_with("Stockroom ")
+}

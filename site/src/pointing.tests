@@ -1,7 +1,9 @@
-import test_tabs { css, open_tab, wait }
+import test_tabs { BrowserTab, css, open_tab, wait }
 import ./catalog
 import ./grid { Cell }
-import ./page_helpers { click_square, is_drawn, on_square, open_on_touch_screen, point_in, text_of }
+import ./page_helpers {
+  click_square, is_drawn, on_square, open_on_touch_screen, picture, point_in, text_of,
+}
 import ./zones
 
 with test_tabs
@@ -94,4 +96,32 @@ test "the square that's lit is the one that a click would go to" {
       expect tab.count(css(".tile:hover{on_square(9, row)}")) == lit
     }
   }
+}
+
+// Puts a finger down near the left of a square, slides it right and lifts it.
+fn slide_in_square(tab: BrowserTab, x: Int, y: Int, pixels: F64) {
+  units_per_pixel = 100.0 / tab.bounding_box(css(".tile{on_square(x, y)} .concrete")).width
+  (across, down) = point_in(x, y, across: 20)
+  tab.finger_down(picture(), across, down)
+  tab.finger_move(picture(), across + pixels * units_per_pixel, down)
+  tab.finger_up()
+  wait(1s)
+}
+
+test "a slide of 20 pixels is a tap, and one of 30 is a swipe" {
+  tab = open_on_touch_screen()
+  slide_in_square(tab, 1, 2, 20.0)
+  expect text_of(tab, "#moves") == "2" and is_drawn(tab, ".keeper", 1, 2)
+  tab.tap("Restart")
+  slide_in_square(tab, 1, 2, 30.0)
+  expect text_of(tab, "#moves") == "1" and is_drawn(tab, ".keeper", 2, 4)
+}
+
+test "only the left button pushes a crate" {
+  tab = open_tab("/")
+  crate = css(".crate{on_square(2, 4)}")
+  tab.right_click(crate)
+  expect text_of(tab, "#moves") == "0"
+  tab.click(crate)
+  expect text_of(tab, "#moves") == "1"
 }

@@ -41,3 +41,14 @@ test "bad text is refused with the reason, and changes nothing" {
   tab.click("Close")
   expect draft_in(tab) == ring_room and tab.is_disabled("Undo")
 }
+
+test "rows that are pasted all on one line are refused" {
+  tab = open_draft(tied_room)
+  tab.click("Text")
+  tab.paste(css("textarea"), "##### #+r.# #RR.# #####")
+  tab.click("Use this text")
+  expect text_of(tab, "dialog [role=alert]")
+    == "Row 1 has a space in it. Put each row on a line of its own."
+  tab.click("Close")
+  expect draft_in(tab) == tied_room
+}

@@ -42,6 +42,14 @@ test "each brush paints with the mouse, and the draft survives a reload" {
   expect text_of(tab, ".commentary") == "3 crates, 2 pads and a keeper."
 }
 
+test "only the left button paints" {
+  tab = open_draft("##### #...# #####")
+  tab.right_click(css(".easel"))
+  expect draft_in(tab) == "##### #...# #####"
+  tab.click(css(".easel"))
+  expect draft_in(tab) == "##### #.#.# #####"
+}
+
 test "a quick drag misses no square, and is one change" {
   set_time_limit(120s)
   tab = open_draft("###### #....# #....# ######")
