@@ -257,7 +257,7 @@ It's all in site/src, apart from the scripts in test/, which try the built site 
 | grid, crates, chains, layouts, attempts, rooms, scores | The rules, with their claims |
 | search, walks, hints | Finding ways |
 | plays, likeness, proofs/search | What legal play is, and why the search misses none of it |
-| drafts, generator, sketches, lessons, zones, catalog | Making and naming rooms |
+| candidates, generator, sketches, lessons, zones, catalog | Making and naming rooms |
 | squares, drawings, edits, checks, links, collections | Built rooms: drawing, checking, naming and listing them |
 | game, workshop, navigation, progress, coach, commands, pointing, sounds, copying | The state, and the input |
 | board, scenery, pieces, trails, geometry | The picture of a room |

@@ -3,7 +3,7 @@ import site
 import widgets/dialog { ConfirmDialog }
 import widgets/toasts { ToastList }
 import widgets/tooltips { Tooltips }
-import ./bench { Brushes, DraftTools, KeyAdvice, Sizes, Tests }
+import ./bench { Brushes, DraftTools, KeyAdvice, Sizes, TryAndCheck }
 import ./board { Board }
 import ./commands
 import ./dialogs { OpenDialog }
@@ -91,7 +91,7 @@ view WorkshopScreen() {
       <Brushes/>
       <Sizes/>
       <DraftTools/>
-      <Tests/>
+      <TryAndCheck/>
       <Report/>
       <KeyAdvice/>
     </aside>

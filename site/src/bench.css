@@ -33,10 +33,10 @@
 .stepper small { color: var(--faint); font-size: 0.72rem; line-height: 1.3 }
 output { font: 700 1.35rem/1.1 var(--font-heading) }
 
-.draft-tools, .tests { display: grid; grid-auto-columns: minmax(0, 1fr); grid-auto-flow: column; gap: 6px }
+.draft-tools, .try-and-check { display: grid; grid-auto-columns: minmax(0, 1fr); grid-auto-flow: column; gap: 6px }
 .draft-tools button { flex-direction: column; gap: 2px; min-height: 54px; padding-inline: 4px; font-size: 0.78rem }
 
-.tests button { min-height: 44px; font-weight: 700 }
+.try-and-check button { min-height: 44px; font-weight: 700 }
 
 .keys { margin: 0 }
 @media (hover: none) { .keys { display: none } }

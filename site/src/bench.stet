@@ -122,8 +122,8 @@ pub view DraftTools() {
   </div>
 }
 
-pub view Tests() {
-  <div class="tests">
+pub view TryAndCheck() {
+  <div class="try-and-check">
     <button
       disabled={not workshop.can_try}
       data-tip="Play the draft"

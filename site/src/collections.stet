@@ -17,7 +17,7 @@ pub Collection is Json
 pub fn Collection.new() -> Collection { Collection {} }
 
 // A new room goes at the end. One that's listed already takes this name, and keeps its place.
-pub fn Collection.keep(edit self, entry: Entry) {
+pub fn Collection.add_or_rename(edit self, entry: Entry) {
   spec is_listed = any other in old @entries { other.slug == entry.slug }
   claim @entries.has(entry)
   claim @entries.size == (old @entries).size + (if is_listed { 0 } else { 1 })
@@ -33,7 +33,7 @@ pub fn Collection.keep(edit self, entry: Entry) {
 }
 
 // A new room goes at the end, and one that's listed already keeps its name.
-pub fn Collection.add(edit self, entry: Entry) {
+pub fn Collection.add_if_new(edit self, entry: Entry) {
   spec is_listed = any other in old @entries { other.slug == entry.slug }
   claim @entries == (if is_listed { old @entries } else { old @entries + [entry] })
 

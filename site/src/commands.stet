@@ -70,8 +70,8 @@ pub fn press(event: KeyEvent) {
   extras = if navigation.wanted is :workshop | :trial { for_drafts + brushes } else { [] }
   order = @listener.press(event, listed + unlisted + extras) else return
   match order {
-    :next_room => navigation.go_on()
-    :previous_room => navigation.go_back()
+    :next_room => navigation.go_to_next()
+    :previous_room => navigation.go_to_previous()
     :open(dialog) => dialogs.open(dialog)
     :mute => sounds.toggle()
     _ if navigation.wanted == :workshop => obey_in_workshop(order)

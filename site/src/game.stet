@@ -27,9 +27,9 @@ const stride_time = 90ms
 const demo_step_time = 280ms
 const demo_pause = 900ms
 
-var setting = Setting.room(:own(zones.first_room), catalog.room_for(zones.first_room))
+var setting = Setting.room(:numbered(zones.first_room), catalog.room_for(zones.first_room))
 
-live own_room: Room? = if @setting is :room(its_key, its_room) {
+live with_own_way: Room? = if @setting is :room(its_key, its_room) {
   progress.with_own_way(its_key, its_room)
 } else {
   none
@@ -37,7 +37,12 @@ live own_room: Room? = if @setting is :room(its_key, its_room) {
 
 // These two are none in a trial. The room's solution is the player's own, if they've kept one.
 pub live key: RoomKey? = if @setting is :room(its_key, _) { its_key } else { none }
-pub live room: Room? = if @setting is :room(_, its_room) { @own_room else its_room } else { none }
+
+pub live room: Room? = if @setting is :room(_, its_room) {
+  @with_own_way else its_room
+} else {
+  none
+}
 
 // The floor, the pads and the start.
 pub live sketch = match @setting {
@@ -184,7 +189,7 @@ pub fn toggle_demo() {
   was_watching = @is_watching
   stand_still()
   if was_watching { return }
-  @is_own_demo = @own_room is not none
+  @is_own_demo = @with_own_way is not none
   run_demo(solution)
 }
 

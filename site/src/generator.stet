@@ -1,9 +1,9 @@
 // Turns a recipe and a seed into a room. The same two always give the same one.
 //
-// It drafts a start, surveys what can be done from there, and puts the pads under the layout whose
-// way there is the most fun. The survey finds the shortest ways, so that's also the best solution.
+// It makes a candidate, surveys what can be done from its start, and puts the pads under the layout
+// whose way there is the most fun. The survey finds the shortest ways, so that's the best solution.
 import random { Rng }
-import ./drafts { draft_floor, draft_layout }
+import ./candidates { random_floor, random_layout }
 import ./grid { Cell, Floor }
 import ./layouts { Layout }
 import ./rooms { Room }
@@ -18,7 +18,7 @@ pub data Recipe {
   strays: Int,
   // The least that the width and height of the crates' bounding box may add up to.
   min_span: Int = 0,
-  // How many layouts to look at for each draft.
+  // How many layouts to look at for each candidate.
   effort: Int,
   // The limits on the solution. Its finale is the number of crates that its last push moves.
   min_moves: Int,
@@ -31,13 +31,13 @@ pub data Recipe {
 pub fn generate(recipe: Recipe, seed: Int) -> Room {
   var rng = random.new(seed)
   loop {
-    if try_draft(edit rng, recipe) is some(room) { return room }
+    if try_candidate(edit rng, recipe) is some(room) { return room }
   }
 }
 
-fn try_draft(edit rng: Rng, recipe: Recipe) -> Room? {
-  floor = draft_floor(edit rng, recipe.width, recipe.height, recipe.blocks)
-  start = try draft_layout(edit rng, floor, recipe.crates, recipe.strays)
+fn try_candidate(edit rng: Rng, recipe: Recipe) -> Room? {
+  floor = random_floor(edit rng, recipe.width, recipe.height, recipe.blocks)
+  start = try random_layout(edit rng, floor, recipe.crates, recipe.strays)
   if span(start) < recipe.min_span { return none }
   found = survey(floor, start, recipe.effort, _ => false)
   goals = first_arrivals(found).filter(i => suits(recipe, found.visits[i]))

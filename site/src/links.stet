@@ -3,8 +3,8 @@ import ./drawings { Drawing, Height, Width }
 import ./squares { Square }
 import ./zones { RoomId }
 
-// One of the game's own rooms, or one that a player has built.
-pub type RoomKey = own(RoomId) | built(Drawing)
+// A room that comes with the game and has a number in a zone, or one that a player has built.
+pub type RoomKey = numbered(RoomId) | built(Drawing)
 
 const built_prefix = "built-"
 
@@ -12,7 +12,7 @@ const built_prefix = "built-"
 // like "built-4x3-wwwwwkpwwwww", and gives its size so that no part of it is another room's.
 pub fn RoomKey.slug(self) -> Text {
   match self {
-    :own(id) => id.slug()
+    :numbered(id) => id.slug()
     :built(drawing) => "{built_prefix}{drawing.width}x{drawing.height}-{spell(drawing.squares)}"
   }
 }
@@ -26,12 +26,12 @@ fn spell(squares: [Square]) -> Text {
 }
 
 pub fn RoomKey.id(self) -> RoomId? {
-  if self is :own(id) { id } else { none }
+  if self is :numbered(id) { id } else { none }
 }
 
 pub fn parse_key(slug: Str) -> RoomKey? {
   if slug.strip_prefix(built_prefix) is some(rest) { return RoomKey.built(try unpack(rest)) }
-  RoomKey.own(try zones.parse_slug(slug))
+  RoomKey.numbered(try zones.parse_slug(slug))
 }
 
 fn unspell(letters: Str) -> List<Square>? {

@@ -9,8 +9,8 @@ test "a built room's slug stays as it is" {
   expect parse_key("built-4x3-wwwwwkpwwwww") == RoomKey.built(drawing("#### #@_# ####"))
 }
 
-test "the game's own rooms keep their slugs" (id: RoomId) {
-  expect RoomKey.own(id).slug() == id.slug() and parse_key(id.slug()) == RoomKey.own(id)
+test "numbered rooms keep their slugs" (id: RoomId) {
+  expect RoomKey.numbered(id).slug() == id.slug() and parse_key(id.slug()) == RoomKey.numbered(id)
 }
 
 test "a slug of any size reads back" (width: Width, height: Height) {

@@ -50,13 +50,13 @@ fn place_named(room: Str?, name: Str?, activity: Str?) -> Place? {
 }
 
 fn room_after(key: RoomKey) -> RoomKey? {
-  :own(id) = key else return listed_beside(key, 1)
-  RoomKey.own(id.next())
+  :numbered(id) = key else return listed_beside(key, 1)
+  RoomKey.numbered(id.next())
 }
 
 fn room_before(key: RoomKey) -> RoomKey? {
-  :own(id) = key else return listed_beside(key, -1)
-  RoomKey.own(try id.previous())
+  :numbered(id) = key else return listed_beside(key, -1)
+  RoomKey.numbered(try id.previous())
 }
 
 fn listed_beside(key: RoomKey, offset: Int) -> RoomKey? {
@@ -71,7 +71,7 @@ pub fn title_of(key: RoomKey) -> Text { key.id()?.title() else wording.room_name
 
 // The name goes first, so that a link that's cut short can't pass for a room with another name.
 fn link_to(key: RoomKey) -> Href {
-  if key is :own(_) { "?room={key.slug()}" } else { "?name={name_of(key)}&room={key.slug()}" }
+  if key is :numbered(_) { "?room={key.slug()}" } else { "?name={name_of(key)}&room={key.slug()}" }
 }
 
 // The whole address of a room, to send to someone.
@@ -94,11 +94,11 @@ pub fn begin_trial() {
 
 pub fn end_trial() { router.return_to(workshop_link) }
 
-pub fn go_on() {
+pub fn go_to_next() {
   if @next_room is some(key) { go_to(key) }
 }
 
-pub fn go_back() {
+pub fn go_to_previous() {
   if @previous_room is some(key) { go_to(key) }
 }
 
@@ -112,7 +112,7 @@ pub fn remove(key: RoomKey) {
 // Anyone can alter a link, so a built room is checked each time that it's opened.
 fn make(key: RoomKey) -> Verdict {
   match key {
-    :own(id) => :passed(catalog.room_for(id))
+    :numbered(id) => :passed(catalog.room_for(id))
     :built(drawing) => checks.check(drawing)
   }
 }
@@ -132,7 +132,7 @@ task open_wanted_place {
 
   key = @wanted_room else return
   if @named is none { router.replace(link_to(key)) }
-  if key is :own(_) { progress.remember_room(key) }
+  if key is :numbered(_) { progress.remember_room(key) }
   if key != game.key {
     match (await worker.run(() => make(key))) else make(key) {
       :passed(room) => game.enter(key, room)
@@ -167,7 +167,9 @@ fn adopt(key: RoomKey) {
 // be left during it, and finish it only when Back returns there.
 task take_name_from_link {
   (some(key), some(name)) = (@wanted_room, router.query("name")) else return
-  if progress.listed_name(key) is not none and is_opened_afresh() { progress.list_room(key, name) }
+  if progress.listed_name(key) is not none and is_opened_afresh() {
+    progress.list_or_rename(key, name)
+  }
 }
 
 // Back, Forward and a reload can load the page too, and only the browser can say which did.

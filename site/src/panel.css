@@ -62,7 +62,7 @@ dd small { color: var(--faint); font-size: 1rem }
 
 .tools { display: grid; grid-template-columns: repeat(6, 1fr); gap: 8px }
 .tools button { grid-column: span 2; min-height: 42px; padding-inline: 6px }
-.tools .help { grid-column: span 3 }
+.tools .aid { grid-column: span 3 }
 .tools .back { grid-column: span 6 }
 
 .room-tools { display: flex; flex-wrap: wrap; gap: 6px }
@@ -76,7 +76,7 @@ dd small { color: var(--faint); font-size: 1rem }
   dd { font-size: 1.4rem }
   .commentary { min-height: 2.6em; font-size: 0.9rem; line-height: 1.3 }
   .tools { grid-template-columns: repeat(5, 1fr); gap: 6px }
-  .tools button, .tools .help {
+  .tools button, .tools .aid {
     grid-column: auto;
     flex-direction: column;
     gap: 2px;

@@ -17,13 +17,13 @@ import ./zones
 pub view Briefing(room: RoomKey) {
   <section class="briefing">
     match room {
-      :own(id) if id.zone == :training => {
+      :numbered(id) if id.zone == :training => {
         lesson = lessons.all[id.number - 1]
         <p class="kicker">"Training {id.number} of {lessons.all.size}"</p>
         <h2>{lesson.title}</h2>
         <p class="advice">{lesson.advice}</p>
       }
-      :own(id) => {
+      :numbered(id) => {
         <p class="kicker">{id.zone.title}</p>
         <h2>"Room {id.number}"</h2>
         <p class="advice">{id.zone.blurb}</p>
@@ -95,7 +95,7 @@ pub view Commentary() {
       <span class="aside">{wording.advise(advice)}</span>
     } else if game.shove is some(shove) {
       {wording.describe(shove.chain)}
-    } else if game.key == RoomKey.own(zones.first_room) and not game.can_undo {
+    } else if game.key == RoomKey.numbered(zones.first_room) and not game.can_undo {
       <span class="for-keys">"Use the arrow keys, or click where you want to go."</span>
       <span class="for-touch">"Swipe to step, or tap where you want to go."</span>
     }
@@ -119,7 +119,7 @@ pub view Tools() {
       <Icon name={icons.rotate_ccw}/>"Restart"
     </button>
     if game.room is not none {
-      <Helps/>
+      <HintAndSolution/>
     } else {
       <button
         class="back"
@@ -133,9 +133,9 @@ pub view Tools() {
   </div>
 }
 
-view Helps() {
+view HintAndSolution() {
   <button
-    class="help"
+    class="aid"
     disabled={game.is_cleared}
     data-tip="Show the next push"
     data-tip-keys="H"
@@ -144,7 +144,7 @@ view Helps() {
     <Icon name={icons.lightbulb}/>"Hint"
   </button>
   <button
-    class="help"
+    class="aid"
     data-tip="Watch the recorded solution"
     data-tip-keys="V"
     on.click={game.toggle_demo()}

@@ -52,7 +52,7 @@ pub view Picker(on.close) {
     </tabs.Tabs>
     <tabs.Panel id="zones">
       match @section {
-        :zone(zone) => <Shelf key={zone} zone={zone} on.pick={pick(:own(value))}/>
+        :zone(zone) => <Shelf key={zone} zone={zone} on.pick={pick(:numbered(value))}/>
         :mine => <MyRooms on.pick={pick(value)}/>
       }
     </tabs.Panel>
@@ -60,13 +60,13 @@ pub view Picker(on.close) {
 }
 
 fn section_of(key: RoomKey) -> Section {
-  if key is :own(id) { :zone(id.zone) } else { :mine }
+  if key is :numbered(id) { :zone(id.zone) } else { :mine }
 }
 
 // A zone's rooms, a page at a time.
 view Shelf(zone: Zone, on.pick: RoomId) {
   var first = first_on_page(
-    if navigation.wanted_room is some(:own(id)) and id.zone == zone { id.number } else { 1 }
+    if navigation.wanted_room is some(:numbered(id)) and id.zone == zone { id.number } else { 1 }
   )
   live last = min(@first + rooms_per_page - 1, zone.room_count())
 
@@ -99,13 +99,13 @@ view Shelf(zone: Zone, on.pick: RoomId) {
 fn first_on_page(number: Int) -> Int { number - (number - 1) % rooms_per_page }
 
 view Door(id: RoomId, on.pick: RoomId) {
-  stars = progress.scores.best(:own(id))?.stars else 0
+  stars = progress.scores.best(:numbered(id))?.stars else 0
 
   <button
     class="door plain"
     class.done={stars > 0}
     aria-label="{id.title()}, {stars.with_noun("star", "stars")}"
-    aria-current={if navigation.wanted == :room(:own(id)) { "true" }}
+    aria-current={if navigation.wanted == :room(:numbered(id)) { "true" }}
     on.click={on.pick(id)}
   >
     <strong>"{id.number}"</strong>

@@ -36,12 +36,12 @@ pub fn listed_name(key: RoomKey) -> Text? {
   @my_rooms.first_where(((listed, _)) => listed == key)?.1
 }
 
-pub fn list_room(key: RoomKey, name: Str) {
-  @saved_collection.change(it => it.keep(Entry { slug: key.slug(), name }))
+pub fn list_or_rename(key: RoomKey, name: Str) {
+  @saved_collection.change(it => it.add_or_rename(Entry { slug: key.slug(), name }))
 }
 
 pub fn list_if_new(key: RoomKey, name: Str) {
-  @saved_collection.change(it => it.add(Entry { slug: key.slug(), name }))
+  @saved_collection.change(it => it.add_if_new(Entry { slug: key.slug(), name }))
 }
 
 // Its score and moves stay, in case its link is opened again.
@@ -94,11 +94,11 @@ pub fn keep_way(key: RoomKey, room: Room, moves: [Direction]) {
 
 pub fn last_room() -> RoomKey {
   if parse_key(@saved_room.value) is some(key)
-      and (key is :own(_) or listed_name(key) is not none) {
+      and (key is :numbered(_) or listed_name(key) is not none) {
     return key
   }
 
-  :own(zones.first_room)
+  :numbered(zones.first_room)
 }
 
 pub fn remember_room(key: RoomKey) { @saved_room.set(key.slug()) }

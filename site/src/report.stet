@@ -41,7 +41,7 @@ view Saving(room: RoomKey) {
   var name = progress.listed_name(room) else ""
   live is_too_long = Name.of(@name) is none
 
-  <form on.submit={if not @is_too_long { progress.list_room(room, @name) }}>
+  <form on.submit={if not @is_too_long { progress.list_or_rename(room, @name) }}>
     <input
       aria-label="Name"
       placeholder="Name your room"

@@ -18,7 +18,7 @@ pub view Result(room: Room) {
     <p id="verdict" role="status">{wording.verdict(room, moves)}</p>
     <p id="feats" class="muted">{wording.feats(game.attempt.tally)}</p>
     if navigation.next_room is some(next) {
-      <button class="primary" autofocus on.click={navigation.go_on()}>
+      <button class="primary" autofocus on.click={navigation.go_to_next()}>
         <span class="onward">"On to {navigation.title_of(next)}"</span> <Icon
           name={icons.arrow_right}
         />
@@ -28,10 +28,10 @@ pub view Result(room: Room) {
         "See all the rooms"
       </button>
     }
-    if game.key is some(:own(id)) and id.zone != :training and id.zone.harder() is some(zone) {
+    if game.key is some(:numbered(id)) and id.zone != :training and id.zone.harder() is some(zone) {
       <button
         class="ghost"
-        on.click={navigation.go_to(:own(progress.scores.first_uncleared(zone)))}
+        on.click={navigation.go_to(:numbered(progress.scores.first_uncleared(zone)))}
       >
         "Something harder: {zone.title}"
       </button>

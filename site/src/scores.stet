@@ -33,7 +33,7 @@ pub fn Scores.record(edit self, slug: Str, clearance: Best) {
 
 pub fn Scores.first_uncleared(self, zone: Zone) -> RoomId {
   for number in 1..=zone.room_count() {
-    if @best(:own(RoomId { zone, number })) is none { return RoomId { zone, number } }
+    if @best(:numbered(RoomId { zone, number })) is none { return RoomId { zone, number } }
   }
 
   RoomId { zone, number: 1 }

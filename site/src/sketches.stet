@@ -75,7 +75,7 @@ pub fn lay_out(width: Size, height: Size, squares: [Square]) -> Sketch? {
   Sketch { floor, pads, layout }
 }
 
-// Reads one of the game's own drawings. drawings.stet reads a player's, which may be wrong.
+// Reads a drawing that comes with the game. drawings.stet reads a player's, which may be wrong.
 pub fn parse(drawing: Str) -> Sketch {
   rows = drawing.lines()
   squares = rows.join("").bytes.map(mark => Square.from_mark(mark) else panic("that isn't a mark"))

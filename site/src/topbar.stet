@@ -32,7 +32,7 @@ view RoomButtons() {
       label="Go back a room"
       keys="P"
       disabled={navigation.previous_room is none}
-      on.click={navigation.go_back()}
+      on.click={navigation.go_to_previous()}
     >
       <Icon name={icons.chevron_left}/>
     </IconButton>
@@ -51,7 +51,7 @@ view RoomButtons() {
       label="Skip to the next room"
       keys="N"
       disabled={navigation.next_room is none}
-      on.click={navigation.go_on()}
+      on.click={navigation.go_to_next()}
     >
       <Icon name={icons.chevron_right}/>
     </IconButton>

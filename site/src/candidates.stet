@@ -1,4 +1,5 @@
-// Makes a random floor, and scatters a broken snake of crates over it. A draft has no pads yet.
+// Makes the generator's candidates for a room: a random floor, with a broken snake of crates
+// scattered over it, and no pads yet.
 import random { Rng }
 import ./crates { Crate, Spin, swerve }
 import ./grid { Cell, Direction, Floor }
@@ -11,7 +12,7 @@ fn pick<T: Copy>(edit rng: Rng, choices: [T]) -> T { choices[rng.below(choices.s
 
 // Returns a walled floor with `width` by `height` squares inside, of which up to `blocks` are wall.
 // Every open square can be walked to from every other.
-pub fn draft_floor(edit rng: Rng, width: Size, height: Size, blocks: Int) -> Floor {
+pub fn random_floor(edit rng: Rng, width: Size, height: Size, blocks: Int) -> Floor {
   var floor = Floor(width + 2, height + 2)
   for cell in floor.cells() {
     floor.set_open(cell, 1 <= cell.x <= width and 1 <= cell.y <= height)
@@ -37,7 +38,7 @@ fn is_roomy(floor: Floor) -> Bool {
 
 // Lays `length` crates that one push would move as a chain, and then knocks `strays` of them out of
 // line. Returns none if the snake ran out of room.
-pub fn draft_layout(edit rng: Rng, floor: Floor, length: Int, strays: Int) -> Layout? {
+pub fn random_layout(edit rng: Rng, floor: Floor, length: Int, strays: Int) -> Layout? {
   var crates = try lay_snake(edit rng, floor, length)
   rng.shuffle(edit crates)
   for i in 0..strays {
