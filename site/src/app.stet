@@ -6,6 +6,7 @@ import widgets/tooltips { Tooltips }
 import ./bench { Brushes, DraftTools, KeyAdvice, Sizes, TryAndCheck }
 import ./board { Board }
 import ./commands
+import ./current
 import ./dialogs { OpenDialog }
 import ./easel { Easel }
 import ./game
@@ -14,6 +15,7 @@ import ./navigation
 import ./panel {
   Briefing, Commentary, Inventory, RoomTools, Scoreboard, Tools, TrialBriefing, WorkshopBriefing,
 }
+import ./playback
 import ./report { Report }
 import ./result { Result, TrialResult }
 import ./topbar { TopBar }
@@ -50,7 +52,7 @@ view PlayScreen(children: view()) {
     <div class="floor">
       <div class="stage">
         if navigation.is_playing {
-          <Board key={game.key} pads={game.sketch.pads} attempt={game.shown}/>
+          <Board key={current.key} pads={current.sketch.pads} attempt={game.shown}/>
         } else {
           <p class="loading"><span class="spinner"></span> "Stacking crates…"</p>
         }
@@ -62,12 +64,12 @@ view PlayScreen(children: view()) {
       if navigation.is_playing {
         <Scoreboard/>
         <Tools/>
-        match game.room {
-          _ if not game.is_cleared or game.is_watching => <Legend/>
+        match current.room {
+          _ if not game.is_cleared or playback.is_running => <Legend/>
           some(room) => <Result room={room}/>
           none => <TrialResult/>
         }
-        if game.room is some(room) { <RoomTools room={room}/> }
+        if current.room is some(room) { <RoomTools room={room}/> }
       }
     </aside>
   </main>

@@ -3,6 +3,7 @@ import ./attempts { Attempt }
 import ./chains { Chain }
 import ./coach
 import ./crates { Crate }
+import ./effects
 import ./game
 import ./geometry { center }
 import ./grid { Cell }
@@ -36,11 +37,11 @@ pub view Board(pads: [Cell], attempt: Attempt) {
     <Ground floor={floor}/>
     for i, pad in pads key i { <Pad cell={pad} is_filled={layout.has_crate(pad)}/> }
     for i, crate in layout.crates key i { <PlacedCrate crate={crate} order={place_in_chain(i)}/> }
-    if game.shove is some(shove) {
+    if effects.shove is some(shove) {
       <Flash key={shove.serial} chain={shove.chain}/>
     }
     <g class="keeper" style.transform="translate({keeper.x}px, {keeper.y}px)">
-      <KeeperArt facing={game.facing}/>
+      <KeeperArt facing={effects.facing}/>
     </g>
     if not is_done { <Forecasts pushes={layout.pushes_in_reach(floor)}/> }
     if coach.advice is some(:solved(moves)) { <Signposts start={layout.keeper} moves={moves}/> }
@@ -49,10 +50,10 @@ pub view Board(pads: [Cell], attempt: Attempt) {
 
 // Where lines might cross, the one that the keeper faces stands out.
 view Forecasts(pushes: [Chain]) {
-  faces_one = pushes.any(chain => chain.direction == game.facing)
+  faces_one = pushes.any(chain => chain.direction == effects.facing)
 
   for chain in pushes key (chain.from.x, chain.from.y, chain.direction) {
-    <Forecast chain={chain} is_faint={faces_one and chain.direction != game.facing}/>
+    <Forecast chain={chain} is_faint={faces_one and chain.direction != effects.facing}/>
   }
 }
 
@@ -66,6 +67,6 @@ view PlacedCrate(crate: Crate, order: Int) {
 }
 
 fn place_in_chain(crate: Int) -> Int {
-  shove = game.shove else return 0
+  shove = effects.shove else return 0
   shove.chain.links.find_where(link => link.crate == crate) else 0
 }

@@ -1,10 +1,12 @@
 // The hint that the player has asked for.
 import worker
+import ./current
 import ./game
 import ./grid { Direction }
 import ./hints { find_way, layouts_along, through_first_push }
 import ./layouts { Layout }
 import ./links { RoomKey }
+import ./playback
 import ./search { Answer }
 
 // The number of layouts that a search may look at.
@@ -20,7 +22,7 @@ pub live advice = current_advice()
 
 fn current_advice() -> Answer? {
   given = try @hint
-  if given.key != game.key or given.solution != game.room?.solution or game.is_watching {
+  if given.key != current.key or given.solution != current.room?.solution or playback.is_running {
     return none
   }
 
@@ -28,15 +30,15 @@ fn current_advice() -> Answer? {
     return if given.layout == game.attempt.layout { given.answer } else { none }
   }
 
-  moves = through_first_push(game.sketch.floor, given.layout, way)
-  done = try layouts_along(game.sketch.floor, given.layout, moves).find(game.attempt.layout)
+  moves = through_first_push(current.sketch.floor, given.layout, way)
+  done = try layouts_along(current.sketch.floor, given.layout, moves).find(game.attempt.layout)
   Answer.solved(moves[done..])
 }
 
 pub action ask() {
   restart if running
 
-  (some(key), some(room)) = (game.key, game.room) else return
+  (some(key), some(room)) = (current.key, current.room) else return
   game.stand_still()
   if game.is_cleared { return }
   layout = game.attempt.layout

@@ -16,7 +16,7 @@ pub type Order =
   | redo
   | restart
   | hint
-  | watch
+  | playback
   | mute
   | next_room
   | previous_room
@@ -31,7 +31,7 @@ pub const listed: List<Command<Order>> = [
   Command { id: :redo, label: "Redo", keys: "y" },
   Command { id: :restart, label: "Restart the room", keys: "r" },
   Command { id: :hint, label: "Show the next push", keys: "h" },
-  Command { id: :watch, label: "Watch the solution", keys: "v" },
+  Command { id: :playback, label: "Watch the solution", keys: "v" },
   Command { id: :next_room, label: "Next room", keys: "n" },
   Command { id: :previous_room, label: "Previous room", keys: "p" },
   Command { id: :open(:picker), label: "List the rooms", keys: "l" },
@@ -102,7 +102,7 @@ fn obey_in_room(order: Order) {
     :restart => game.restart()
     :trial => navigation.end_trial()
     :hint => coach.ask()
-    :watch => game.toggle_demo()
+    :playback => game.toggle_playback()
     else => return
   }
 }

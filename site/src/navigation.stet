@@ -5,6 +5,7 @@ import worker
 import ./catalog
 import ./checks { Refusal, Verdict }
 import ./coach
+import ./current
 import ./game
 import ./links { Fault, RoomKey }
 import ./progress
@@ -26,8 +27,8 @@ pub var refusal: Refusal? = none
 
 // Whether the board on the screen is the game's. Otherwise the game mustn't be played.
 pub live is_playing = match @wanted {
-  :room(key) => key == game.key
-  :trial => game.key is none
+  :room(key) => key == current.key
+  :trial => current.key is none
   else => false
 }
 
@@ -133,7 +134,7 @@ task open_wanted_place {
   key = @wanted_room else return
   if @named is none { router.replace(link_to(key)) }
   if key is :numbered(_) { progress.remember_room(key) }
-  if key != game.key {
+  if key != current.key {
     match (await worker.run(() => make(key))) else make(key) {
       :passed(room) => game.enter(key, room)
       :refused(reason) => {

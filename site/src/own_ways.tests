@@ -15,7 +15,7 @@ const own_line = "This is your own solution. Your moves so far are kept."
 const game_line = "This is the recorded solution. Your own moves are kept."
 
 // Follows a playback that has just begun to its end, and reads its moves off the board.
-fn watch(tab: BrowserTab) -> Solution {
+fn follow_playback(tab: BrowserTab) -> Solution {
   line = text_of(tab, ".commentary")
   expect line == own_line or line == game_line
   var letters = "", keeper = keeper_in(tab)
@@ -35,7 +35,7 @@ fn watch(tab: BrowserTab) -> Solution {
 
 fn solution_in(tab: BrowserTab) -> Solution {
   tab.click("Solution")
-  watch(tab)
+  follow_playback(tab)
 }
 
 // Plays these moves from the room's start, and returns the stars that they earn.
@@ -73,7 +73,7 @@ test "a later perfect way replaces the earlier, and a slower one doesn't" {
   expect text_of(tab, ".scoreboard dd") == "0 | 13 | 8 | 0/3"
 }
 
-test "watching doesn't make the game's way the player's, and playing it does" {
+test "the playback doesn't make the game's way the player's, and making its moves does" {
   set_time_limit(120s)
   tab = open_room("dock-11")
   expect solution_in(tab) == :game("UDDURRDL")
@@ -201,7 +201,7 @@ test "tabs share their ways, and a playback goes on as it began" {
   onlooker.click("Solution")
   play(first, "L")
   play(second, "R")
-  expect watch(onlooker) == :game("RDRDR") and solution_in(onlooker) == :own("RDDRR")
+  expect follow_playback(onlooker) == :game("RDRDR") and solution_in(onlooker) == :own("RDDRR")
   visit(second, "/?room=dock-11")
   expect solution_in(second) == :own("DUURRDDL")
 }

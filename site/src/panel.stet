@@ -2,11 +2,14 @@
 import icons { Icon }
 import ./coach
 import ./copying
+import ./current
 import ./edits
+import ./effects
 import ./game
 import ./lessons
 import ./links { RoomKey }
 import ./navigation
+import ./playback
 import ./progress
 import ./result { StarRow }
 import ./rooms { Room }
@@ -66,14 +69,14 @@ pub view TrialBriefing() {
 
 pub view Scoreboard() {
   (moves, layout) = (game.shown.moves.size, game.shown.layout)
-  filled = game.sketch.pads.count(pad => layout.has_crate(pad))
+  filled = current.sketch.pads.count(pad => layout.has_crate(pad))
 
   <dl class="scoreboard">
-    <div class="count" class.over={game.room is some(room) and moves >= room.target()}>
+    <div class="count" class.over={current.room is some(room) and moves >= room.target()}>
       <dt>"Moves"</dt>
       <dd id="moves">"{moves}"</dd>
     </div>
-    if game.room is some(room) {
+    if current.room is some(room) {
       <div><dt>"To beat"</dt><dd id="target">"{room.target()}"</dd></div>
       <div><dt>"Perfect"</dt><dd id="perfect">"{room.solution.size}"</dd></div>
     }
@@ -85,17 +88,17 @@ pub view Scoreboard() {
 
 pub view Commentary() {
   <p class="commentary" role="status">
-    if game.is_watching and game.is_own_demo {
+    if playback.is_running and playback.is_own_way {
       <span class="aside">"This is your own solution. Your moves so far are kept."</span>
-    } else if game.is_watching {
+    } else if playback.is_running {
       <span class="aside">"This is the recorded solution. Your own moves are kept."</span>
     } else if coach.ask.running {
       <span class="aside">"Thinking…"</span>
     } else if coach.advice is some(advice) {
       <span class="aside">{wording.advise(advice)}</span>
-    } else if game.shove is some(shove) {
+    } else if effects.shove is some(shove) {
       {wording.describe(shove.chain)}
-    } else if game.key == RoomKey.numbered(zones.first_room) and not game.can_undo {
+    } else if current.key == RoomKey.numbered(zones.first_room) and not game.can_undo {
       <span class="for-keys">"Use the arrow keys, or click where you want to go."</span>
       <span class="for-touch">"Swipe to step, or tap where you want to go."</span>
     }
@@ -118,7 +121,7 @@ pub view Tools() {
     >
       <Icon name={icons.rotate_ccw}/>"Restart"
     </button>
-    if game.room is not none {
+    if current.room is not none {
       <HintAndSolution/>
     } else {
       <button
@@ -147,9 +150,9 @@ view HintAndSolution() {
     class="aid"
     data-tip="Watch the recorded solution"
     data-tip-keys="V"
-    on.click={game.toggle_demo()}
+    on.click={game.toggle_playback()}
   >
-    if game.is_watching {
+    if playback.is_running {
       <Icon name={icons.square}/> "Stop"
     } else {
       <Icon name={icons.play}/> "Solution"
@@ -162,7 +165,7 @@ pub view RoomTools(room: Room) {
     <button class="ghost" on.click={copy_to_workshop(room)}>
       <Icon name={icons.pencil_ruler}/>"Copy to the workshop"
     </button>
-    if game.key is some(key) and key is :built(_) {
+    if current.key is some(key) and key is :built(_) {
       <button class="ghost" on.click={copying.copy_text(navigation.full_link(key))}>
         <Icon name={icons.link}/>"Copy link"
       </button>

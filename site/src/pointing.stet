@@ -1,5 +1,6 @@
 // Plays by mouse or finger. A tap walks or pushes, and a swipe takes one step.
 import extra/gestures
+import ./current
 import ./game
 import ./geometry { cell_under }
 import ./grid { Direction }
@@ -30,8 +31,8 @@ pub fn lift(event: PointerEvent) {
   if max(dx.abs(), dy.abs()) >= shortest_swipe {
     game.step(direction_of(dx, dy))
   } else {
-    cell = cell_under(game.sketch.floor, event.x / event.width, event.y / event.height)
-    game.walk(moves_for_tap(game.sketch.floor, game.attempt.layout, cell))
+    cell = cell_under(current.sketch.floor, event.x / event.width, event.y / event.height)
+    game.walk(moves_for_tap(current.sketch.floor, game.attempt.layout, cell))
   }
 }
 

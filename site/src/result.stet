@@ -1,5 +1,6 @@
 // The card that says how a clearance went.
 import icons { Icon }
+import ./current
 import ./dialogs
 import ./game
 import ./navigation
@@ -28,7 +29,9 @@ pub view Result(room: Room) {
         "See all the rooms"
       </button>
     }
-    if game.key is some(:numbered(id)) and id.zone != :training and id.zone.harder() is some(zone) {
+    if current.key is some(:numbered(id))
+        and id.zone != :training
+        and id.zone.harder() is some(zone) {
       <button
         class="ghost"
         on.click={navigation.go_to(:numbered(progress.scores.first_uncleared(zone)))}

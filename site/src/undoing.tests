@@ -19,7 +19,7 @@ type Act =
   | redo
   | restart
   // Starts the playback and lets it show this many moves, or else stops it.
-  | watch(Int)
+  | playback(Int)
   // Waits for one more step of a walk.
   | stride
   // Waits for any walk or playback to end.
@@ -34,7 +34,7 @@ type Model {
   versions: List<List<Direction>> = [[]],
   current: Int = 0,
   walk_left: List<Direction> = [],
-  watched: Int? = none,
+  played_back: Int? = none,
 }
 
 fn Model.moves(self) -> List<Direction> { @versions[@current] }
@@ -67,42 +67,42 @@ fn Model.reopen(edit self) {
 }
 
 fn Model.apply(edit self, act: Act) {
-  (walk_left, was_watching) = (copy @walk_left, @watched is not none)
+  (walk_left, was_playing_back) = (copy @walk_left, @played_back is not none)
   if act == :stride {
     if not walk_left.is_empty() { @versions[@current].push(@walk_left.remove(0)) }
     return
   }
 
   // Anything else ends a walk or a playback.
-  (@walk_left, @watched) = ([], none)
+  (@walk_left, @played_back) = ([], none)
   match act {
     :rest => @versions[@current].extend(walk_left)
     :leave_and_return | :reload => @reopen()
-    _ if was_watching => {}
+    _ if was_playing_back => {}
     :key(direction) => @start_walk([direction])
     :click(x, y) => @start_walk(moves_for_tap(@room.floor, @layout_after(@moves()), Cell { x, y }))
     :undo => @current = max(@current - 1, 0)
     :redo => @current = min(@current + 1, @versions.size - 1)
     :restart => if not @moves().is_empty() { @add_version([]) }
-    :watch(count) => @watched = count
+    :playback(count) => @played_back = count
     :stride => {}
   }
 }
 
-fn perform(tab: BrowserTab, act: Act, is_watching: Bool) {
+fn perform(tab: BrowserTab, act: Act, is_playing_back: Bool) {
   match act {
     :key(direction) => tab.press(direction.name)
     :click(x, y) => click_square(tab, x, y)
     :undo => tab.press("z")
     :redo => tab.press("y")
     :restart => tab.press("r")
-    :watch(count) => {
+    :playback(count) => {
       tab.press("v")
-      if not is_watching {
+      if not is_playing_back {
         expect becomes_true(20s, () => text_of(tab, "#moves") == "{count}")
       }
     }
-    :stride => if not is_watching { wait(90ms) }
+    :stride => if not is_playing_back { wait(90ms) }
     :rest => wait(20s)
     :leave_and_return => for key in ["n", "p"] {
       tab.press(key)
@@ -119,10 +119,10 @@ fn check(acts: [Act]) {
   tab = open_room(lesson.slug())
   var model = Model { room: catalog.room_for(lesson) }
   for act in acts {
-    perform(tab, act, model.watched is not none)
+    perform(tab, act, model.played_back is not none)
     model.apply(act)
 
-    shown = if model.watched is some(count) {
+    shown = if model.played_back is some(count) {
       model.room.solution[..count]
     } else {
       model.moves()[..]
@@ -132,7 +132,7 @@ fn check(acts: [Act]) {
     expect shows(tab, model.layout_after(shown))
     expect tab.is_enabled("Undo") == (model.current > 0)
     expect tab.is_enabled("Redo") == (model.current < model.versions.size - 1)
-    expect (tab.count(css(".result")) == 1) == (model.is_cleared() and model.watched is none)
+    expect (tab.count(css(".result")) == 1) == (model.is_cleared() and model.played_back is none)
   }
 }
 
@@ -148,7 +148,7 @@ fn random_act(edit rng: Rng) -> Act {
     10..=12 => :undo
     13..=15 => :redo
     16 => :restart
-    17..=18 => :watch(rng.below(12))
+    17..=18 => :playback(rng.below(12))
     19..=21 => :stride
     22 => :rest
     23 => :reload
@@ -167,8 +167,9 @@ test "the board and the count are those of the moves that remain" {
 
 test "each act can interrupt a walk or a playback, and then be undone and redone" {
   set_time_limit(120s)
-  under_way: List<Act> = each([:click(5, 1), :stride], [:undo, :watch(4)])
-  act: Act = each(:key(:down), :click(1, 4), :undo, :redo, :restart, :watch(1), :leave_and_return)
+  under_way: List<Act> = each([:click(5, 1), :stride], [:undo, :playback(4)])
+  act: Act =
+    each(:key(:down), :click(1, 4), :undo, :redo, :restart, :playback(1), :leave_and_return)
   check(opening(4) + under_way + [act, :rest, :undo, :undo, :redo, :redo, :redo])
 }
 
@@ -176,7 +177,7 @@ test "what each act leaves is there when the room is opened again" {
   set_time_limit(120s)
   acts: List<Act> = each(
     [:click(5, 1), :stride],
-    [:watch(2)],
+    [:playback(2)],
     [:undo],
     [:undo, :redo],
     [:restart],
@@ -190,5 +191,5 @@ test "what each act leaves is there when the room is opened again" {
 
 test "a clearance can be undone, redone and restarted" {
   set_time_limit(120s)
-  check(opening(11) + [:key(:down), :undo, :redo, :watch(11), :rest, :restart, :undo, :undo])
+  check(opening(11) + [:key(:down), :undo, :redo, :playback(11), :rest, :restart, :undo, :undo])
 }
