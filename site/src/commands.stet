@@ -96,10 +96,10 @@ fn obey_in_workshop(order: Order) {
 
 fn obey_in_room(order: Order) {
   match order {
-    :step(direction) => game.step(direction)
-    :undo => game.undo()
-    :redo => game.redo()
-    :restart => game.restart()
+    :step(direction) => game.obey(:walk([direction]))
+    :undo => game.obey(:undo)
+    :redo => game.obey(:redo)
+    :restart => game.obey(:restart)
     :trial => navigation.end_trial()
     :hint => coach.ask()
     :playback => game.toggle_playback()

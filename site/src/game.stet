@@ -1,33 +1,29 @@
-// The player's attempt at the current room or draft.
-import extra/undo { History }
-import ./attempts { Attempt, replay }
-import ./catalog
-import ./chains { Chain }
+// Does what the player asks in the current room or draft.
+import ./bookkeeping
 import ./current { Setting }
 import ./effects
 import ./grid { Direction }
 import ./links { RoomKey }
 import ./playback
-import ./progress
 import ./rooms { Room }
 import ./sketches { Sketch }
 import ./sounds
+import ./timelines { Timeline }
 
-const undo_limit = 10000
-
-// Each step of undo is a copy of the attempt, so a long one would be costly to rebuild in full.
-const resumed_undo_limit = 200
+// What a player can do to their attempt. A single step is a walk of one move.
+pub type Request = walk(List<Direction>) | undo | redo | restart
 
 const stride_time = 90ms
 
-pub var attempt = resume()
-var history = history_of(@attempt.moves)
+// No moves are read until the player comes to a room, which is before its board is drawn.
+var timeline = Timeline(current.sketch, [])
 
+pub live attempt = @timeline.attempt
 pub live shown = playback.attempt else @attempt
 pub live is_cleared = @attempt.has_cleared(current.sketch.pads)
-pub live can_undo = @history.can_undo()
-pub live can_redo = @history.can_redo()
-pub live can_restart = not @attempt.moves.is_empty()
+pub live can_undo = @timeline.can_undo()
+pub live can_redo = @timeline.can_redo()
+pub live can_restart = @timeline.can_restart()
 
 pub fn enter(new_key: RoomKey, new_room: Room) { begin(:room(new_key, new_room)) }
 
@@ -37,82 +33,42 @@ pub fn reenter() { begin(copy current.setting) }
 
 // Enters the room again only if another tab has played it since this one did.
 pub fn catch_up() {
-  progress.read_moves_again()
-  if current.key is some(played_in) and progress.moves_in(played_in) != moves_to_save() {
-    reenter()
-  }
+  if not bookkeeping.is_last_saved(@attempt) { reenter() }
 }
 
-fn begin(new_setting: Setting) {
+// Begins from the moves that any tab last saved there, with nothing to redo.
+fn begin(setting: Setting) {
   stand_still()
-  progress.read_moves_again()
-  current.change_to(new_setting)
-  @attempt = resume()
-  @history = history_of(@attempt.moves)
+  current.change_to(setting)
+  @timeline = Timeline(current.sketch, bookkeeping.read_moves())
 }
 
-fn fresh_attempt() -> Attempt { Attempt(current.sketch.floor, current.sketch.layout) }
-
-// Goes on from wherever the player left this room.
-fn resume() -> Attempt {
-  played_in = current.key else return fresh_attempt()
-  replay(current.sketch.floor, current.sketch.layout, progress.moves_in(played_in))
-}
-
-// Lets the latest of these moves be undone, one at a time.
-fn history_of(moves: [Direction]) -> History<Attempt> {
-  var steps = History<Attempt>.new(max_steps: undo_limit)
-  var played = fresh_attempt()
-  for i, direction in moves {
-    if moves.size - i <= resumed_undo_limit { steps.record(played) }
-    played.step(direction)
+pub fn obey(request: Request) {
+  // The player can't see their own position during the playback, so a request only brings it back.
+  if playback.is_running { return playback.stop() }
+  has_changed = match request {
+    :walk(moves) => return walk(moves)
+    :undo => @timeline.undo()
+    :redo => @timeline.redo()
+    :restart => @timeline.restart(current.sketch)
   }
 
-  steps
+  stand_still()
+  if has_changed { bookkeeping.save_moves(@attempt) }
 }
-
-// A cleared room is left to start afresh, since its score has been recorded.
-fn moves_to_save() -> List<Direction> {
-  if @is_cleared { [] } else { @attempt.moves }
-}
-
-fn save_moves() {
-  played_in = current.key else return
-  progress.remember_moves(played_in, moves_to_save())
-}
-
-pub fn step(direction: Direction) { walk([direction]) }
 
 // Makes the first move at once, and the rest at a walking pace. One undo takes them all back.
-pub action walk(moves: List<Direction>) {
+action walk(moves: List<Direction>) {
   restart if running
 
-  // The player can't see their own position during the playback, so a key only brings it back.
-  if playback.is_running { return playback.stop() }
   for i, direction in moves {
     if i > 0 { await sleep(stride_time) }
     if @is_cleared { return }
-    before = copy @attempt
-    if advance(direction) and i == 0 { @history.record(before) }
+    chain = if i == 0 { @timeline.step(direction) } else { @timeline.walk_on(direction) }
+    effects.show(chain)
+    if @is_cleared { sounds.play_fanfare(bookkeeping.score(@attempt) else 0) }
+    if chain.moves() { bookkeeping.save_moves(@attempt) }
   }
-}
-
-// Returns false if the move was blocked.
-fn advance(direction: Direction) -> Bool {
-  chain = @attempt.step(direction)
-  effects.show(chain)
-  if @is_cleared { celebrate() }
-  if chain.moves() { save_moves() }
-  chain.moves()
-}
-
-fn celebrate() {
-  :room(played_in, cleared) = current.setting else return sounds.play_fanfare(0)
-  moves = @attempt.moves.size
-  stars = cleared.stars(moves)
-  progress.record(played_in, moves, stars)
-  progress.keep_way(played_in, cleared, @attempt.moves)
-  sounds.play_fanfare(stars)
 }
 
 pub fn toggle_playback() {
@@ -122,30 +78,8 @@ pub fn toggle_playback() {
   if not was_running { playback.start(room, current.has_own_way) }
 }
 
-// Ends any walk or playback that's under way.
+// Ends any walk or playback that's under way, and puts away the last push's trail.
 pub fn stand_still() {
   walk.stop()
   playback.stop()
-}
-
-pub fn undo() {
-  if playback.is_running { return playback.stop() }
-  stand_still()
-  if @history.undo(edit @attempt) { save_moves() }
-}
-
-pub fn redo() {
-  if playback.is_running { return playback.stop() }
-  stand_still()
-  if @history.redo(edit @attempt) { save_moves() }
-}
-
-// A restart can be undone too, since its key is easy to hit by mistake.
-pub fn restart() {
-  if playback.is_running { return playback.stop() }
-  stand_still()
-  if not @can_restart { return }
-  @history.record(@attempt)
-  @attempt = fresh_attempt()
-  save_moves()
 }

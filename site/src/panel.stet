@@ -107,17 +107,27 @@ pub view Commentary() {
 
 pub view Tools() {
   <div class="tools">
-    <button disabled={not game.can_undo} data-tip="Undo" data-tip-keys="Z" on.click={game.undo()}>
+    <button
+      disabled={not game.can_undo}
+      data-tip="Undo"
+      data-tip-keys="Z"
+      on.click={game.obey(:undo)}
+    >
       <Icon name={icons.undo_2}/>"Undo"
     </button>
-    <button disabled={not game.can_redo} data-tip="Redo" data-tip-keys="Y" on.click={game.redo()}>
+    <button
+      disabled={not game.can_redo}
+      data-tip="Redo"
+      data-tip-keys="Y"
+      on.click={game.obey(:redo)}
+    >
       <Icon name={icons.redo_2}/>"Redo"
     </button>
     <button
       disabled={not game.can_restart}
       data-tip="Restart"
       data-tip-keys="R"
-      on.click={game.restart()}
+      on.click={game.obey(:restart)}
     >
       <Icon name={icons.rotate_ccw}/>"Restart"
     </button>

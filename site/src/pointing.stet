@@ -29,10 +29,10 @@ pub fn lift(event: PointerEvent) {
   @pointers.lift(event)
   (dx, dy) = @drag.take() else return
   if max(dx.abs(), dy.abs()) >= shortest_swipe {
-    game.step(direction_of(dx, dy))
+    game.obey(:walk([direction_of(dx, dy)]))
   } else {
     cell = cell_under(current.sketch.floor, event.x / event.width, event.y / event.height)
-    game.walk(moves_for_tap(current.sketch.floor, game.attempt.layout, cell))
+    game.obey(:walk(moves_for_tap(current.sketch.floor, game.attempt.layout, cell)))
   }
 }
 
