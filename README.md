@@ -259,7 +259,7 @@ It's all in site/src, apart from the scripts in test/, which try the built site 
 | plays, likeness, proofs/search | What legal play is, and why the search misses none of it |
 | candidates, generator, sketches, lessons, zones, catalog | Making and naming rooms |
 | squares, drawings, edits, checks, links, collections | Built rooms: drawing, checking, naming and listing them |
-| current, game, timelines, bookkeeping, playback, effects, workshop, navigation, progress, coach, commands, pointing, sounds, copying | The state, and the input |
+| current, game, timelines, bookkeeping, playback, effects, workshop, address, arrival, naming, navigation, progress, coach, commands, pointing, sounds, copying | The state, and the input |
 | board, scenery, pieces, trails, geometry | The picture of a room |
 | easel, bench, report, transcript | The workshop's picture, controls, verdict and text |
 | app, topbar, panel, result, trouble, wording, dialogs, picker, my_rooms, help | The rest of the page |

@@ -3,6 +3,8 @@ import site
 import widgets/dialog { ConfirmDialog }
 import widgets/toasts { ToastList }
 import widgets/tooltips { Tooltips }
+import ./address
+import ./arrival
 import ./bench { Brushes, DraftTools, KeyAdvice, Sizes, TryAndCheck }
 import ./board { Board }
 import ./commands
@@ -11,7 +13,7 @@ import ./dialogs { OpenDialog }
 import ./easel { Easel }
 import ./game
 import ./help { Legend }
-import ./navigation
+import ./naming
 import ./panel {
   Briefing, Commentary, Inventory, RoomTools, Scoreboard, Tools, TrialBriefing, WorkshopBriefing,
 }
@@ -27,10 +29,10 @@ const config = site.Config { base: "./" }
 
 view Page() {
   <div class="warehouse dark" on.keydown={commands.press(event)}>
-    <title>"{navigation.title} · The Gyroscope Warehouse"</title>
+    <title>"{naming.page_title} · The Gyroscope Warehouse"</title>
     <TopBar/>
-    match navigation.wanted {
-      :room(_) if navigation.refusal is some(refusal) => <Trouble
+    match address.place {
+      :room(_) if arrival.refusal is some(refusal) => <Trouble
         title="This link's room was refused"
         reason={wording.refuse(refusal)}
       />
@@ -48,20 +50,20 @@ view Page() {
 
 // `children` is the briefing.
 view PlayScreen(children: view()) {
-  <main aria-busy={not navigation.is_playing}>
+  <main aria-busy={not current.is_on_screen}>
     <div class="floor">
       <div class="stage">
-        if navigation.is_playing {
+        if current.is_on_screen {
           <Board key={current.key} pads={current.sketch.pads} attempt={game.shown}/>
         } else {
           <p class="loading"><span class="spinner"></span> "Stacking crates…"</p>
         }
       </div>
-      if navigation.is_playing { <Commentary/> }
+      if current.is_on_screen { <Commentary/> }
     </div>
     <aside>
       children()
-      if navigation.is_playing {
+      if current.is_on_screen {
         <Scoreboard/>
         <Tools/>
         match current.room {

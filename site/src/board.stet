@@ -4,7 +4,6 @@ import ./chains { Chain }
 import ./coach
 import ./crates { Crate }
 import ./effects
-import ./game
 import ./geometry { center }
 import ./grid { Cell }
 import ./pieces { CrateArt, KeeperArt }

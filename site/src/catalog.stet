@@ -1,6 +1,8 @@
-// Gives the room that goes with each name.
+// Gives the room that goes with each key.
+import ./checks { Verdict }
 import ./generator { Recipe, generate }
 import ./lessons
+import ./links { RoomKey }
 import ./rooms { Room }
 import ./zones { RoomId, Zone }
 
@@ -69,5 +71,13 @@ pub fn room_for(id: RoomId) -> Room {
     :stockroom => generate(stockroom, seed)
     :snakepit => generate(snakepit, seed)
     :vault => generate(vault, seed)
+  }
+}
+
+// Anyone can alter a link, so a built room is checked each time that it's opened.
+pub fn make(key: RoomKey) -> Verdict {
+  match key {
+    :numbered(id) => :passed(room_for(id))
+    :built(drawing) => checks.check(drawing)
   }
 }

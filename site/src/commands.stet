@@ -1,6 +1,8 @@
 // The keyboard's commands.
 import widgets/shortcuts { Command, Keys }
+import ./address
 import ./coach
+import ./current
 import ./dialogs
 import ./easel
 import ./edits { Brush }
@@ -67,17 +69,17 @@ const brushes = Brush.all.map(brush => Command {
 var listener = shortcuts.Listener()
 
 pub fn press(event: KeyEvent) {
-  extras = if navigation.wanted is :workshop | :trial { for_drafts + brushes } else { [] }
+  extras = if address.place is :workshop | :trial { for_drafts + brushes } else { [] }
   order = @listener.press(event, listed + unlisted + extras) else return
   match order {
     :next_room => navigation.go_to_next()
     :previous_room => navigation.go_to_previous()
     :open(dialog) => dialogs.open(dialog)
     :mute => sounds.toggle()
-    _ if navigation.wanted == :workshop => obey_in_workshop(order)
+    _ if address.place == :workshop => obey_in_workshop(order)
 
     // A room that has been left is out of sight, so it mustn't be played.
-    _ if navigation.is_playing => obey_in_room(order)
+    _ if current.is_on_screen => obey_in_room(order)
     else => return
   }
 }

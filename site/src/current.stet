@@ -1,4 +1,5 @@
 // The room that's being played, or the draft that's being tried.
+import ./address
 import ./catalog
 import ./links { RoomKey }
 import ./progress
@@ -28,6 +29,13 @@ pub live has_own_way = @with_own_way is not none
 pub live sketch = match @setting {
   :room(_, it) => Sketch { floor: it.floor, pads: it.pads, layout: it.start }
   :trial(it) => it
+}
+
+// Whether the address asks for this setting. Otherwise it's out of sight, and mustn't be played.
+pub live is_on_screen = match address.place {
+  :room(asked_for) => asked_for == @key
+  :trial => @key is none
+  else => false
 }
 
 // This is for game.stet, which replaces the player's moves at the same time.

@@ -3,10 +3,7 @@ import ./bookkeeping
 import ./current { Setting }
 import ./effects
 import ./grid { Direction }
-import ./links { RoomKey }
 import ./playback
-import ./rooms { Room }
-import ./sketches { Sketch }
 import ./sounds
 import ./timelines { Timeline }
 
@@ -25,19 +22,8 @@ pub live can_undo = @timeline.can_undo()
 pub live can_redo = @timeline.can_redo()
 pub live can_restart = @timeline.can_restart()
 
-pub fn enter(new_key: RoomKey, new_room: Room) { begin(:room(new_key, new_room)) }
-
-pub fn try_out(draft: Sketch) { begin(:trial(draft)) }
-
-pub fn reenter() { begin(copy current.setting) }
-
-// Enters the room again only if another tab has played it since this one did.
-pub fn catch_up() {
-  if not bookkeeping.is_last_saved(@attempt) { reenter() }
-}
-
 // Begins from the moves that any tab last saved there, with nothing to redo.
-fn begin(setting: Setting) {
+pub fn begin(setting: Setting) {
   stand_still()
   current.change_to(setting)
   @timeline = Timeline(current.sketch, bookkeeping.read_moves())

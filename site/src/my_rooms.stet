@@ -1,8 +1,11 @@
 // The picker's list of the rooms that the player has saved or been sent.
 import icons { Icon }
+import router
 import widgets/dialog
+import ./address
 import ./drawings { Drawing }
 import ./links { RoomKey }
+import ./naming
 import ./navigation
 import ./progress
 import ./result { StarRow }
@@ -26,7 +29,7 @@ pub view MyRooms(on.pick: RoomKey) {
 view Row(room: RoomKey, name: Str, on.pick) {
   best = progress.scores.best(room)
 
-  <li aria-current={if room == navigation.wanted_room { "true" }}>
+  <li aria-current={if room == address.room { "true" }}>
     <button class="plain open" aria-label="Play {name}" on.click={on.pick()}>
       if room is :built(drawing) { <Thumbnail drawing={drawing}/> }
       <span class="about">
@@ -53,7 +56,16 @@ action ask_to_remove(room: RoomKey, name: Text) {
     is_destructive: true,
   )
 
-  if is_sure { navigation.remove(room) }
+  if is_sure { remove(room) }
+}
+
+// Leaves the room too, if it's the one that's open, since a reload there would list it again.
+fn remove(room: RoomKey) {
+  neighbor = navigation.room_after(room) else navigation.room_before(room)
+  progress.unlist_room(room)
+  if room == address.room {
+    router.replace(naming.link_to(neighbor else progress.last_room()))
+  }
 }
 
 // The board's own art would be a blur at this size, so each piece is a dot of its color.

@@ -8,6 +8,7 @@ import ./effects
 import ./game
 import ./lessons
 import ./links { RoomKey }
+import ./naming
 import ./navigation
 import ./playback
 import ./progress
@@ -33,7 +34,7 @@ pub view Briefing(room: RoomKey) {
       }
       :built(_) => {
         <p class="kicker">"My rooms"</p>
-        <h2 class="name" dir="auto">{navigation.title_of(room)}</h2>
+        <h2 class="name" dir="auto">{naming.title_of(room)}</h2>
         <p class="advice">"Built in the workshop. Its stars don't count toward your total."</p>
       }
     }
@@ -176,7 +177,7 @@ pub view RoomTools(room: Room) {
       <Icon name={icons.pencil_ruler}/>"Copy to the workshop"
     </button>
     if current.key is some(key) and key is :built(_) {
-      <button class="ghost" on.click={copying.copy_text(navigation.full_link(key))}>
+      <button class="ghost" on.click={copying.copy_text(naming.full_link(key))}>
         <Icon name={icons.link}/>"Copy link"
       </button>
     }

@@ -2,6 +2,7 @@
 import icons { Icon }
 import widgets/dialog { Dialog }
 import widgets/tabs
+import ./address
 import ./links { RoomKey }
 import ./my_rooms { MyRooms }
 import ./navigation
@@ -16,7 +17,7 @@ type Section = zone(Zone) | mine
 const sections = Zone.all.map(zone => Section.zone(zone)) + [Section.mine]
 
 pub view Picker(on.close) {
-  var section = section_of(navigation.wanted_room else progress.last_room())
+  var section = section_of(address.room else progress.last_room())
 
   fn pick(key: RoomKey) {
     navigation.go_to(key)
@@ -66,7 +67,7 @@ fn section_of(key: RoomKey) -> Section {
 // A zone's rooms, a page at a time.
 view Shelf(zone: Zone, on.pick: RoomId) {
   var first = first_on_page(
-    if navigation.wanted_room is some(:numbered(id)) and id.zone == zone { id.number } else { 1 }
+    if address.room is some(:numbered(id)) and id.zone == zone { id.number } else { 1 }
   )
   live last = min(@first + rooms_per_page - 1, zone.room_count())
 
@@ -105,7 +106,7 @@ view Door(id: RoomId, on.pick: RoomId) {
     class="door plain"
     class.done={stars > 0}
     aria-label="{id.title()}, {stars.with_noun("star", "stars")}"
-    aria-current={if navigation.wanted == :room(:numbered(id)) { "true" }}
+    aria-current={if address.place == :room(:numbered(id)) { "true" }}
     on.click={on.pick(id)}
   >
     <strong>"{id.number}"</strong>

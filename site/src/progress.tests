@@ -1,4 +1,4 @@
-import test_tabs { css, open_tab, role }
+import test_tabs { open_tab }
 import ./page_helpers { is_drawn, open_room, play, reload, text_of, wait_for_room }
 
 with test_tabs

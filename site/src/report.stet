@@ -2,6 +2,7 @@
 import icons { Icon }
 import ./copying
 import ./links { Name, RoomKey, max_name_length }
+import ./naming
 import ./navigation
 import ./progress
 import ./wording
@@ -41,7 +42,7 @@ view Saving(room: RoomKey) {
   var name = progress.listed_name(room) else ""
   live is_too_long = Name.of(@name) is none
 
-  <form on.submit={if not @is_too_long { progress.list_or_rename(room, @name) }}>
+  <form on.submit={if not @is_too_long { naming.save_as(room, @name) }}>
     <input
       aria-label="Name"
       placeholder="Name your room"
@@ -61,7 +62,7 @@ view Saving(room: RoomKey) {
 }
 
 view Sending(room: RoomKey, name: Str) {
-  var link = navigation.full_link(room)
+  var link = naming.full_link(room)
 
   <div id="sending" class="sending" on.mount={Window.scroll_into_view("sending")}>
     <p id="saved" role="status">"Saved in My rooms as “{wording.room_name(name)}”."</p>

@@ -3,6 +3,7 @@ import icons { Icon }
 import ./current
 import ./dialogs
 import ./game
+import ./naming
 import ./navigation
 import ./progress
 import ./rooms { Room }
@@ -20,9 +21,7 @@ pub view Result(room: Room) {
     <p id="feats" class="muted">{wording.feats(game.attempt.tally)}</p>
     if navigation.next_room is some(next) {
       <button class="primary" autofocus on.click={navigation.go_to_next()}>
-        <span class="onward">"On to {navigation.title_of(next)}"</span> <Icon
-          name={icons.arrow_right}
-        />
+        <span class="onward">"On to {naming.title_of(next)}"</span> <Icon name={icons.arrow_right}/>
       </button>
     } else {
       <button class="primary" autofocus on.click={dialogs.open(:picker)}>

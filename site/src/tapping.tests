@@ -1,6 +1,6 @@
 // In a small window, a tap can make the page scroll under the finger.
 import random
-import test_tabs { BrowserTab, css, open_blank_tab, wait }
+import test_tabs { BrowserTab, css, wait }
 import ./grid { Cell, parse_moves }
 import ./page_helpers {
   check_draft, draft_in, keeper_in, open_draft, open_on_touch_screen, paste_draft, picture,

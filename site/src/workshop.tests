@@ -1,7 +1,7 @@
-import test_tabs { BrowserTab, css, open_blank_tab, open_tab }
+import test_tabs { BrowserTab, css, open_tab }
 import ./page_helpers {
   draft_in, open_draft, open_link, open_on_touch_screen, open_room, play, point_at_square, text_of,
-  visit, wait_for_room,
+  visit,
 }
 import ./rooms_as_text { ring_room, tied_room }
 
