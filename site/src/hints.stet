@@ -13,29 +13,52 @@ pub fn find_way(room: Room, layout: Layout, limit: Int) -> Answer {
   claim if result == :impossible { is_hopeless(room.floor, room.pads, layout) }
   claim if result is :solved(way) { keeps_to_solution(room, layout, way) }
 
-  answer = find_any_way(room, layout, limit)
-  if answer is :solved(way) { :solved(rejoined(room, layout, way)) } else { answer }
+  // The layouts that the recorded solution passes through.
+  waypoints = layouts_along(room.floor, room.start, room.solution)
+
+  // The lead goes to the goal or, if that's too far off, just as far as the recorded solution.
+  var lead = List<Direction>()
+  if place_among(waypoints, layout) is none {
+    lead = match solve(room.floor, room.pads, layout, limit) {
+      :solved(way) => way
+      :impossible => return :impossible
+      :too_far => search_back(room.floor, waypoints, layout, limit)
+        else walk_back(room.floor, waypoints, layout)
+        else return :too_far
+    }
+  }
+
+  :solved(join_solution(room, waypoints, layout, lead))
 }
 
-// A search may cross the recorded solution and go on by another way, which is never a shorter one.
-fn rejoined(room: Room, layout: Layout, way: [Direction]) -> List<Direction> {
+// Follows the lead until it meets the recorded solution, and then that. Even a lead to the goal may
+// cross the solution, and what it does after that is never shorter.
+fn join_solution(
+  room: Room,
+  waypoints: [Layout],
+  layout: Layout,
+  lead: [Direction],
+) -> List<Direction> {
+  proved require waypoints.size == room.solution.size and every done, waypoint in waypoints {
+    waypoint == replay(room.floor, room.start, room.solution[..done]).layout
+  }
+
   claim keeps_to_solution(room, layout, result)
 
-  waypoints = layouts_along(room.floor, room.start, room.solution)
-  for at, passed in layouts_along(room.floor, layout, way) {
+  for at in 0..=lead.size {
     invariant every earlier in 0..at {
-      every done in 0..room.solution.size { not meets_solution(room, layout, way, earlier, done) }
+      every done in 0..room.solution.size { not meets_solution(room, layout, lead, earlier, done) }
     }
 
-    if place_among(waypoints, passed) is some(done) {
-      joined = way[..at] + room.solution[done..]
-      prove every earlier in 0..=at { joined[..earlier] == way[..earlier] }
+    if place_among(waypoints, replay(room.floor, layout, lead[..at]).layout) is some(done) {
+      joined = lead[..at] + room.solution[done..]
+      prove every earlier in 0..=at { joined[..earlier] == lead[..earlier] }
       prove meets_solution(room, layout, joined, at, done) and joined[at..] == room.solution[done..]
       return joined
     }
   }
 
-  way
+  lead
 }
 
 // The way is at the position that the recorded solution is at after `done` moves.
@@ -61,33 +84,23 @@ spec fn keeps_to_solution(room: Room, layout: Layout, way: [Direction]) -> Bool 
   }
 }
 
-// If the goal is too far off to search for, this looks for a way back onto the recorded solution,
-// which is often only a short walk.
-fn find_any_way(room: Room, layout: Layout, limit: Int) -> Answer {
-  waypoints = layouts_along(room.floor, room.start, room.solution)
-  if place_among(waypoints, layout) is some(done) { return :solved(room.solution[done..]) }
-  direct = solve(room.floor, room.pads, layout, limit)
-  if direct != :too_far { return direct }
-
-  found =
-    survey(room.floor, layout, limit, visit => place_among(waypoints, visit.layout) is not none)
+// Searches for the nearest waypoint, which is often only a few moves off.
+fn search_back(floor: Floor, waypoints: [Layout], layout: Layout, limit: Int) -> List<Direction>? {
+  found = survey(floor, layout, limit, visit => place_among(waypoints, visit.layout) is not none)
   last = found.visits.size - 1
-  if place_among(waypoints, found.visits[last].layout) is some(done) {
-    return :solved(found.way_to(last) + room.solution[done..])
-  }
-
-  walk_back(room, waypoints, layout)
+  if place_among(waypoints, found.visits[last].layout) is none { return none }
+  found.way_to(last)
 }
 
 // Among many crates, a search can spend its limit on pushes before it has retraced a long walk. So
-// this looks for a way back onto the recorded solution on foot, however far that is.
-fn walk_back(room: Room, waypoints: [Layout], layout: Layout) -> Answer {
-  ways = walks.reach(room.floor, layout).values().filter_map(walk => {
-    done = try place_among(waypoints, replay(room.floor, layout, walk).layout)
-    walk + room.solution[done..]
+// this looks for a waypoint on foot, however far, and picks the one that makes the shortest way.
+fn walk_back(floor: Floor, waypoints: [Layout], layout: Layout) -> List<Direction>? {
+  choices = walks.reach(floor, layout).values().filter_map(walk => {
+    done = try place_among(waypoints, replay(floor, layout, walk).layout)
+    (copy walk, waypoints.size - done)
   })
 
-  :solved(ways.min_by(way => way.size) else return :too_far)
+  choices.min_by(((walk, moves_left)) => walk.size + moves_left)?.0
 }
 
 // Finds the layout that looks like this one, which `==` would miss if like crates had been swapped.
