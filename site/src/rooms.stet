@@ -62,7 +62,6 @@ pub fn Room.with_solution(self, way: [Direction]) -> Room? {
 
 // The count to beat. It leaves some slack, since the recorded solution is as short as can be.
 pub fn Room.target(self) -> Int {
-  claim result > @solution.size + 1
   claim result == @solution.size * 5 / 4 + 3
 
   @solution.size + 3 + @solution.size / 4

@@ -18,10 +18,8 @@ pub fn Scores.record(edit self, slug: Str, clearance: Best) {
   claim @bests.get(slug) is some(best) and best.moves <= clearance.moves
   claim @bests.get(slug) == clearance or @bests.get(slug) == (old @bests).get(slug)
 
-  // No score is ever lost or made worse.
-  claim every room, was in old @bests { @bests.get(room) is some(now) and now.moves <= was.moves }
-
-  // No other room gains or loses a star, and this one's score only gives way to a shorter one.
+  // No score is ever lost or made worse: no other room's changes, and this one's only gives way to
+  // a shorter one.
   claim every room: Text { room == slug or @bests.get(room) == (old @bests).get(room) }
   claim if (old @bests).get(slug) is some(was) and was.moves <= clearance.moves {
     @bests.get(slug) == was
