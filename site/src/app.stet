@@ -5,7 +5,7 @@ import widgets/toasts { ToastList }
 import widgets/tooltips { Tooltips }
 import ./address
 import ./arrival
-import ./bench { Brushes, DraftTools, KeyAdvice, Sizes, TryAndCheck }
+import ./bench { Brushes, DraftTools, Inventory, KeyAdvice, Sizes, TryAndCheck, WorkshopBriefing }
 import ./board { Board }
 import ./commands
 import ./current
@@ -14,9 +14,7 @@ import ./easel { Easel }
 import ./game
 import ./help { Legend }
 import ./naming
-import ./panel {
-  Briefing, Commentary, Inventory, RoomTools, Scoreboard, Tools, TrialBriefing, WorkshopBriefing,
-}
+import ./panel { Commentary, RoomBriefing, RoomTools, Scoreboard, Tools, TrialBriefing }
 import ./playback
 import ./report { Report }
 import ./result { Result, TrialResult }
@@ -36,7 +34,7 @@ view Page() {
         title="This link's room was refused"
         reason={wording.refuse(refusal)}
       />
-      :room(key) => <PlayScreen><Briefing room={key}/></PlayScreen>
+      :room(key) => <PlayScreen><RoomBriefing room={key}/></PlayScreen>
       :workshop => <WorkshopScreen/>
       :trial => <PlayScreen><TrialBriefing/></PlayScreen>
       :nowhere(fault) => <Trouble title={fault.title} reason={fault.advice}/>

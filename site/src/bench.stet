@@ -1,6 +1,7 @@
-// The workshop's controls, beside the draft.
+// What goes with the draft in the workshop: its briefing, inventory and controls.
 import icons { Icon }
 import widgets/shortcuts { KeyCaps }
+import ./captions { Briefing, StatusLine }
 import ./dialogs
 import ./drawings { Height, Width }
 import ./easel { Contents }
@@ -8,7 +9,20 @@ import ./edits { Brush }
 import ./grid { Cell }
 import ./navigation
 import ./scenery { Bricks }
+import ./wording
 import ./workshop
+
+pub view WorkshopBriefing() {
+  <Briefing
+    kicker="Workshop"
+    title="Build a room"
+    advice="Its shortest way has to use a bent chain, where a wheel hits another crate."
+  />
+}
+
+pub view Inventory() {
+  <StatusLine>{wording.inventory(workshop.draft)}</StatusLine>
+}
 
 pub view Brushes() {
   <div class="brushes" role="group" aria-label="Brushes">

@@ -1,8 +1,8 @@
 import test_tabs { BrowserTab, css, open_tab, wait }
+import ./catalog
 import ./grid { Cell }
 import ./page_helpers { click_square, on_square, open_room, play, shows, text_of, wait_for_room }
 import ./zones { RoomId, Zone }
-import ./catalog
 
 with test_tabs
 

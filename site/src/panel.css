@@ -1,17 +1,3 @@
-.briefing { position: relative; display: grid; gap: 4px }
-.briefing > * { margin: 0 }
-.kicker {
-  color: var(--safety);
-  font-size: 0.78rem;
-  font-weight: 700;
-  letter-spacing: 0.12em;
-  text-transform: uppercase;
-}
-h2 { font: 700 2.3rem/1.1 var(--font-heading) }
-.name { white-space: pre-wrap; overflow-wrap: anywhere }
-.advice { padding-top: 4px; color: var(--prose); font-size: 0.98rem; line-height: 1.45 }
-
-
 /* It shares the kicker's line, so that nothing moves when a room is first cleared. */
 .best {
   position: absolute;
@@ -20,6 +6,7 @@ h2 { font: 700 2.3rem/1.1 var(--font-heading) }
   display: flex;
   align-items: center;
   gap: 6px;
+  margin: 0;
   color: var(--faint);
   font-size: 0.8rem;
 }
@@ -44,14 +31,6 @@ dd small { color: var(--faint); font-size: 1rem }
 .count dd { color: var(--safety) }
 .count.over dd { color: var(--bad) }
 
-/* It keeps its height when it's empty, so that nothing jumps as it comes and goes. */
-.commentary {
-  min-height: 1.5em;
-  margin: 0;
-  color: var(--prose);
-  font-size: 0.98rem;
-  text-align: center;
-}
 .for-touch { display: none }
 @media (hover: none) {
   .for-touch { display: inline }
@@ -69,12 +48,8 @@ dd small { color: var(--faint); font-size: 1rem }
 .room-tools button { flex: auto; padding-inline: 8px; box-shadow: inset 0 0 0 1px var(--line) }
 
 @media (max-width: 640px) {
-  .briefing { gap: 2px }
-  h2 { font-size: 1.6rem }
-  .advice { padding: 0; font-size: 0.9rem; line-height: 1.35 }
   .scoreboard { padding: 6px 2px }
   dd { font-size: 1.4rem }
-  .commentary { min-height: 2.6em; font-size: 0.9rem; line-height: 1.3 }
   .tools { grid-template-columns: repeat(5, 1fr); gap: 6px }
   .tools button, .tools .aid {
     grid-column: auto;

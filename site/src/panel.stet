@@ -1,5 +1,6 @@
-// The panel beside the board, with the room's name, its scores and the buttons.
+// What goes with the board of a room or a trial: its briefing, counts, commentary and buttons.
 import icons { Icon }
+import ./captions { Briefing, StatusLine }
 import ./coach
 import ./copying
 import ./current
@@ -18,54 +19,39 @@ import ./wording
 import ./workshop
 import ./zones
 
-pub view Briefing(room: RoomKey) {
-  <section class="briefing">
-    match room {
-      :numbered(id) if id.zone == :training => {
-        lesson = lessons.all[id.number - 1]
-        <p class="kicker">"Training {id.number} of {lessons.all.size}"</p>
-        <h2>{lesson.title}</h2>
-        <p class="advice">{lesson.advice}</p>
-      }
-      :numbered(id) => {
-        <p class="kicker">{id.zone.title}</p>
-        <h2>"Room {id.number}"</h2>
-        <p class="advice">{id.zone.blurb}</p>
-      }
-      :built(_) => {
-        <p class="kicker">"My rooms"</p>
-        <h2 class="name" dir="auto">{naming.title_of(room)}</h2>
-        <p class="advice">"Built in the workshop. Its stars don't count toward your total."</p>
-      }
-    }
+pub view RoomBriefing(room: RoomKey) {
+  (kicker, title, advice) = briefing_for(room)
+
+  <Briefing kicker={kicker} title={title} advice={advice} is_name={room is :built(_)}>
     if progress.scores.best(room) is some(best) {
       <p class="best">
         <StarRow count={best.stars}/> <span id="best">"Best: {wording.moves(best.moves)}"</span>
       </p>
     }
-  </section>
+  </Briefing>
 }
 
-pub view WorkshopBriefing() {
-  <section class="briefing">
-    <p class="kicker">"Workshop"</p>
-    <h2>"Build a room"</h2>
-    <p class="advice">
-      "Its shortest way has to use a bent chain, where a wheel hits another crate."
-    </p>
-  </section>
-}
-
-pub view Inventory() {
-  <p class="commentary" role="status">{wording.inventory(workshop.draft)}</p>
+fn briefing_for(room: RoomKey) -> (Text, Text, Text) {
+  match room {
+    :numbered(id) if id.zone == :training => {
+      lesson = lessons.all[id.number - 1]
+      ("Training {id.number} of {lessons.all.size}", lesson.title, lesson.advice)
+    }
+    :numbered(id) => (id.zone.title, "Room {id.number}", id.zone.blurb)
+    :built(_) => (
+      "My rooms",
+      naming.title_of(room),
+      "Built in the workshop. Its stars don't count toward your total.",
+    )
+  }
 }
 
 pub view TrialBriefing() {
-  <section class="briefing">
-    <p class="kicker">"Workshop"</p>
-    <h2>"Trying the draft"</h2>
-    <p class="advice">"Nothing here is scored, and the draft stays as you drew it."</p>
-  </section>
+  <Briefing
+    kicker="Workshop"
+    title="Trying the draft"
+    advice="Nothing here is scored, and the draft stays as you drew it."
+  />
 }
 
 pub view Scoreboard() {
@@ -88,7 +74,7 @@ pub view Scoreboard() {
 }
 
 pub view Commentary() {
-  <p class="commentary" role="status">
+  <StatusLine>
     if playback.is_running and playback.is_own_way {
       <span class="aside">"This is your own solution. Your moves so far are kept."</span>
     } else if playback.is_running {
@@ -103,7 +89,7 @@ pub view Commentary() {
       <span class="for-keys">"Use the arrow keys, or click where you want to go."</span>
       <span class="for-touch">"Swipe to step, or tap where you want to go."</span>
     }
-  </p>
+  </StatusLine>
 }
 
 pub view Tools() {
