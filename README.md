@@ -262,7 +262,7 @@ It's all in site/src, apart from the scripts in test/, which try the built site 
 | current, game, timelines, bookkeeping, playback, effects, workshop, address, arrival, naming, navigation, progress, coach, commands, pointing, sounds, copying | The state, and the input |
 | board, scenery, pieces, trails, geometry | The picture of a room |
 | easel, bench, report, transcript | The workshop's picture, controls, verdict and text |
-| app, topbar, panel, captions, result, trouble, wording, dialogs, picker, my_rooms, help | The rest of the page |
+| app, topbar, panel, captions, undo_buttons, result, trouble, wording, dialogs, picker, my_rooms, help | The rest of the page |
 
 Scores and links name a room by its seed, so a change to the generator or a recipe changes the rooms
 that they refer to. A built room is named by its size and a letter for each square, as in

@@ -34,7 +34,7 @@
 output { font: 700 1.35rem/1.1 var(--font-heading) }
 
 .draft-tools, .try-and-check { display: grid; grid-auto-columns: minmax(0, 1fr); grid-auto-flow: column; gap: 6px }
-.draft-tools button { flex-direction: column; gap: 2px; min-height: 54px; padding-inline: 4px; font-size: 0.78rem }
+.draft-tools :global(button) { flex-direction: column; gap: 2px; min-height: 54px; padding-inline: 4px; font-size: 0.78rem }
 
 .try-and-check button { min-height: 44px; font-weight: 700 }
 

@@ -9,6 +9,7 @@ import ./edits { Brush }
 import ./grid { Cell }
 import ./navigation
 import ./scenery { Bricks }
+import ./undo_buttons { UndoAndRedo }
 import ./wording
 import ./workshop
 
@@ -111,22 +112,12 @@ view Stepper(
 
 pub view DraftTools() {
   <div class="draft-tools">
-    <button
-      disabled={not workshop.can_undo}
-      data-tip="Undo"
-      data-tip-keys="Z"
-      on.click={workshop.undo()}
-    >
-      <Icon name={icons.undo_2}/>"Undo"
-    </button>
-    <button
-      disabled={not workshop.can_redo}
-      data-tip="Redo"
-      data-tip-keys="Y"
-      on.click={workshop.redo()}
-    >
-      <Icon name={icons.redo_2}/>"Redo"
-    </button>
+    <UndoAndRedo
+      can_undo={workshop.can_undo}
+      can_redo={workshop.can_redo}
+      on.undo={workshop.undo()}
+      on.redo={workshop.redo()}
+    />
     <button data-tip="Copy or paste the draft as text" on.click={dialogs.open(:transcript)}>
       <Icon name={icons.clipboard}/>"Text"
     </button>

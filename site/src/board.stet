@@ -8,21 +8,18 @@ import ./geometry { center }
 import ./grid { Cell }
 import ./pieces { CrateArt, KeeperArt }
 import ./pointing
-import ./scenery { Ground, Pad }
+import ./scenery { Pad, Picture }
 import ./trails { Flash, Forecast, Signposts }
 
 pub view Board(pads: [Cell], attempt: Attempt) {
   (floor, layout) = (attempt.floor, attempt.layout)
-  frame = geometry.frame(floor)
   keeper = center(layout.keeper)
   is_done = attempt.has_cleared(pads)
 
-  <svg
+  <Picture
+    floor={floor}
     class="board"
     class.cleared={is_done}
-    viewBox="{frame.left} {frame.top} {frame.width} {frame.height}"
-    style.--units={frame.width}
-    style.--aspect={F64(frame.width) / F64(frame.height)}
     role="img"
     aria-label="The room. The keeper is in column {layout.keeper.x}, row {layout.keeper.y}."
     on.mount={pointing.forget()}
@@ -33,7 +30,6 @@ pub view Board(pads: [Cell], attempt: Attempt) {
     // Otherwise a click follows each tap, on whatever has scrolled under the finger by then.
     on.touchstart={event.prevent_default()}
   >
-    <Ground floor={floor}/>
     for i, pad in pads key i { <Pad cell={pad} is_filled={layout.has_crate(pad)}/> }
     for i, crate in layout.crates key i { <PlacedCrate crate={crate} order={place_in_chain(i)}/> }
     if effects.shove is some(shove) {
@@ -44,7 +40,7 @@ pub view Board(pads: [Cell], attempt: Attempt) {
     </g>
     if not is_done { <Forecasts pushes={layout.pushes_in_reach(floor)}/> }
     if coach.advice is some(:solved(moves)) { <Signposts start={layout.keeper} moves={moves}/> }
-  </svg>
+  </Picture>
 }
 
 // Where lines might cross, the one that the keeper faces stands out.

@@ -4,7 +4,9 @@
 pub view Briefing(kicker: Str, title: Str, advice: Str, is_name: Bool = false, children: view()) {
   <section class="briefing">
     <p class="kicker">{kicker}</p>
-    <h2 class.name={is_name} dir={if is_name { "auto" }}>{title}</h2>
+    <h2 class.name={is_name} dir={if is_name { "auto" }}>
+      {title}
+    </h2>
     <p class="advice">{advice}</p>
     children()
   </section>

@@ -1,4 +1,5 @@
-// Which dialog is open, if any.
+// Which dialog is open, if any, and the header that each has.
+import icons { Icon }
 import ./help { Help }
 import ./picker { Picker }
 import ./transcript { Transcript }
@@ -16,4 +17,15 @@ pub view OpenDialog() {
     some(:transcript) => <Transcript on.close={@current = none}/>
     none => {}
   }
+}
+
+// `children` goes between the title and Close.
+pub view DialogHeader(title: Str, on.close, children: view()) {
+  <header>
+    <h2>{title}</h2>
+    children()
+    <button class="icon ghost" aria-label="Close" on.click={on.close()}>
+      <Icon name={icons.x}/>
+    </button>
+  </header>
 }

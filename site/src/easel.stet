@@ -4,21 +4,18 @@ import ./edits { Brush }
 import ./geometry { cell_under, center }
 import ./grid { Cell, Direction }
 import ./pieces { CrateArt, KeeperArt }
-import ./scenery { Ground, Pad }
+import ./scenery { Pad, Picture }
 import ./squares { Square }
 import ./workshop
 
 pub view Easel() {
   floor = workshop.draft.floor()
-  frame = geometry.frame(floor)
   cursor = workshop.cursor
 
-  <svg
+  <Picture
+    floor={floor}
     id="easel"
     class="easel"
-    viewBox="{frame.left} {frame.top} {frame.width} {frame.height}"
-    style.--units={frame.width}
-    style.--aspect={F64(frame.width) / F64(frame.height)}
     role="application"
     aria-label="The draft"
     aria-describedby="cursor-place"
@@ -36,12 +33,18 @@ pub view Easel() {
     on.keydown.space.prevent={workshop.paint_at_cursor()}
     on.keydown.enter.prevent={workshop.paint_at_cursor()}
   >
-    <Ground floor={floor}/>
     for cell in floor.open_cells() key (cell.x, cell.y) {
       <Contents cell={cell} square={workshop.draft.at(cell)}/>
     }
-    <rect class="cursor" x={cursor.x * 100} y={cursor.y * 100} width="100" height="100" rx="12"/>
-  </svg>
+    <rect
+      class="cursor"
+      x={cursor.x * geometry.square}
+      y={cursor.y * geometry.square}
+      width={geometry.square}
+      height={geometry.square}
+      rx="12"
+    />
+  </Picture>
   <p id="cursor-place" class="sr-only" aria-live="polite">
     "Column {cursor.x}, row {cursor.y}: {workshop.draft.at(cursor).name.replace("_", " ")}"
   </p>

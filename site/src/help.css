@@ -8,7 +8,7 @@
 
 .rules { display: grid; grid-template-columns: repeat(3, 1fr); gap: 18px }
 figure { display: grid; align-content: start; gap: 8px; margin: 0 }
-figure svg { width: 100%; border-radius: 10px }
+figure :global(svg) { width: 100%; border-radius: 10px }
 figcaption { color: var(--prose); font-size: 0.85rem }
 figcaption strong { display: block; color: var(--foreground); font-size: 0.95rem }
 

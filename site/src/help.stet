@@ -1,23 +1,18 @@
 // Explains the game. The real rules draw the line in each picture, so the two can't disagree.
-import icons { Icon }
 import widgets/dialog { Dialog }
 import widgets/shortcuts { KeyCaps }
 import ./commands
 import ./crates { Spin }
+import ./dialogs { DialogHeader }
 import ./geometry { center }
 import ./pieces { CrateArt, KeeperArt }
-import ./scenery { Ground }
+import ./scenery { Picture }
 import ./sketches
 import ./trails { Forecast }
 
 pub view Help(on.close) {
   <Dialog class="help" aria-label="How to play" on.close={on.close()}>
-    <header>
-      <h2>"How to play"</h2>
-      <button class="icon ghost" aria-label="Close" on.click={on.close()}>
-        <Icon name={icons.x}/>
-      </button>
-    </header>
+    <DialogHeader title="How to play" on.close={on.close()}/>
     <p>
       "Get every crate onto a pad. Any crate may take any pad. A step or a push is one move, "
       "however many crates it shifts. You earn a star for clearing a room, a second for beating "
@@ -62,11 +57,9 @@ pub view Help(on.close) {
 // separated by spaces and without the outer wall.
 view Rule(rows: Str, title: Str, children: view()) {
   sketch = sketches.parse("#######\n#{rows.replace(" ", "#\n#")}#\n#######")
-  frame = geometry.frame(sketch.floor)
 
   <figure>
-    <svg viewBox="{frame.left} {frame.top} {frame.width} {frame.height}" aria-hidden="true">
-      <Ground floor={sketch.floor}/>
+    <Picture floor={sketch.floor} aria-hidden="true">
       for i, crate in sketch.layout.crates key i {
         <g transform="translate({center(crate.at).text()})"><CrateArt spin={crate.spin}/></g>
       }
@@ -74,7 +67,7 @@ view Rule(rows: Str, title: Str, children: view()) {
         <KeeperArt facing={:right}/>
       </g>
       <Forecast chain={sketch.layout.preview(sketch.floor, :right)}/>
-    </svg>
+    </Picture>
     <figcaption><strong>{title}</strong> children()</figcaption>
   </figure>
 }

@@ -40,7 +40,7 @@ dd small { color: var(--faint); font-size: 1rem }
 .aside { color: var(--good) }
 
 .tools { display: grid; grid-template-columns: repeat(6, 1fr); gap: 8px }
-.tools button { grid-column: span 2; min-height: 42px; padding-inline: 6px }
+.tools :global(button) { grid-column: span 2; min-height: 42px; padding-inline: 6px }
 .tools .aid { grid-column: span 3 }
 .tools .back { grid-column: span 6 }
 
@@ -51,7 +51,7 @@ dd small { color: var(--faint); font-size: 1rem }
   .scoreboard { padding: 6px 2px }
   dd { font-size: 1.4rem }
   .tools { grid-template-columns: repeat(5, 1fr); gap: 6px }
-  .tools button, .tools .aid {
+  .tools :global(button), .tools .aid {
     grid-column: auto;
     flex-direction: column;
     gap: 2px;

@@ -15,6 +15,7 @@ import ./playback
 import ./progress
 import ./result { StarRow }
 import ./rooms { Room }
+import ./undo_buttons { UndoAndRedo }
 import ./wording
 import ./workshop
 import ./zones
@@ -94,22 +95,12 @@ pub view Commentary() {
 
 pub view Tools() {
   <div class="tools">
-    <button
-      disabled={not game.can_undo}
-      data-tip="Undo"
-      data-tip-keys="Z"
-      on.click={game.obey(:undo)}
-    >
-      <Icon name={icons.undo_2}/>"Undo"
-    </button>
-    <button
-      disabled={not game.can_redo}
-      data-tip="Redo"
-      data-tip-keys="Y"
-      on.click={game.obey(:redo)}
-    >
-      <Icon name={icons.redo_2}/>"Redo"
-    </button>
+    <UndoAndRedo
+      can_undo={game.can_undo}
+      can_redo={game.can_redo}
+      on.undo={game.obey(:undo)}
+      on.redo={game.obey(:redo)}
+    />
     <button
       disabled={not game.can_restart}
       data-tip="Restart"

@@ -1,5 +1,5 @@
 .picker { width: min(680px, 100vw - 20px); max-width: none; margin-top: min(6vh, 80px) }
-header { flex-wrap: nowrap; gap: 6px }
+.picker > :global(header) { flex-wrap: nowrap; gap: 6px }
 .to-workshop { flex: none; margin-left: auto }
 .shelf { display: grid; gap: 14px }
 p {

@@ -3,6 +3,7 @@ import icons { Icon }
 import widgets/dialog { Dialog }
 import widgets/tabs
 import ./address
+import ./dialogs { DialogHeader }
 import ./links { RoomKey }
 import ./my_rooms { MyRooms }
 import ./navigation
@@ -25,8 +26,7 @@ pub view Picker(on.close) {
   }
 
   <Dialog class="picker" aria-label="Choose a room" on.close={on.close()}>
-    <header>
-      <h2>"Choose a room"</h2>
+    <DialogHeader title="Choose a room" on.close={on.close()}>
       <button
         class="to-workshop"
         on.click={
@@ -36,10 +36,7 @@ pub view Picker(on.close) {
       >
         <Icon name={icons.pencil_ruler}/>"Workshop"
       </button>
-      <button class="icon ghost" aria-label="Close" on.click={on.close()}>
-        <Icon name={icons.x}/>
-      </button>
-    </header>
+    </DialogHeader>
     <tabs.Tabs
       id="zones"
       aria-label="Zones"

@@ -6,7 +6,22 @@ import ./grid { Cell, Direction, Floor }
 const courses = "M-50-50h100M-50-25h100M-50 0h100M-50 25h100"
 const joints = "M-50-50v25M0-50v25M-25-25v25M25-25v25M-50 0v25M0 0v25M-25 25v25M25 25v25"
 
-pub view Ground(floor: Floor) {
+// The picture of a floor, with `children` standing on it. app.css sizes it by the two variables.
+pub view Picture(floor: Floor, children: view(), ...svg) {
+  frame = geometry.frame(floor)
+
+  <svg
+    viewBox="{frame.left} {frame.top} {frame.width} {frame.height}"
+    style.--units={frame.width}
+    style.--aspect={F64(frame.width) / F64(frame.height)}
+    ...
+  >
+    <Ground floor={floor}/>
+    children()
+  </svg>
+}
+
+view Ground(floor: Floor) {
   <rect
     class="masonry"
     width={floor.width * geometry.square}

@@ -3,6 +3,7 @@ import browser
 import icons { Icon }
 import widgets/dialog { Dialog }
 import ./copying
+import ./dialogs { DialogHeader }
 import ./drawings { Flaw }
 import ./wording
 import ./workshop
@@ -22,12 +23,7 @@ pub view Transcript(on.close) {
   }
 
   <Dialog class="transcript" aria-label="The draft as text" on.close={on.close()}>
-    <header>
-      <h2>"The draft as text"</h2>
-      <button class="icon ghost" aria-label="Close" on.click={on.close()}>
-        <Icon name={icons.x}/>
-      </button>
-    </header>
+    <DialogHeader title="The draft as text" on.close={on.close()}/>
     <form on.submit={use_text()}>
       <label>
         "Copy this, or paste over it"
