@@ -126,3 +126,6 @@ test "a check agrees with a slow model" {
 
   expect kinds == Set.of(["passed", "reason 3", "reason 4", "reason 5"])
 }
+
+// A lower limit would refuse links that have already been sent.
+test "the limit is never lowered" { expect search_limit >= 300000 }
