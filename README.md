@@ -1,273 +1,251 @@
 # The Gyroscope Warehouse
 
-A crate puzzle in which spinning wheels turn every shove through a right angle, so that one push
-snakes around the room. Get every crate onto a pad, in as few moves as you can.
+This is a web page for people who like crate puzzles. You walk a keeper around a room, and push
+every crate onto a pad in as few moves as you can. Some crates hold a spinning wheel that turns a
+shove through a right angle, so one push can snake around the room.
 
-There are six hand-drawn lessons, and then four zones of generated rooms. A room's address, such as
-`?room=snakepit-3`, gives the same room to anyone you send it to. There's also a workshop, where you
-can build a room of your own and send it as a link.
+There are six hand-drawn lessons, and then four zones of generated rooms. In the workshop you can
+build a room of your own and send it as a link. The game is written in Stet, whose pages are
+experimental, and it has only been tried in Chromium.
 
-    stet run --watch    # serves it at http://127.0.0.1:8080
-    stet release        # writes the site to site/dist
+## Clear your first room
 
-It's written in Stet, whose pages are experimental. It has only been tried in Chromium.
+Start the game from this folder.
 
-## The owner's decisions
+    stet run --watch
 
-The brief left these open, and the owner has settled them. Changing any of the first three would
-change the generated rooms and what Check passes, and so what people's scores and links refer to.
+1. Open http://127.0.0.1:8080/?room=training-1. A dotted line shows where a push would go.
+2. Press the right arrow key. The line under the board says "11 crates moved round 5 bends."
+3. Press down, right, down and right. The page says "Room cleared" and "5 moves. It can't be done
+   in fewer.", and gives you three stars.
+4. Press Enter to go on to the next lesson.
 
-- **Not every slide along a wall is a rub.** A wheel reverses only if the wall is beside the square
-  that it leaves. One that slides up alongside a wall and stops there keeps its spin.
-- **A ring moves,** since the keeper is leaving the square that it needs.
-- **A room needn't need its bent chain.** The recorded solution always has one, but some rooms can
-  also be cleared without.
-- **Scores get no more care than this.** A browser that's killed can lose the last minute's scores
-  and moves. If the saved scores are damaged, the game starts with none, and keeps the old text under
-  another key that the page never shows.
-- **A damaged "My rooms" gets the same care** as damaged scores.
-- **A perfect way with no bent chain** earns three stars, and doesn't become the solution.
-- **"Copy to the workshop" doesn't ask first,** though it replaces the draft.
-- **Check's limit stands,** though it gives up on some modest drafts.
-- **Going Back to a removed room may list it again.**
-- **Another tab may undo a drag a square at a time.**
-- **Letter keys go by the letter,** and not by its place on the keyboard.
+To publish the game, run `stet release`, which writes the site to site/dist.
 
-## Playing
+## Rules that must always hold
 
-Move with the arrow keys, W, A, S and D, or a swipe. Click or tap a square to walk there, or a crate
-beside you to push it. A dotted line shows where each push would go, and is red if it would jam.
-When a room or a trial is cleared, its result scrolls into view. A tap on the board or the draft
-never presses a button, even one that the page scrolls under the finger.
+Here and below, † marks a decision of the owner's, on a question that SPEC.md left open.
 
-Z undoes, Y redoes and R restarts. H shows the next push, V plays the recorded solution, and ? has
-the rest. A room gives one star for clearing it, two for taking fewer moves than its count to beat,
-and three for the shortest way. In high-contrast mode, a star that isn't earned is hollow. Hints cost
-nothing.
+**Pushes.** The crates that one push shoves are a *chain*.
 
-The browser remembers your best scores, the room that you were in, and your moves in each room that
-you haven't finished. However you come to one, it shows the moves that any tab last saved. The last
-200 can be undone one at a time, and there's nothing to redo. A cleared room starts afresh. If two
-tabs play the same room, the one that moved last is remembered. Choosing the room that's already
-open takes up any moves that another tab has saved, and otherwise changes nothing.
+1. A plain crate moves the way that it's shoved. A clockwise wheel (orange) moves exactly a quarter
+   turn to the right of the shove, and a counterclockwise one (blue) to the left. Each crate passes
+   its own direction on to the one that it hits.
+2. A push moves the keeper and the whole chain by one square, or changes nothing. It's refused just
+   when the chain ends at a wall, or runs into its own side as a *knot*. A chain that loops back to
+   the square that the keeper is leaving is a *ring*, and it moves.†
+3. A wheel reverses just when it *rubs*, which is to slide away along a wall that it was shoved
+   against. The new spin counts from the next push. A wheel that only comes to rest beside a wall
+   keeps its spin.†
+4. A push disturbs no other crate. No crate is lost, or gains or loses a wheel. No two things share
+   a square, and nothing enters a wall.
+5. A step or a push is one move, however many crates it shifts, and a blocked one is none. The
+   board, its spins and the numbers of pushes and bends always match the counted moves.
 
-**Your own solution.** Clear a room in its perfect count, with a bent chain, and your counted moves
-become its recorded solution in that browser, at once and in every tab. Solution plays them and says
-that they're yours, and hints lead along them. That goes for lessons, generated rooms and built ones.
+**Rooms and scores.** A room is cleared when every crate is on a pad, and any crate may take any pad.
 
-- A later such way replaces it. Nothing else does: not a slower clearance, a perfect one with no bent
-  chain, a trial, the playback, or an undo or redo that brings back an earlier clearance.
-- On the recorded solution, a hint leads along it, wherever it was asked for. So does one that walks
-  back onto it.
-- A hint is withdrawn when the solution changes. A playback that's under way goes on as it began.
-- A built room keeps its way when it's renamed or removed, and its link doesn't carry it.
-- A kept way is played through before it's used. If it's damaged, or isn't such a way, the game's
-  solution is shown. No score is lost, and nor is any other room's way.
-- If the browser won't save a way, the page says so, and it's lost at the next reload if not before.
+6. Every room has a recorded solution, which clears it with no move blocked and uses a *bent chain*.
+   That's one in which a wheel passes its turned push on to another crate, so a lone wheel's swerve
+   doesn't count. A room may also have ways that use none.†
+7. No run of moves clears a room in fewer than its recorded solution, which is its *perfect count*.
+8. Clearing a room earns one star, taking fewer moves than its count to beat earns two, and the
+   perfect count earns three. The count to beat is the perfect count, plus a quarter of that rounded
+   down, plus three.
+9. A room's best score gives way only to one with fewer moves, and recording it changes no other's.
+10. A hint says that a room can't be cleared only if no run of moves would clear it. Once a hint's
+    way meets the recorded solution, the rest of it is the rest of that solution.
+11. A player's way is saved, and becomes the recorded solution, only if it meets rule 6 in the
+    perfect count. That changes nothing else about the room, or the stars that a count earns.
 
-## The rules
+**Built rooms.** A *draft* is a drawing in the workshop, and Check decides whether it's a room.
 
-- A plain crate moves the way that it's pushed. A clockwise wheel (orange) moves a quarter turn to
-  the right of the push, and a counterclockwise one (blue) to the left. Each crate passes its own
-  direction on to the one that it hits.
-- A chain moves entirely or stays entirely still.
-- Rubbing past a wall reverses a wheel's spin.
-- Every room's recorded solution uses a bent chain.
+12. When Check gives a reason for refusing a draft, that reason is true and is the first that
+    applies. Any count that it gives is the shortest.
+13. A room that passes has the draft's walls, pads, crates and keeper, each on its square.
+14. The room's part of a link reads back as the drawing that it was made from, under any name that
+    can be saved. So no two drawings share a link or a score.
+15. "My rooms" never lists a drawing twice. A new room goes last, a renamed one keeps its place, and
+    adding, renaming or removing one changes no other.
 
-The brief leaves some things open, and they're decided like this.
+**Links and scores that people already have.**
 
-- **A rub** is a wheel sliding away along a wall that it was shoved against. That's the only wall
-  that can be at its side as it sets off, since whatever hit it is on the other. A wheel that just
-  comes to rest beside a wall keeps its spin. The new spin counts from the next push.
-- **A chain that loops back** to the square that the keeper is leaving is a ring, and all of it
-  moves. One that runs into its own side is a knot, and none of it does.
-- **A bent chain** has a wheel that passes its turned push on to another crate. A lone wheel's swerve
-  doesn't count.
-- **A move** is a step or a push, however many crates it shifts. Any crate may take any pad.
-- **One undo** takes back a move, a whole click-walk or a restart. During the playback, a move, an
-  undo, a redo or a restart only stops it.
-- **Leaving a room** ends any walk, playback or search for a hint in it.
-- **The count to beat** is the shortest solution, plus a quarter of that, plus three.
+16. An address, such as `?room=snakepit-3`, always gives the same room to everyone. Scores and links
+    name a room by its seed, so don't change the generator or a recipe. Changing a decision in rule
+    2, 3 or 6 would also change the generated rooms, and what Check passes.
+17. Check's limit is never lowered, since links that have been sent would then be refused.
 
-## The workshop
+## The other rules
 
-It opens from the list of rooms with the last draft, or from any room with a copy of its start.
+### Playing
 
-**Drawing.** A draft is 4 to 12 squares wide and 3 to 10 high, counting its fixed outer wall. Choose
-a brush, and click, tap or drag. Or choose with 1 to 7, aim with the arrow keys and press Space.
-Z undoes, Y redoes, T tries the draft and C checks it.
+- You move with the arrow keys, with W, A, S and D, or by a swipe. Click or tap a square to walk
+  there, or a crate beside you to push it. A push's dotted line is red if it would jam.
+- Z undoes, Y redoes and R restarts. H gives a hint, which shows the next push and costs nothing. V
+  starts the *playback* of the recorded solution, and ? lists the rest. Letter keys go by the
+  letter, and not by its place on the keyboard.†
+- One undo takes back a move, a whole walk or a restart. Undo goes back at most 10,000 steps. Its
+  memory grows with the square of the moves, from about 7 MB for 1,000 to 330 MB for 10,000.
+- During the playback, a move, an undo, a redo or a restart only stops it. Leaving a room ends any
+  walk, playback or search for a hint in it.
+- A hint finds a way wherever a walk leads back to the recorded solution, and positions that look
+  the same get the same hint. Its search is limited, so after a stray push it may advise you to undo
+  though a long way remains.
+- When a room or a trial is cleared, its result scrolls into view. A tap on the board or the draft
+  never presses a button, even one that the page scrolls under the finger.
+- In high-contrast mode, a star that isn't earned is hollow.
 
+### What the browser remembers
+
+- It keeps your best scores, your moves in each unfinished room, and the room that you were in,
+  where the bare address goes on from. A cleared room starts afresh.
+- However you come to a room, it shows the moves of whichever tab last moved there. The last 200 can
+  be undone one at a time, and there's nothing to redo. Choosing the room that's already open takes
+  up any moves that another tab has saved, and otherwise changes nothing.
+- A browser that's killed can lose the last minute's scores and moves. If the saved scores or "My
+  rooms" are damaged, the game starts with none, and keeps the old text under a key that the page
+  never shows. They get no more care than that.†
+
+### Your own solution
+
+- When you clear any room by a way that meets rule 11, your counted moves become its solution in
+  that browser, at once and in every tab. The playback says that they're yours, and hints lead along
+  them. A perfect way with no bent chain earns its three stars, and isn't kept.†
+- Only a later such way replaces yours. A trial and the playback don't, and nor does an undo or a
+  redo that brings back an earlier clearance.
+- A hint is withdrawn when the solution changes, but a playback goes on as it began.
+- If a kept way is damaged or breaks rule 11, the game's solution is shown. No score is lost, and
+  nor is any other room's way.
+- If the browser won't save a way, the page says so, and it's lost by the next reload.
+
+### The workshop
+
+The list of rooms opens the workshop with the last draft. "Copy to the workshop" opens it with a
+room's start, and doesn't ask before it replaces the draft.†
+
+- A draft is 4 to 12 squares wide and 3 to 10 high, counting its fixed outer wall. Resizing adds or
+  takes away squares at the right and the bottom.
+- Choose a brush, and click, tap or drag. Or choose with 1 to 7, aim with the arrow keys and press
+  Space. Z and Y undo and redo here too, T tries the draft and C checks it.
 - A pad goes under a crate or the keeper, and they go on top of a pad. Wall and floor replace all
   that's on a square. Placing the keeper moves the one that's there.
-- Resizing adds or takes away squares at the right and the bottom.
 - Every change can be undone and redone, and a drag is one change. A reload keeps the draft, but not
-  its undo. Tabs share the draft, and a change in one can be undone in another.
-- As text, a draft has one line per row: `#` wall, `.` floor, `_` pad, `@` keeper, `+` keeper on a
-  pad, `o` plain crate, `r` clockwise, `l` counterclockwise, and `O`, `R` and `L` for crates on
-  pads. Space around the text and its lines is ignored. Bad text is refused with the reason.
+  its undo. Tabs share the draft, and one can undo another's change, though it may undo a drag a
+  square at a time.†
+- As text, a draft has one line for each row. `#` is wall, `.` floor, `_` a pad, `@` the keeper and
+  `+` the keeper on a pad. `o` is a plain crate, `r` a clockwise wheel and `l` a counterclockwise
+  one, and `O`, `R` and `L` are those on pads. Space around the text and its lines is ignored, and
+  bad text is refused with the reason.
+- Any draft with a keeper can be played as a *trial*, which has no score, hint or solution, and
+  whose moves aren't remembered. One that starts with no crate off a pad isn't cleared before its
+  first push.
 
-**Trying.** Any draft with a keeper can be played, with no score, hint or solution. Its moves aren't
-remembered. One that starts with no crate off a pad doesn't count as cleared before its first push.
-
-**Checking.** Check passes a draft and shows its shortest count, or gives the first of these reasons.
+Check passes a draft and shows its shortest count, or refuses it for one of these reasons, in this
+order. An edit withdraws its answer, whether given or on its way.
 
 1. There's no keeper.
 2. The numbers of crates and pads differ.
 3. There are no crates, or all are already on pads.
 4. It can't be cleared.
-5. No shortest way uses a bent chain. Where ways tie, one with a bent chain is enough, and is the one
-   recorded.
+5. No shortest way uses a bent chain. Where ways tie, one with a bent chain is enough, and is the
+   one recorded.
 
-If there's too much to search, it says so. The limit is 300,000 positions, on every machine. A fast
-desktop gets there in half a second with ten crates and under two with sixty, using 180 to 300 MB.
-If the first shortest way that it finds has no bent chain, a second search with the same limit looks
-for one that has. The game's own rooms need at most a tenth of the limit. Never lower it, since links
-that have been sent would be refused. An edit withdraws the answer, whether given or on its way.
+Check may instead say that there's too much to search. Its limit is 300,000 positions on every
+machine, and it stands though it gives up on some modest drafts.† If the first shortest way has no
+bent chain, a second search with the same limit looks for one that has. A fast desktop reaches the
+limit in half a second with ten crates and under two with sixty, using 180 to 300 MB. The game's
+rooms need at most a tenth of it.
 
-**Sending.** A draft that passes can be saved, with a name of up to 40 characters, and gets a link
-that holds the whole room. It plays like any other, but its stars don't count toward the total.
+### Saving and sending a room
 
-- A built room is checked each time that it's opened. If its link is damaged or refused, or an
-  address names no room, the page says why. The bare address goes on from the last room.
-- Rooms that are saved or opened by link are listed under "My rooms", oldest first. Next and previous
-  follow that list, and stop at its ends.
-- The same drawing is one room with one score, under its latest name. Saving it or opening a link
-  renames it, and Back and Forward never do. A name's characters are Unicode code points, and a
-  blank one shows as "Untitled room".
-- The page relies on the browser to say that a link was opened. Where it doesn't, the listed name
-  stays. So a link doesn't rename its room if the browser calls it a reload or a restored tab, or
-  doesn't say how the page was reached. Saving the room in the workshop always does.
-- Removing a room asks first. Its score and moves are kept, in case its link is opened again.
+- A draft that passes can be saved under a name of up to 40 Unicode code points, and a blank one
+  shows as "Untitled room". Its link holds the whole room, but not your way through it.
+- A built room plays like any other, but its stars don't count toward the total. It's checked each
+  time that it's opened. If a link is damaged or refused, or an address names no room, the page says
+  why.
+- Rooms that are saved or opened by link are listed under "My rooms". Next and previous follow that
+  list, and stop at its ends.
+- A drawing goes by its latest name. Saving it or opening a link that has a name renames it, and
+  Back and Forward never do. A link renames only if the browser says that it was opened, and not if
+  it calls that a reload or a restored tab, or doesn't say.
+- Removing a room asks first. A room that's removed or renamed keeps its score, its moves and your
+  way. Going Back to a removed room may list it again.†
 
-## What's proved
+## What's proved, and what's only tested
 
-These hold for every floor and every layout of crates. They're about the game's rules: what the page
-draws and says, when it applies each rule, and what the browser saves and gives back are only tested.
-Nor do the proofs rule out that the game stops with an error. plays.stet says what a legal move is,
-and most of the claims rest on it.
+This command checks all of it, and takes about six minutes.
 
-**A push**
+    stet prove --thorough && stet test --thorough --scripts
 
-- A wheel turns the push by exactly one quarter turn in the direction of its spin, a plain crate
-  doesn't turn it, and each crate is shoved the way that the one before it goes.
-- A push moves the keeper and every crate in the chain by one square, or changes nothing. It's
-  refused just when the chain ends at a wall or at one of its own crates. Following a chain always
-  ends, even if it loops.
-- No other crate is disturbed, no crate is lost or gains or loses a wheel, no two things ever share a
-  square, and nothing enters a wall.
-- A spin reverses just when its crate moves while it's shoved against a wall.
-- Each direction leads to the square on that side. A square is wall unless it has been opened, and
-  opening one changes no other.
+**Rules 1 to 15 are proved,** for every floor and every layout of crates, apart from the gaps in the
+table. Most of the claims rest on plays.stet, which says what a legal move is. What the page draws and
+says, when it applies each rule, and what the browser saves and gives back are only tested. Nor do
+the proofs rule out that the game stops with an error.
 
-**The board and the count**
+| Rule | What's only tested |
+|-|-|
+| 5 | Undo, redo, restart, a walk and the playback leave the right moves, played from this room's start. |
+| 10 | A hint finds a way, that way clears the room, and the page shows the right part of it. |
+| 11 | Every way that meets the rule is accepted, and the playback and hints are then given it. |
+| 12 | Check doesn't give up too soon. |
+| 14 | A link arrives with its room and name unchanged, and is refused if it's cut short. |
 
-- A move adds one to the count, and a blocked one adds nothing.
-- The board, its spins and the numbers of pushes and bends always match the counted moves, whatever
-  undo, redo, restart, a walk or the playback has done. It's only tested that those commands leave
-  the right moves, and that the moves are played from this room's start.
+Rule 6 holds because it's checked on every room as it's made, and on a player's way before it's
+used. The solution is played through, and is refused if it breaks the rule. A lesson is also
+searched, and refused if it has a shorter solution. What's proved is that no room can skip these
+checks, and that a bend is counted only where a wheel passed the push on at a right angle.
 
-**Searches and scores**
+Some smaller facts are proved too. Following a chain always ends, even if it loops. Each direction
+leads to the square on that side. A square is wall unless it has been opened, and opening one
+changes no other. A way is saved under a name that no other room has, and its letters read back as
+the same moves. The step that lists a room as you come to it never renames one.
 
-- No run of moves clears a room in fewer than its recorded solution. That covers the lessons, every
-  generated room and every built one.
-- Three stars mean no more moves than the recorded solution, so nobody can do it in fewer. Two or
-  more mean fewer than the count to beat, which is worked out as above.
-- A hint says that a room can't be cleared only if no run of moves would clear it.
-- Once the way that's found for a hint meets the recorded solution, the rest of it is the rest of
-  that solution. That it clears the room, and which part of it the page shows, are only tested.
-- Recording a score keeps a room's best unless the new one has fewer moves, and changes no other
-  room's.
+**Nothing else is proved.** These are the main tests of the rest, and how far they go.
 
-**Your own solution**
+- For rules 16 and 17, tests pin Check's limit, the recipes, every lesson, and the first 24 rooms
+  and the last of each other zone. A change that spared those could still change another room, and
+  nothing proves that the generator always finds one.
+- Undo, redo, restart, walks, the playback and reloads are compared with a plain list of moves, in
+  twelve random mixes. None reaches the limit of undo.
+- Eleven routes into a room are each tried with a second tab. Renaming is tried in mixes of links,
+  saves, reloads and jumps through the history.
+- Every perfect way of four rooms is tried as the solution, with its hints.
+- Check is compared with a slow model on 400 small drawings, and passes copies of the lessons and of
+  six rooms from each other zone. Every edit checks that the draft keeps its outer wall and has at
+  most one keeper.
+- Chromium measures the wheels' marks, the stars in three themes, and the page's fit at widths from
+  320 pixels. Taps are compared with clicks in 24 small windows. Touch and high contrast are
+  emulated.
 
-- Your way becomes the solution only if it clears the room in the perfect count, with a bent chain
-  and no move blocked. That every such way is accepted is only tested.
-- It changes nothing else about the room: not its floor, pads or start, its count to beat, or the
-  stars that a count earns.
-- Only such a way is saved, under a name that no other room has, and its letters read back as the
-  same moves. That Solution and hints are then given it is only tested.
-
-**Built rooms**
-
-- When Check gives one of its five reasons, that reason is true, and is the first that applies. Any
-  count that it gives is the shortest.
-- Check may instead say that there's too much to search. That it doesn't give up too soon is only
-  tested.
-- A room that passes has the drawing's walls, pads, crates and keeper, each on its square.
-- The room's part of a link reads back as the drawing that it was made from, under any name that can
-  be saved, so no two drawings share a link or a score. It's only tested that a link arrives with its
-  room and name unchanged, and is refused if it's cut short.
-- "My rooms" never lists a drawing twice. Adding one puts it last, renaming one keeps its place, and
-  neither those nor removing one changes any other. The step that lists a room as you come to it
-  never renames one.
-
-## What's checked on every room as it's made
-
-Its recorded solution is played through. The room is refused unless no move is blocked, every crate
-ends on a pad, and some push has a bent chain. That goes for a built room too, whether it was saved
-or came by link, and for a player's own way, where a refusal leaves the game's. A lesson is also
-searched, and refused if it has a shorter solution. It's proved that no room can skip these checks,
-and that a bend is counted only where a wheel passed the push on to another crate at a right angle.
-
-## What's only tested
-
-- **A wheel's mark.** Its arrows are measured in Chromium, on the board, after a rub and in the
-  legend. test/wheels.py also measures its color, its arrowheads and its rotor on the built site.
-- **That just the earned stars look solid.** test/stars.py reads them from pictures of the built
-  site, in the usual colors and in emulated light and dark contrast themes.
-- **That an address keeps its room.** The walls, crates, pads, keeper and shortest count are pinned
-  for every lesson, and for the first 24 rooms and the last of each other zone. So are the recipes.
-  The first room of each zone is read back from the page. A change to the generator that spared all
-  of those could still change another room.
-- **Undo, redo, restart and coming back to a room.** The page is compared with a plain list of moves
-  after each step of twelve random mixes of them with keys, click-walks, the playback, reloads and
-  changes of room. Undo goes back at most 10,000 steps, which no test reaches. Its memory grows with
-  the square of the moves: about 7 MB for 1,000 in one room, and 330 MB for 10,000.
-- **That a room has the moves that any tab last saved.** Eleven routes into it are each tried with a
-  second tab. test/returning.py has the two that need a browser's real history.
-- **That only a link or a save renames a room.** test/naming.py mixes those with reloads and jumps
-  through the history, with and without the browser's cache of pages.
-- **That the generator finds a room.** It drafts until one suits, and nothing proves that one will.
-- **That a hint finds a way, and that following it clears the room.** It finds one wherever a walk
-  leads back to the recorded solution, and positions that look the same get the same hint. Its
-  search is limited, so after a stray push it may advise you to undo though a long way remains.
-- **That a damaged way costs nothing else,** that tabs share their ways, and what the line under the
-  board calls each. Every perfect way of four rooms is tried as the solution, with its hints.
-- **That Check passes what it should.** It's compared with a slow model on 400 small drawings, and
-  passes copies of the lessons and of six rooms from each other zone, with a tenth of its limit.
-- **The workshop:** what each brush and a resize leave, reading text, undo, trials, and that an edit
-  withdraws Check's answer. That a draft keeps its outer wall and has at most one keeper is checked
-  at every edit.
-- **That a tap presses no button.** Taps are compared with clicks, in 20 small windows for rooms and
-  trials and in four for the draft. The touch screen is emulated.
-- **That the page fits its window,** at widths from 320 pixels, with a mouse or a finger.
-- Reading a lesson from its drawing, walking by click, saving, and all else that the page draws and
-  says.
-
-No test listens to the sounds, or watches any animation but the rotor's.
-
-    stet prove --thorough && stet test --thorough --scripts    # checks all of this
+No test listens to the sounds, or watches any animation but a wheel's rotor.
 
 ## The code
 
-It's all in site/src, apart from the scripts in test/, which try the built site in Chromium.
+It's all in site/src, apart from the scripts in test/, which try the built site through
+test/chromium.py.
 
 | Files | What they have |
 |-|-|
-| grid, crates, chains, layouts, attempts, rooms, scores | The rules, with their claims |
+| grid, crates, chains, layouts, attempts, timelines, rooms, scores | The rules, with their claims, and undo |
 | search, walks, hints | Finding ways |
 | plays, likeness, proofs/search | What legal play is, and why the search misses none of it |
-| candidates, generator, sketches, lessons, zones, catalog | Making and naming rooms |
-| squares, drawings, edits, checks, links, collections | Built rooms: drawing, checking, naming and listing them |
-| current, game, timelines, bookkeeping, playback, effects, workshop, address, arrival, naming, navigation, progress, coach, commands, pointing, sounds, copying | The state, and the input |
+| candidates, generator, sketches, lessons, zones, catalog | Making and numbering rooms |
+| squares, drawings, edits, checks, links, collections | Drawing, checking, linking to and listing built rooms |
+| address, navigation | Reading the address, and changing it |
+| arrival, naming | The rule for coming to a room, and the rule for a built room's name |
+| current, game, playback, effects, coach, workshop | The open room, the player's moves, the playback, the latest push, the hint and the draft |
+| bookkeeping, progress | What's saved of an attempt, and what the browser remembers |
+| commands, pointing, sounds, copying | The keys, the pointer, the sounds and the clipboard |
 | board, scenery, pieces, trails, geometry | The picture of a room |
+| panel, result | What goes with the board |
 | easel, bench, report, transcript | The workshop's picture, controls, verdict and text |
-| app, topbar, panel, captions, undo_buttons, result, trouble, wording, dialogs, picker, my_rooms, help | The rest of the page |
+| captions, undo_buttons, wording | Views and sentences that several screens share |
+| app, topbar, trouble, dialogs, picker, my_rooms, help | The rest of the page |
+| page_helpers.tests, rooms_as_text.tests | Helpers for tests that open the page, and for rooms written as text |
 
-Scores and links name a room by its seed, so a change to the generator or a recipe changes the rooms
-that they refer to. A built room is named by its size and a letter for each square, as in
-`?name=Ring&room=built-5x4-wwwwwwKrfwwRRfwwwwww`, and squares.stet has the letters. A player's
-way is stored as letters, such as `DUURRDDL`, under `gyroscope-way-` and the room's name.
+In the code, a room that comes with the game is *numbered*, and *own* means the player's. A built
+room is named by its size and a letter for each square, as in
+`?name=Ring&room=built-5x4-wwwwwwKrfwwRRfwwwwww`, and squares.stet has the letters. A player's way
+is stored as letters, such as `DUURRDDL`, under `gyroscope-way-` and the room's part of its address.
 
 The page uses Stet's look, icons, dialog, tabs, toasts, tooltips, shortcuts, extra/undo and
 extra/gestures. What it says about a push isn't a toast, since that belongs under the board and
