@@ -5,8 +5,8 @@ import ./grid { Direction }
 import ./progress
 import ./rooms { Stars }
 
-// The moves that any tab last saved.
-pub fn read_moves() -> List<Direction> {
+// They may be another tab's.
+pub fn last_saved_moves() -> List<Direction> {
   progress.read_moves_again()
   progress.moves_in(current.key else return [])
 }
@@ -17,7 +17,7 @@ pub fn save_moves(attempt: Attempt) {
 }
 
 // This is false once another tab has played the room since this attempt was saved.
-pub fn is_last_saved(attempt: Attempt) -> Bool { read_moves() == moves_to_save(attempt) }
+pub fn is_last_saved(attempt: Attempt) -> Bool { last_saved_moves() == moves_to_save(attempt) }
 
 // A cleared room is left to start afresh, since its score has been recorded.
 fn moves_to_save(attempt: Attempt) -> List<Direction> {

@@ -26,7 +26,7 @@ pub live can_restart = @timeline.can_restart()
 pub fn begin(setting: Setting) {
   stand_still()
   current.change_to(setting)
-  @timeline = Timeline(current.sketch, bookkeeping.read_moves())
+  @timeline = Timeline(current.sketch, bookkeeping.last_saved_moves())
 }
 
 pub fn obey(request: Request) {
