@@ -1,8 +1,8 @@
 # The Gyroscope Warehouse
 
-This is a web page for people who like crate puzzles. You walk a keeper around a room, and push
-every crate onto a pad in as few moves as you can. Some crates hold a spinning wheel that turns a
-shove through a right angle, so one push can snake around the room.
+This web page is for fans of crate puzzles. You play a keeper, who has to push every crate onto a
+pad in as few moves as possible. Some crates hold a spinning wheel that turns a shove through a
+right angle, so one push can snake around the room.
 
 There are six hand-drawn lessons, and then four zones of generated rooms. In the workshop you can
 build a room of your own and send it as a link. The game is written in Stet, whose pages are
@@ -10,21 +10,21 @@ experimental, and it has only been tried in Chromium.
 
 ## Clear your first room
 
-Start the game from this folder.
+Start the game.
 
     stet run --watch
 
 1. Open http://127.0.0.1:8080/?room=training-1. A dotted line shows where a push would go.
 2. Press the right arrow key. The line under the board says "11 crates moved round 5 bends."
-3. Press down, right, down and right. The page says "Room cleared" and "5 moves. It can't be done
-   in fewer.", and gives you three stars.
+3. Press down, right, down and right. The page says "Room cleared" and "5 moves. It can't be done in
+   fewer.", and gives you three stars.
 4. Press Enter to go on to the next lesson.
 
-To publish the game, run `stet release`, which writes the site to site/dist.
+`stet release` writes the finished site to site/dist.
 
 ## Rules that must always hold
 
-Here and below, † marks a decision of the owner's, on a question that SPEC.md left open.
+Throughout, † marks the owner's decision on a question that SPEC.md left open.
 
 **Pushes.** The crates that one push shoves are a *chain*.
 
@@ -42,7 +42,7 @@ Here and below, † marks a decision of the owner's, on a question that SPEC.md 
 5. A step or a push is one move, however many crates it shifts, and a blocked one is none. The
    board, its spins and the numbers of pushes and bends always match the counted moves.
 
-**Rooms and scores.** A room is cleared when every crate is on a pad, and any crate may take any pad.
+**Rooms and scores.** Any crate may take any pad.
 
 6. Every room has a recorded solution, which clears it with no move blocked and uses a *bent chain*.
    That's one in which a wheel passes its turned push on to another crate, so a lone wheel's swerve
@@ -83,8 +83,8 @@ Here and below, † marks a decision of the owner's, on a question that SPEC.md 
 - Z undoes, Y redoes and R restarts. H gives a hint, which shows the next push and costs nothing. V
   starts the *playback* of the recorded solution, and ? lists the rest. Letter keys go by the
   letter, and not by its place on the keyboard.†
-- One undo takes back a move, a whole walk or a restart. Undo goes back at most 10,000 steps. Its
-  memory grows with the square of the moves, from about 7 MB for 1,000 to 330 MB for 10,000.
+- One undo takes back a move, a whole walk or a restart. Undo goes back at most 10,000 steps. It
+  takes about 7 MB for 1,000 moves and 330 MB for 10,000, growing with their square.
 - During the playback, a move, an undo, a redo or a restart only stops it. Leaving a room ends any
   walk, playback or search for a hint in it.
 - A hint finds a way wherever a walk leads back to the recorded solution, and positions that look
@@ -96,25 +96,25 @@ Here and below, † marks a decision of the owner's, on a question that SPEC.md 
 
 ### What the browser remembers
 
-- It keeps your best scores, your moves in each unfinished room, and the room that you were in,
-  where the bare address goes on from. A cleared room starts afresh.
+- It keeps your best scores, your moves in each unfinished room, and your last room, which the bare
+  address opens. A cleared room starts afresh.
 - However you come to a room, it shows the moves of whichever tab last moved there. The last 200 can
   be undone one at a time, and there's nothing to redo. Choosing the room that's already open takes
   up any moves that another tab has saved, and otherwise changes nothing.
 - A browser that's killed can lose the last minute's scores and moves. If the saved scores or "My
   rooms" are damaged, the game starts with none, and keeps the old text under a key that the page
-  never shows. They get no more care than that.†
+  never shows. That's all the care they get.†
 
 ### Your own solution
 
-- When you clear any room by a way that meets rule 11, your counted moves become its solution in
-  that browser, at once and in every tab. The playback says that they're yours, and hints lead along
-  them. A perfect way with no bent chain earns its three stars, and isn't kept.†
-- Only a later such way replaces yours. A trial and the playback don't, and nor does an undo or a
-  redo that brings back an earlier clearance.
+- If your counted moves in any room meet rule 11, they become its solution at once, in every tab of
+  that browser. The playback says that they're yours, and hints lead along them. A perfect way with
+  no bent chain earns its three stars, and isn't kept.†
+- Only a later such way replaces yours, and never a trial, the playback, or an undo or redo back to
+  an earlier clearance.
 - A hint is withdrawn when the solution changes, but a playback goes on as it began.
-- If a kept way is damaged or breaks rule 11, the game's solution is shown. No score is lost, and
-  nor is any other room's way.
+- If a kept way is damaged or breaks rule 11, the game's solution is shown. No score or other way is
+  lost.
 - If the browser won't save a way, the page says so, and it's lost by the next reload.
 
 ### The workshop
@@ -125,7 +125,7 @@ room's start, and doesn't ask before it replaces the draft.†
 - A draft is 4 to 12 squares wide and 3 to 10 high, counting its fixed outer wall. Resizing adds or
   takes away squares at the right and the bottom.
 - Choose a brush, and click, tap or drag. Or choose with 1 to 7, aim with the arrow keys and press
-  Space. Z and Y undo and redo here too, T tries the draft and C checks it.
+  Space. Z undoes, Y redoes, T tries the draft and C checks it.
 - A pad goes under a crate or the keeper, and they go on top of a pad. Wall and floor replace all
   that's on a square. Placing the keeper moves the one that's there.
 - Every change can be undone and redone, and a drag is one change. A reload keeps the draft, but not
@@ -151,9 +151,9 @@ order. An edit withdraws its answer, whether given or on its way.
 
 Check may instead say that there's too much to search. Its limit is 300,000 positions on every
 machine, and it stands though it gives up on some modest drafts.† If the first shortest way has no
-bent chain, a second search with the same limit looks for one that has. A fast desktop reaches the
-limit in half a second with ten crates and under two with sixty, using 180 to 300 MB. The game's
-rooms need at most a tenth of it.
+bent chain, it searches again with the same limit. A fast desktop reaches the limit in half a second
+with ten crates and under two with sixty, using 180 to 300 MB. The game's rooms need at most a tenth
+of it.
 
 ### Saving and sending a room
 
@@ -172,34 +172,34 @@ rooms need at most a tenth of it.
 
 ## What's proved, and what's only tested
 
-This command checks all of it, and takes about six minutes.
+This runs every proof and test, in about six minutes.
 
     stet prove --thorough && stet test --thorough --scripts
 
 **Rules 1 to 15 are proved,** for every floor and every layout of crates, apart from the gaps in the
-table. Most of the claims rest on plays.stet, which says what a legal move is. What the page draws and
-says, when it applies each rule, and what the browser saves and gives back are only tested. Nor do
-the proofs rule out that the game stops with an error.
+table. Most of the claims rest on plays.stet, which says what a legal move is. What the page draws
+and says, when it applies each rule, and what the browser saves and gives back are only tested. Nor
+do the proofs rule out that the game stops with an error.
 
 | Rule | What's only tested |
 |-|-|
 | 5 | Undo, redo, restart, a walk and the playback leave the right moves, played from this room's start. |
-| 10 | A hint finds a way, that way clears the room, and the page shows the right part of it. |
+| 10 | A hint finds a way that clears the room, and shows the right part of it. |
 | 11 | Every way that meets the rule is accepted, and the playback and hints are then given it. |
 | 12 | Check doesn't give up too soon. |
 | 14 | A link arrives with its room and name unchanged, and is refused if it's cut short. |
 
 Rule 6 holds because it's checked on every room as it's made, and on a player's way before it's
-used. The solution is played through, and is refused if it breaks the rule. A lesson is also
-searched, and refused if it has a shorter solution. What's proved is that no room can skip these
-checks, and that a bend is counted only where a wheel passed the push on at a right angle.
+used. The solution is played through, and a lesson is also searched for a shorter one. Whatever
+fails is refused. What's proved is that no room can skip these checks, and that a bend is counted
+only where a wheel passed the push on at a right angle.
 
 Some smaller facts are proved too. Following a chain always ends, even if it loops. Each direction
 leads to the square on that side. A square is wall unless it has been opened, and opening one
 changes no other. A way is saved under a name that no other room has, and its letters read back as
 the same moves. The step that lists a room as you come to it never renames one.
 
-**Nothing else is proved.** These are the main tests of the rest, and how far they go.
+**Nothing else is proved.** These are the main tests of the rest.
 
 - For rules 16 and 17, tests pin Check's limit, the recipes, every lesson, and the first 24 rooms
   and the last of each other zone. A change that spared those could still change another room, and
@@ -220,8 +220,7 @@ No test listens to the sounds, or watches any animation but a wheel's rotor.
 
 ## The code
 
-It's all in site/src, apart from the scripts in test/, which try the built site through
-test/chromium.py.
+The code is in site/src. The scripts in test/ try the built site, through test/chromium.py.
 
 | Files | What they have |
 |-|-|
@@ -231,16 +230,16 @@ test/chromium.py.
 | candidates, generator, sketches, lessons, zones, catalog | Making and numbering rooms |
 | squares, drawings, edits, checks, links, collections | Drawing, checking, linking to and listing built rooms |
 | address, navigation | Reading the address, and changing it |
-| arrival, naming | The rule for coming to a room, and the rule for a built room's name |
-| current, game, playback, effects, coach, workshop | The open room, the player's moves, the playback, the latest push, the hint and the draft |
-| bookkeeping, progress | What's saved of an attempt, and what the browser remembers |
-| commands, pointing, sounds, copying | The keys, the pointer, the sounds and the clipboard |
+| arrival, naming | The rules for coming to a room, and for its name |
+| current, game, playback, effects, coach, workshop | The state of play, and of the draft |
+| bookkeeping, progress | Saving and scoring |
+| commands, pointing, sounds, copying | Input, sound and the clipboard |
 | board, scenery, pieces, trails, geometry | The picture of a room |
 | panel, result | What goes with the board |
 | easel, bench, report, transcript | The workshop's picture, controls, verdict and text |
-| captions, undo_buttons, wording | Views and sentences that several screens share |
+| captions, undo_buttons, wording | Shared views and sentences |
 | app, topbar, trouble, dialogs, picker, my_rooms, help | The rest of the page |
-| page_helpers.tests, rooms_as_text.tests | Helpers for tests that open the page, and for rooms written as text |
+| page_helpers.tests, rooms_as_text.tests | Test helpers that drive the page, and that spell out rooms |
 
 In the code, a room that comes with the game is *numbered*, and *own* means the player's. A built
 room is named by its size and a letter for each square, as in
@@ -248,7 +247,6 @@ room is named by its size and a letter for each square, as in
 is stored as letters, such as `DUURRDDL`, under `gyroscope-way-` and the room's part of its address.
 
 The page uses Stet's look, icons, dialog, tabs, toasts, tooltips, shortcuts, extra/undo and
-extra/gestures. What it says about a push isn't a toast, since that belongs under the board and
-changes with each one. It leaves out extra/data_table, since "My rooms" is a list of buttons in a
-fixed order, and extra/zoomable, since a drag on the draft has to paint and the largest one fits a
-phone.
+extra/gestures. Its line about each push isn't a toast, since that belongs under the board. It
+leaves out extra/data_table, since "My rooms" is a list of buttons in a fixed order, and
+extra/zoomable, since a drag on the draft has to paint and the largest one fits a phone.
