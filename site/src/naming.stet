@@ -20,7 +20,9 @@ pub fn save_as(key: RoomKey, name: Str) { progress.list_or_rename(key, name) }
 // when Back returns there.
 task rename_by_opened_link {
   (some(key), some(name)) = (address.room, address.name) else return
-  if progress.listed_name(key) is not none and is_opened_afresh() { progress.list_or_rename(key, name) }
+  if progress.listed_name(key) is not none and is_opened_afresh() {
+    progress.list_or_rename(key, name)
+  }
 }
 
 // Back, Forward and a reload can load the page too, and only the browser can say which did.
